@@ -1,0 +1,19 @@
+# Notes
+
+## Open questions
+- **What if an erasure is killed before it has recorded anything?** SPEC.md says that a killed
+  erasure finishes on opening, but no program can finish what it has no record of. Here an erasure
+  counts from the moment that its journal is whole. One that's killed sooner was never confirmed,
+  leaves its notes as they were, and has to be run again.
+- **Is the room that a note took a leftover?** Taken to be no. The page file doesn't shrink, so its
+  free pages and the tree's shape hint at how much was once stored, though not at what it said.
+
+## Rules that must always hold
+1. Once I'm told that a note is erased, no copy of its key or its text is left in the store's files:
+   not in a branch, a page's gap, a free page or the journal.
+2. Every signpost comes from keys that I still have. Not even its length depends on an erased one.
+3. If an erasure is killed or loses power, the next command finishes it, or finds that it never
+   began. A note is never half erased.
+4. Storing or erasing one note never changes or loses another, whatever fails.
+5. A note that I was told is stored reads back exactly, until I replace it or erase it.
+6. The audit never calls a store clean if its files hold a byte that it can't account for.
