@@ -1,0 +1,84 @@
+// The layout of a page:
+//
+//     kind (1) | body size (2) | next page (4) | body | the gap, all zeros | checksum (4)
+//
+// A page is never patched. Each change builds its image again from what's still live, so text that
+// has moved or gone has nowhere to stay.
+import xxh
+
+pub const page_size = 4096
+const body_start = 7
+const checksum_start = page_size - 4
+pub const max_body_size = checksum_start - body_start
+
+pub type PageId = u32
+pub type Body = List<u8> where it.size <= max_body_size
+
+// A case's position is its code in the file.
+pub type Kind = label | header | node | text | free
+
+pub data Page { kind: Kind, body: Body = [], next: PageId = no_page }
+
+// Ends a list of pages. Page 0 is the store's label, which nothing links to.
+pub const no_page: PageId = 0
+
+pub table Flaw | message: LogLine {
+  bytes_in_gap | "has leftover bytes in its gap"
+  bad_checksum | "doesn't match its checksum"
+  malformed    | "is malformed"
+}
+
+pub data Damage { page: PageId, flaw: Flaw }
+
+pub Damage is Shown {
+  fn text(self) -> LogLine { "page {@page} {@flaw.message}" }
+}
+
+// The bytes of a page, and where they belong. Pages only reach the disk as one of these.
+pub type Image { pub readonly id: PageId, pub readonly bytes: List<u8> }
+  claim @bytes.size == 4096
+  // Nothing lingers between the body and the checksum.
+  claim 7 + @bytes.load_le16(1) <= 4092
+  claim every at in 7 + @bytes.load_le16(1)..4092 { @bytes[at] == 0 }
+
+pub fn offset_of(id: PageId) -> Size { Int(id) * page_size }
+
+// The page's number is the seed, so that a page in the wrong place is noticed too.
+fn checksum(id: PageId, bytes: [u8]) -> u32 { xxh.xxh32(bytes[..checksum_start], id) }
+
+pub fn Page.image(self, id: PageId) -> Image {
+  // The image holds the body and no other text.
+  claim result.id == id and result.bytes.load_le16(1) == @body.size
+  claim result.bytes[7..7 + @body.size] == @body
+
+  var bytes = List.filled(page_size, u8(0))
+  bytes[0] = u8(Int(@kind))
+  bytes.store_le16(1, u16(@body.size))
+  bytes.store_le32(3, @next)
+  bytes[body_start..body_start + @body.size].copy_from(@body)
+  bytes.store_le32(checksum_start, checksum(id, bytes))
+  Image { id, bytes }
+}
+
+// Checks bytes that were read from a file.
+pub fn Image.checked(id: PageId, take bytes: List<u8>) -> Image {
+  require bytes.size == page_size
+
+  gap_start = body_start + Int(bytes.load_le16(1))
+  if gap_start > checksum_start { fail Damage { page: id, flaw: :malformed } }
+  if bytes[gap_start..checksum_start].any(byte => byte != 0) {
+    fail Damage { page: id, flaw: :bytes_in_gap }
+  }
+
+  if bytes.load_le32(checksum_start) != checksum(id, bytes) {
+    fail Damage { page: id, flaw: :bad_checksum }
+  }
+
+  Image { id, bytes }
+}
+
+pub fn Image.page(self) -> Page {
+  kind = Kind.all.get(@bytes[0]) else fail Damage { page: @id, flaw: :malformed }
+  body = @bytes[body_start..body_start + Int(@bytes.load_le16(1))]
+  Page { kind, body, next: @bytes.load_le32(3) }
+}
