@@ -26,6 +26,7 @@ pub table Flaw | message: LogLine {
   bytes_in_gap | "has leftover bytes in its gap"
   bad_checksum | "doesn't match its checksum"
   malformed    | "is malformed"
+  missing      | "is past the end of the file"
 }
 
 pub data Damage { page: PageId, flaw: Flaw }

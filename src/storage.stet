@@ -1,0 +1,164 @@
+// A store's two files, and the order in which they change. Nothing else writes to them.
+//
+// A change takes five steps, each of which is synced before the next begins:
+// 1. Reserve room in both files, with zeros.
+// 2. Write the new pages to the journal. From here on, the change is finished by whoever opens the
+//    store next.
+// 3. Write them over the old pages, in place. That's what destroys erased text.
+// 4. Write zeros over the journal, since it has copies of notes that may be erased one day.
+// 5. Cut the journal to nothing.
+import file_trees
+import io
+import ./journal
+import ./page { Damage, Image, Page, PageId, offset_of, page_size }
+
+pub const pages_name = "notes.pages"
+pub const journal_name = "notes.journal"
+
+// Page 0 is written once, so it identifies a store even in the middle of a change.
+pub const label = Page { kind: :label, body: "settled page tree, format 1".bytes }
+
+const max_zeros_per_write = 1 << 20
+
+pub table Refusal  | message: LogLine {
+  not_a_store      | "there's no store in that folder"
+  folder_not_empty | "a new store needs an empty folder"
+}
+
+pub Refusal is Shown {
+  fn text(self) -> LogLine { @message }
+}
+
+// Holds the store's lock until it's dropped.
+pub type Storage { pages: io.File, journal: io.File } where pages.name != journal.name
+
+// Makes a store whose pages after the label are these.
+pub fn create(folder: Path, pages: [Page]) {
+  io.make_folders(folder)
+  if not io.list_names(folder).all(name => file_trees.is_unfinished(name)) {
+    fail Refusal.folder_not_empty
+  }
+
+  var contents = copy label.image(0).bytes
+  for index, each_page in pages { contents.extend(each_page.image(u32(index + 1)).bytes) }
+  io.save_new("{folder}/{pages_name}", contents)
+}
+
+// Waits for its turn, and then finishes any change that was interrupted.
+pub fn open(folder: Path) -> Storage {
+  pages = io.open_to_write(
+    "{folder}/{pages_name}",
+    create: false,
+  ) catch io.Error { reason: :missing, .. } {
+    fail Refusal.not_a_store
+  }
+
+  pages.lock()
+
+  // Recovery clears the journal, so first be sure that these files are ours.
+  first_page = pages.read_exact(0, page_size) else fail Refusal.not_a_store
+  if not first_page.contains(label.body) { fail Refusal.not_a_store }
+
+  storage = Storage { pages, journal: io.open_to_write("{folder}/{journal_name}") }
+  storage.recover()
+  storage
+}
+
+fn Storage.recover(self) {
+  record = @journal.read_all()
+  if record.is_empty() { return }
+
+  // If the record isn't whole, either no page has been touched or they've all been synced.
+  images = journal.decode(record) else return @clear_journal()
+
+  // This writes the record again, since one that reads back may never have reached the disk.
+  @apply(record, images)
+  @clear_journal()
+  Log.line("settled: finished a change that had been interrupted")
+}
+
+pub fn Storage.size(self) -> Size { @pages.size() }
+
+pub fn Storage.read(self, id: PageId) -> Page {
+  bytes = @pages.read_exact(offset_of(id), page_size) else fail Damage { page: id, flaw: :missing }
+  Image.checked(id, bytes).page()
+}
+
+// Writes all of these pages or none. The counts are of the store's pages, before and after.
+pub fn Storage.commit(self, images: [Image], old_count: PageId, new_count: PageId) {
+  claim before Storage.apply(_, _, _) { Storage.reserve returned _ }
+  claim before Storage.clear_journal(_) { Storage.apply returned _ }
+  claim if succeeds { Storage.clear_journal returned _ }
+
+  record = journal.encode(images)
+  @reserve(offset_of(old_count), offset_of(new_count), record.size)
+  @apply(record, images)
+  @clear_journal()
+}
+
+// A full disk then stops a change before it counts. And if a later sync fails, writing the same
+// bytes again repairs it, which isn't so for blocks that a file has only just gained.
+fn Storage.reserve(self, old_size: Size, new_size: Size, record_size: Size) {
+  // A change that stopped in this step may have left zeros, which can't be trusted to be on disk.
+  if @pages.size() > old_size { @pages.resize(old_size) }
+  if new_size > old_size {
+    write_zeros(@pages, old_size, new_size)
+    @pages.sync()
+  }
+
+  write_zeros(@journal, 0, record_size)
+  @journal.sync()
+}
+
+// Whether everything that's been written to this file so far has been synced.
+spec fn is_synced(name: Str) -> Bool {
+  after io.File.write_at(written, _, _) returned _ {
+    written.name != name or any io.File.sync(synced) returned _ { synced.name == name }
+  }
+}
+
+fn Storage.apply(self, record: [u8], images: [Image]) {
+  // No page is touched until the record is safely in the journal.
+  claim before io.File.write_at(file, _, _) {
+    if file.name == @pages.name {
+      is_synced(@journal.name) and any io.File.write_at(written, at, bytes) returned _ {
+        written.name == @journal.name and at == 0 and bytes == record
+      }
+    }
+  }
+
+  claim if succeeds { is_synced(@pages.name) and io.File.write_at never failed }
+
+  @journal.write_at(0, record)
+  @journal.sync()
+  for image in images { @pages.write_at(offset_of(image.id), image.bytes) }
+  @pages.sync()
+}
+
+// Only cutting the file would hand its blocks back to the file system with the text still in them.
+fn Storage.clear_journal(self) {
+  claim before io.File.resize(_, _) {
+    is_synced(@journal.name) and any write_zeros(file, start, end) returned _ {
+      file.name == @journal.name and start == 0 and io.File.size returned end
+    }
+  }
+
+  claim if succeeds {
+    any io.File.resize(file, size) returned _ { file.name == @journal.name and size == 0 }
+  }
+
+  write_zeros(@journal, 0, @journal.size())
+  @journal.sync()
+  @journal.resize(0)
+  @journal.sync()
+}
+
+fn write_zeros(file: io.File, start: Size, end: Size) {
+  require start <= end
+  claim before io.File.write_at(_, _, bytes) {
+    every byte in bytes { byte == 0 }
+  }
+
+  zeros = List.filled(min(end - start, max_zeros_per_write), u8(0))
+  for at in start..end by max_zeros_per_write { file.write_at(at, zeros.first_items(end - at)) }
+}

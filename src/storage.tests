@@ -1,0 +1,101 @@
+import system { FakeDisk }
+
+with Fs, Disk, FileInfo, FileControl = FakeDisk.new()
+
+const pages_path = "s/notes.pages"
+const journal_path = "s/notes.journal"
+
+fn page_of(word: Str) -> Page { Page { kind: :text, body: word.repeat(1000).bytes } }
+
+fn create_sample() { create("s", [page_of("old"), page_of("same")]) }
+
+// Replaces one page and adds another.
+fn change_sample() {
+  open("s").commit([page_of("new").image(1), page_of("more").image(3)], 3, 4)
+}
+
+// Opens the sample, which has to have all of the change or none of it.
+fn is_changed() -> Bool {
+  storage = open("s")
+  expect Fs.files[journal_path].is_empty()
+  expect storage.read(2) == page_of("same")
+  if storage.read(1) == page_of("old") {
+    expect not Fs.files[pages_path].contains("more")
+    return false
+  }
+
+  expect storage.read(1) == page_of("new") and storage.read(3) == page_of("more")
+  expect not Fs.files[pages_path].contains("old")
+  true
+}
+
+fn try_change() -> Bool {
+  change_sample() catch _ { return false }
+  true
+}
+
+test "a change is made in place, and lasts" {
+  create_sample()
+  expect not is_changed()
+  change_sample()
+  Disk.restart(0)
+  expect Fs.files[journal_path].is_empty()
+  expect is_changed()
+  expect open("s").read(4) fails Damage { page: 4, flaw: :missing }
+}
+
+test "a power cut in a change, and another in its recovery, leave all of it or none" {
+  create_sample()
+  Disk.power_loss_after = each(0..17)
+  is_confirmed = try_change()
+  Disk.restart(each(0..4))
+  Disk.power_loss_after = each(0..11)
+  _ = open("s") catch _ {}
+  Disk.restart(each(0..3))
+  expect is_changed() or not is_confirmed
+}
+
+test "a failed write or sync, and then a power cut in the recovery, leave all of it or none" {
+  create_sample()
+  Fs.failing_changes = [each(0..17)]
+  is_confirmed = try_change()
+  Fs.failing_changes = []
+  Disk.power_loss_after = each(0..11)
+  _ = open("s") catch _ {}
+  Disk.restart(each(0..4))
+  expect is_changed() or not is_confirmed
+}
+
+test "a change that's made again after a failed write or sync lasts" {
+  create_sample()
+  Fs.failing_changes = [each(0..17)]
+  _ = try_change()
+  Fs.failing_changes = []
+  if not is_changed() { change_sample() }
+  Disk.restart(0)
+  expect is_changed()
+}
+
+test "a full disk refuses a change, and the store can still be read" {
+  create_sample()
+  Fs.free_bytes = each(0, 100, 4096, 9000)
+  expect change_sample() fails io.Error { reason: :full, .. }
+  expect not is_changed()
+}
+
+test "zeros cover just the range that's asked for" {
+  size = each(0, 1, max_zeros_per_write, 2 * max_zeros_per_write + 1)
+  Fs.files["f"] = List.filled(size + 2, u8(1))
+  write_zeros(io.open_to_write("f"), 1, size + 1)
+  expect Fs.files["f"] == [1] + List.filled(size, u8(0)) + [1]
+}
+
+test "files that aren't a store's are left alone" {
+  expect open("s") fails Refusal.not_a_store
+  Fs.files[pages_path] = "a letter".repeat(each(1, 1000)).bytes
+  Fs.files[journal_path] = "dear diary".bytes
+  before = copy Fs.files
+  expect open("s") fails Refusal.not_a_store
+  expect create_sample() fails Refusal.folder_not_empty
+  expect Fs.files == before
+}
