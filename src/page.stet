@@ -27,6 +27,8 @@ pub table Flaw | message: LogLine {
   bad_checksum | "doesn't match its checksum"
   malformed    | "is malformed"
   missing      | "is past the end of the file"
+  wrong_kind   | "isn't the kind of page that its link expects"
+  loops        | "leads into a loop"
 }
 
 pub data Damage { page: PageId, flaw: Flaw }

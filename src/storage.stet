@@ -23,6 +23,7 @@ const max_zeros_per_write = 1 << 20
 pub table Refusal  | message: LogLine {
   not_a_store      | "there's no store in that folder"
   folder_not_empty | "a new store needs an empty folder"
+  out_of_pages     | "the store has run out of page numbers"
 }
 
 pub Refusal is Shown {
