@@ -29,6 +29,7 @@ pub table Flaw | message: LogLine {
   missing      | "is past the end of the file"
   wrong_kind   | "isn't the kind of page that its link expects"
   loops        | "leads into a loop"
+  out_of_order | "has keys that are out of order"
 }
 
 pub data Damage { page: PageId, flaw: Flaw }

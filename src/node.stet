@@ -1,0 +1,203 @@
+// The tree's nodes and their layout. Each key, signpost and inline text has its size before it.
+//
+//     leaf:    0 | for each entry: key | 0 and the text, or 1 and its chain's first page (4)
+//     branch:  1 | child (4) | for each further child: signpost | child (4)
+//
+// A node normally fits one page. One with very long keys goes on in a chain, so keys have no limit.
+import cursor
+import ./page { PageId, max_body_size }
+import ./signpost
+
+pub type Key = List<u8>
+pub type Stored = in_leaf(List<u8>) | chain(PageId)
+pub data Entry { key: Key, text: Stored }
+
+// A child other than the first, and the signpost on its left.
+pub data Link { signpost: Key, child: PageId }
+pub data Branch { first: PageId, links: List<Link> }
+
+pub type Node = leaf(List<Entry>) | branch(Branch)
+
+pub fn Branch.child(self, index: Int) -> PageId {
+  if index == 0 { @first } else { @links[index - 1].child }
+}
+
+// Returns the index of the child that a key belongs under.
+pub fn Branch.route(self, key: [u8]) -> Int {
+  @links.partition_point(link => link.signpost[..] <= key)
+}
+
+pub spec fn is_in_order(entries: [Entry]) -> Bool {
+  every later in 0..entries.size {
+    every earlier in 0..later { entries[earlier].key[..] < entries[later].key[..] }
+  }
+}
+
+// Returns where a key is in a leaf, or where it would go.
+pub fn place_of(entries: [Entry], key: [u8]) -> Int {
+  entries.partition_point(entry => entry.key[..] < key)
+}
+
+pub fn find(entries: [Entry], key: [u8]) -> Int? {
+  claim if result is some(at) { 0 <= at < entries.size and entries[at].key == key }
+  claim if result is none and is_in_order(entries) {
+    every entry in entries { entry.key != key }
+  }
+
+  at = place_of(entries, key)
+  if at < entries.size and entries[at].key == key { at } else { none }
+}
+
+// Cuts a leaf in two, and returns the signpost between the parts and the right part.
+fn split_leaf(edit entries: List<Entry>) -> (Key, List<Entry>) {
+  require entries.size >= 2
+
+  // Each entry ends up in exactly one part, and neither part is empty.
+  claim if succeeds {
+    entries + result.1 == old entries and entries.size > 0 and result.1.size > 0
+  }
+
+  claim if succeeds { result.1[0].key.starts_with(result.0) }
+
+  at = middle(entries.map(entry => entry.size())).clamp(1, entries.size - 1)
+  sign = signpost.between(entries[at - 1].key, entries[at].key) else fail page.Flaw.out_of_order
+  (sign, entries.split_off(at))
+}
+
+// Like `split_leaf`. The signpost moves up out of the branch, so no copy of it stays behind.
+fn Branch.split(edit self) -> (Key, Branch) {
+  require @links.size >= 3
+
+  claim @links + [Link { signpost: result.0, child: result.1.first }] + result.1.links == old @links
+  claim @first == old @first and @links.size > 0 and result.1.links.size > 0
+
+  at = middle(@links.map(link => link.size())).clamp(1, @links.size - 2)
+  links = @links.split_off(at + 1)
+  raised = @links.remove(at)
+  (raised.signpost, Branch { first: raised.child, links })
+}
+
+// Returns how many of the first items fit in half of the total size.
+fn middle(sizes: [Int]) -> Int {
+  var room = sizes.sum() / 2
+  for count, size in sizes {
+    if size > room { return count }
+    room -= size
+  }
+
+  sizes.size
+}
+
+pub fn Node.should_split(self) -> Bool {
+  can_split = match self {
+    :leaf(entries) => entries.size >= 2
+    :branch(branch) => branch.links.size >= 3
+  }
+
+  can_split and @size() > max_body_size
+}
+
+pub fn Node.split(edit self) -> (Key, Node) {
+  match edit self {
+    :leaf(entries) => {
+      (sign, right) = split_leaf(edit entries)
+      (sign, :leaf(right))
+    }
+    :branch(branch) => {
+      (sign, right) = branch.split()
+      (sign, :branch(right))
+    }
+  }
+}
+
+// A size takes one byte for each seven bits.
+fn size_with_prefix(bytes: [u8]) -> Int {
+  bytes.size + max(Int(u64(bytes.size).bit_width()), 1).ceil_div(7)
+}
+
+fn Entry.size(self) -> Int {
+  text_size = match @text {
+    :in_leaf(text) => size_with_prefix(text)
+    :chain(_) => 4
+  }
+
+  size_with_prefix(@key) + 1 + text_size
+}
+
+fn Link.size(self) -> Int { size_with_prefix(@signpost) + 4 }
+
+fn Node.size(self) -> Int {
+  match self {
+    :leaf(entries) => 1 + entries.sum(entry => entry.size())
+    :branch(branch) => 1 + 4 + branch.links.sum(link => link.size())
+  }
+}
+
+pub fn Node.encode(self) -> List<u8> {
+  var out = List<u8>()
+  out.reserve(@size())
+  match self {
+    :leaf(entries) => {
+      out.push(0)
+      for entry in entries { put_entry(edit out, entry) }
+    }
+    :branch(branch) => {
+      out.push(1)
+      out.put_le32(branch.first)
+      for link in branch.links {
+        cursor.put_length_prefixed(edit out, link.signpost)
+        out.put_le32(link.child)
+      }
+    }
+  }
+
+  out
+}
+
+fn put_entry(edit out: List<u8>, entry: Entry) {
+  cursor.put_length_prefixed(edit out, entry.key)
+  match entry.text {
+    :in_leaf(text) => {
+      out.push(0)
+      cursor.put_length_prefixed(edit out, text)
+    }
+    :chain(first) => {
+      out.push(1)
+      out.put_le32(first)
+    }
+  }
+}
+
+// Returns none unless every byte is part of the node.
+pub fn decode(bytes: [u8]) -> Node? {
+  var input = cursor.new(bytes)
+  read_node(edit input) catch cursor.Error(_) { none }
+}
+
+fn read_node(edit input: cursor.Cursor) -> Node? {
+  match input.u8() {
+    0 => {
+      var entries = List<Entry>()
+      while not input.is_at_end() { entries.push(try read_entry(edit input)) }
+      :leaf(entries)
+    }
+    1 => {
+      var branch = Branch { first: input.le32(), links: [] }
+      while branch.links.is_empty() or not input.is_at_end() {
+        branch.links.push(Link { signpost: input.length_prefixed(), child: input.le32() })
+      }
+
+      :branch(branch)
+    }
+    else => none
+  }
+}
+
+fn read_entry(edit input: cursor.Cursor) -> Entry? {
+  key = input.length_prefixed()
+  match input.u8() {
+    0 => Entry { key, text: :in_leaf(input.length_prefixed()) }
+    1 => Entry { key, text: :chain(input.le32()) }
+    else => none
+  }
+}
