@@ -34,7 +34,7 @@ pub spec fn is_in_order(entries: [Entry]) -> Bool {
 }
 
 // Returns where a key is in a leaf, or where it would go.
-pub fn place_of(entries: [Entry], key: [u8]) -> Int {
+fn place_of(entries: [Entry], key: [u8]) -> Int {
   entries.partition_point(entry => entry.key[..] < key)
 }
 
@@ -46,6 +46,31 @@ pub fn find(entries: [Entry], key: [u8]) -> Int? {
 
   at = place_of(entries, key)
   if at < entries.size and entries[at].key == key { at } else { none }
+}
+
+// Adds an entry whose key isn't in the leaf.
+pub fn insert(edit entries: List<Entry>, take entry: Entry) {
+  claim is_permutation(entries, old entries + [old entry])
+  claim if is_in_order(old entries) and (old entries).all(other => other.key != (old entry).key) {
+    is_in_order(entries)
+  }
+
+  entries.insert(place_of(entries, entry.key), entry)
+}
+
+pub fn remove(edit entries: List<Entry>, key: [u8]) -> Entry? {
+  // The key is gone, and no other entry is lost, changed or added.
+  claim if is_in_order(old entries) {
+    is_in_order(entries) and every entry in entries { entry.key != key }
+  }
+
+  claim if result is some(removed) {
+    removed.key == key and is_permutation(entries + [removed], old entries)
+  } else {
+    entries == old entries
+  }
+
+  entries.remove(try find(entries, key))
 }
 
 // Cuts a leaf in two, and returns the signpost between the parts and the right part.

@@ -1,0 +1,159 @@
+// The storage engine: a B+ tree of notes, whose keys and texts are any bytes.
+import ./node { Branch, Entry, Link, Node, Stored }
+import ./page { Damage, PageId }
+import ./pager { Pager }
+import ./storage
+
+// A longer text gets pages of its own, so that it isn't rewritten whenever a neighbor changes.
+const max_text_in_leaf = 1000
+
+// Each branch has two children or more, so a deeper tree would need more pages than there can be.
+pub const max_levels = 32
+
+// It holds the store's lock until it's dropped.
+pub type Tree { pages: Pager, loaded: Map<PageId, Node> = Map(), changed: Set<PageId> = Set() }
+
+// A branch on the way down to a leaf, and which of its children was taken.
+data Step { branch: PageId, index: Int }
+
+pub fn create(folder: Path) { pager.create(folder, Node.leaf([]).encode()) }
+
+// Opens a store to read it.
+pub fn open(folder: Path) -> Tree { Tree { pages: Pager(storage.open(folder)) } }
+
+// Makes all of `work`'s changes or none. They're on the disk when this returns.
+pub fn change<E>(folder: Path, work: fn(edit Tree) fails E) {
+  var tree = open(folder)
+  work(edit tree)
+  tree.commit()
+}
+
+fn Tree.commit(take self) {
+  for id, contents in take @loaded {
+    if @changed.has(id) { @pages.rewrite(id, :node, contents.encode()) }
+  }
+
+  @pages.commit()
+}
+
+pub fn read_node(pages: Pager, id: PageId) -> Node {
+  node.decode(pages.read(id, :node)) else fail Damage { page: id, flaw: :malformed }
+}
+
+pub fn read_text(pages: Pager, stored: Stored) -> List<u8> {
+  match stored {
+    :in_leaf(text) => text
+    :chain(first) => pages.read(first, :text)
+  }
+}
+
+fn Tree.load(edit self, id: PageId) {
+  if not @loaded.has(id) { @loaded[id] = read_node(@pages, id) }
+}
+
+fn Tree.node(self, id: PageId) -> edit Node {
+  @loaded.get(id) else panic("a node is loaded before it's used")
+}
+
+fn Tree.leaf(self, id: PageId) -> edit List<Entry> {
+  :leaf(entries) = edit @node(id) else panic("a descent ends at a leaf")
+  entries
+}
+
+fn Tree.branch(self, id: PageId) -> edit Branch {
+  :branch(branch) = edit @node(id) else panic("each step of a descent is a branch")
+  branch
+}
+
+// Goes down from `top` to a leaf, and returns the steps and the leaf.
+fn Tree.descend(edit self, top: PageId, choose: fn(Branch) -> Int) -> (List<Step>, PageId) {
+  var path = List<Step>(), id = top
+  for _ in 0..max_levels {
+    @load(id)
+    :branch(branch) = @node(id) else return (path, id)
+    index = choose(branch)
+    path.push(Step { branch: id, index })
+    id = branch.child(index)
+  }
+
+  fail Damage { page: top, flaw: :loops }
+}
+
+fn Tree.descend_to(edit self, key: [u8]) -> (List<Step>, PageId) {
+  @descend(@pages.header.root, branch => branch.route(key))
+}
+
+pub fn Tree.get(edit self, key: [u8]) -> List<u8>? {
+  (_, id) = @descend_to(key)
+  entries = @leaf(id)
+  read_text(@pages, entries[try node.find(entries, key)].text)
+}
+
+// Stores a note. If the key had one, its old text is erased.
+pub fn Tree.put(edit self, key: [u8], text: [u8]) {
+  (path, id) = @descend_to(key)
+  _ = @remove_entry(id, key)
+  stored: Stored = if text.size <= max_text_in_leaf {
+    :in_leaf(text)
+  } else {
+    :chain(@pages.add(:text, text))
+  }
+
+  node.insert(edit @leaf(id), Entry { key, text: stored })
+  @changed.add(id)
+  @rebalance(path, id)
+}
+
+// Removes a key from a leaf, and frees the pages of its text. Returns false if it isn't there.
+fn Tree.remove_entry(edit self, id: PageId, key: [u8]) -> Bool {
+  removed = node.remove(edit @leaf(id), key) else return false
+  if removed.text is :chain(first) { @pages.free(first, :text) }
+  @changed.add(id)
+  true
+}
+
+fn Tree.add_node(edit self, take contents: Node) -> PageId {
+  id = @pages.add(:node, [])
+  @loaded[id] = contents
+  @changed.add(id)
+  id
+}
+
+// Brings each node on a path back to a proper size, starting with the one at its end.
+fn Tree.rebalance(edit self, path: [Step], end: PageId) {
+  var id = end
+  for step in reverse path {
+    if not @node(id).should_split() { return }
+    @split_child(step.branch, step.index)
+    id = step.branch
+  }
+
+  if @node(id).should_split() {
+    root = @add_node(:branch(Branch { first: id, links: [] }))
+    @pages.set_root(root)
+    @split_child(root, 0)
+  }
+}
+
+fn Tree.split_child(edit self, parent: PageId, index: Int) {
+  id = @branch(parent).child(index)
+  (sign, right) = @node(id).split() catch flaw { fail Damage { page: id, flaw } }
+  link = Link { signpost: sign, child: @add_node(right) }
+  @branch(parent).links.insert(index, link)
+  @changed.extend([id, parent])
+}
+
+// Visits the keys in order. It keeps only one path of the tree in memory.
+pub fn Tree.each_key<E>(self, visit: fn([u8]) fails E) {
+  var pending: List<(PageId, Int)> = [(@pages.header.root, 1)]
+  while pending.pop() is some((id, level)) {
+    if level > max_levels { fail Damage { page: id, flaw: :loops } }
+    found = if @loaded.get(id) is some(contents) { copy contents } else { read_node(@pages, id) }
+    match found {
+      :leaf(entries) => for entry in entries { visit(entry.key) }
+      :branch(branch) => for index in reverse 0..=branch.links.size {
+        pending.push((branch.child(index), level + 1))
+      }
+    }
+  }
+}
