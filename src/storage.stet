@@ -30,6 +30,15 @@ pub Refusal is Shown {
   fn text(self) -> LogLine { @message }
 }
 
+// The disk failed once a change may have reached the journal.
+pub type Unconfirmed { cause: io.Error }
+
+pub Unconfirmed is Shown {
+  fn text(self) -> LogLine {
+    "the change isn't confirmed, but the next command may finish it: {@cause}"
+  }
+}
+
 // Holds the store's lock until it's dropped.
 pub type Storage { pages: io.File, journal: io.File } where pages.name != journal.name
 
@@ -93,8 +102,8 @@ pub fn Storage.commit(self, images: [Image], old_count: PageId, new_count: PageI
 
   record = journal.encode(images)
   @reserve(offset_of(old_count), offset_of(new_count), record.size)
-  @apply(record, images)
-  @clear_journal()
+  @apply(record, images) catch cause { fail Unconfirmed { cause } }
+  @clear_journal() catch cause { fail Unconfirmed { cause } }
 }
 
 // A full disk then stops a change before it counts. And if a later sync fails, writing the same
