@@ -4,6 +4,9 @@
 //     branch:  1 | child (4) | for each further child: signpost | child (4)
 //
 // A node normally fits one page. One with very long keys goes on in a chain, so keys have no limit.
+//
+// Page numbers are big-endian here. A low byte straight after a signpost could read as one more
+// letter, and a search of the file would then seem to find an erased key.
 import cursor
 import ./page { PageId, max_body_size }
 import ./signpost
@@ -34,7 +37,7 @@ pub spec fn is_in_order(entries: [Entry]) -> Bool {
 }
 
 // Returns where a key is in a leaf, or where it would go.
-fn place_of(entries: [Entry], key: [u8]) -> Int {
+pub fn place_of(entries: [Entry], key: [u8]) -> Int {
   entries.partition_point(entry => entry.key[..] < key)
 }
 
@@ -135,6 +138,36 @@ pub fn Node.split(edit self) -> (Key, Node) {
   }
 }
 
+// This is true of an empty leaf and of a branch with one child, so neither stays below the root.
+pub fn Node.should_join(self) -> Bool { @size() < max_body_size / 4 }
+
+// Takes in the node on this one's right. `sign` is the signpost that was between them.
+pub fn Node.join(edit self, take sign: Key, take right: Node) {
+  claim if succeeds and old self is :leaf(first) {
+    old right is :leaf(second) and self is :leaf(joined) and joined == first + second
+  }
+
+  claim if succeeds and old self is :branch(first) {
+    old right is :branch(second)
+      and self is :branch(joined)
+      and joined.first == first.first
+      and joined.links
+        == first.links + [Link { signpost: old sign, child: second.first }] + second.links
+  }
+
+  match edit self {
+    :leaf(entries) => {
+      :leaf(more) = take right else fail page.Flaw.wrong_kind
+      entries.append(more)
+    }
+    :branch(branch) => {
+      :branch(more) = take right else fail page.Flaw.wrong_kind
+      branch.links.push(Link { signpost: sign, child: more.first })
+      branch.links.append(more.links)
+    }
+  }
+}
+
 // A size takes one byte for each seven bits.
 fn size_with_prefix(bytes: [u8]) -> Int {
   bytes.size + max(Int(u64(bytes.size).bit_width()), 1).ceil_div(7)
@@ -168,10 +201,10 @@ pub fn Node.encode(self) -> List<u8> {
     }
     :branch(branch) => {
       out.push(1)
-      out.put_le32(branch.first)
+      out.put_be32(branch.first)
       for link in branch.links {
         cursor.put_length_prefixed(edit out, link.signpost)
-        out.put_le32(link.child)
+        out.put_be32(link.child)
       }
     }
   }
@@ -188,7 +221,7 @@ fn put_entry(edit out: List<u8>, entry: Entry) {
     }
     :chain(first) => {
       out.push(1)
-      out.put_le32(first)
+      out.put_be32(first)
     }
   }
 }
@@ -207,9 +240,9 @@ fn read_node(edit input: cursor.Cursor) -> Node? {
       :leaf(entries)
     }
     1 => {
-      var branch = Branch { first: input.le32(), links: [] }
+      var branch = Branch { first: input.be32(), links: [] }
       while branch.links.is_empty() or not input.is_at_end() {
-        branch.links.push(Link { signpost: input.length_prefixed(), child: input.le32() })
+        branch.links.push(Link { signpost: input.length_prefixed(), child: input.be32() })
       }
 
       :branch(branch)
@@ -222,7 +255,7 @@ fn read_entry(edit input: cursor.Cursor) -> Entry? {
   key = input.length_prefixed()
   match input.u8() {
     0 => Entry { key, text: :in_leaf(input.length_prefixed()) }
-    1 => Entry { key, text: :chain(input.le32()) }
+    1 => Entry { key, text: :chain(input.be32()) }
     else => none
   }
 }

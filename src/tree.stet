@@ -1,7 +1,11 @@
 // The storage engine: a B+ tree of notes, whose keys and texts are any bytes.
+//
+// Each signpost is always `signpost.between` the two live keys beside it. That's stricter than a
+// search needs, and it's why no branch remembers an erased key.
 import ./node { Branch, Entry, Link, Node, Stored }
 import ./page { Damage, PageId }
 import ./pager { Pager }
+import ./signpost
 import ./storage
 
 // A longer text gets pages of its own, so that it isn't rewritten whenever a neighbor changes.
@@ -104,6 +108,46 @@ pub fn Tree.put(edit self, key: [u8], text: [u8]) {
   @rebalance(path, id)
 }
 
+// Returns false if there's no such note.
+pub fn Tree.erase(edit self, key: [u8]) -> Bool {
+  (path, id) = @descend_to(key)
+  if not @remove_entry(id, key) { return false }
+  @rebalance(path, id)
+
+  // This comes last, since rebalancing can move the signpost to another branch, or drop it.
+  @replace_signpost_at(key)
+  true
+}
+
+// The keys on either side of an erased one have become neighbors. If they're in different leaves,
+// the signpost between them was made from the erased key. No other signpost can have been.
+fn Tree.replace_signpost_at(edit self, erased: [u8]) {
+  (path, id) = @descend_to(erased)
+  place = node.place_of(@leaf(id), erased)
+  is_at_end = place == @leaf(id).size
+  for level, step in reverse path {
+    if place == 0 and step.index > 0 {
+      return @replace_signpost(path[..level], step.branch, step.index - 1)
+    }
+
+    if is_at_end and step.index < @branch(step.branch).links.size {
+      return @replace_signpost(path[..level], step.branch, step.index)
+    }
+  }
+}
+
+// Works out the signpost after a child again, in the branch that `path` leads to.
+fn Tree.replace_signpost(edit self, path: [Step], id: PageId, index: Int) {
+  (_, left_leaf) = @descend(@branch(id).child(index), branch => branch.links.size)
+  (_, right_leaf) = @descend(@branch(id).child(index + 1), _ => 0)
+  left = @leaf(left_leaf).last() else fail Damage { page: left_leaf, flaw: :malformed }
+  right = @leaf(right_leaf).first() else fail Damage { page: right_leaf, flaw: :malformed }
+  sign = signpost.between(left.key, right.key) else fail Damage { page: id, flaw: :out_of_order }
+  @branch(id).links[index].signpost = sign
+  @changed.add(id)
+  @rebalance(path, id)
+}
+
 // Removes a key from a leaf, and frees the pages of its text. Returns false if it isn't there.
 fn Tree.remove_entry(edit self, id: PageId, key: [u8]) -> Bool {
   removed = node.remove(edit @leaf(id), key) else return false
@@ -119,12 +163,25 @@ fn Tree.add_node(edit self, take contents: Node) -> PageId {
   id
 }
 
+fn Tree.remove_node(edit self, id: PageId) -> Node {
+  @load(id)
+  @pages.free(id, :node)
+  _ = @changed.swap_remove(id)
+  @loaded.swap_remove(id) else panic("the node has just been loaded")
+}
+
 // Brings each node on a path back to a proper size, starting with the one at its end.
 fn Tree.rebalance(edit self, path: [Step], end: PageId) {
   var id = end
   for step in reverse path {
-    if not @node(id).should_split() { return }
-    @split_child(step.branch, step.index)
+    if @node(id).should_split() {
+      @split_child(step.branch, step.index)
+    } else if @node(id).should_join() {
+      @join_children(step.branch, max(step.index - 1, 0))
+    } else {
+      return
+    }
+
     id = step.branch
   }
 
@@ -132,7 +189,21 @@ fn Tree.rebalance(edit self, path: [Step], end: PageId) {
     root = @add_node(:branch(Branch { first: id, links: [] }))
     @pages.set_root(root)
     @split_child(root, 0)
+  } else if @node(id) is :branch(branch) and branch.links.is_empty() {
+    @pages.set_root(branch.first)
+    _ = @remove_node(id)
   }
+}
+
+// Joins a child and the next. If that's too much for a page, they share it evenly instead.
+fn Tree.join_children(edit self, parent: PageId, index: Int) {
+  id = @branch(parent).child(index)
+  link = @branch(parent).links.remove(index)
+  right = @remove_node(link.child)
+  @load(id)
+  @node(id).join(link.signpost, right) catch flaw { fail Damage { page: id, flaw } }
+  @changed.extend([id, parent])
+  if @node(id).should_split() { @split_child(parent, index) }
 }
 
 fn Tree.split_child(edit self, parent: PageId, index: Int) {

@@ -1,3 +1,4 @@
+import io
 import random
 import system { FakeDisk }
 
@@ -78,4 +79,79 @@ test "a branch that leads back to itself is damage" {
   tree.branch(root).first = root
   expect tree.get("") fails Damage { flaw: :loops, .. }
   expect tree.each_key(_ => {}) fails Damage { flaw: :loops, .. }
+}
+
+fn erase_notes(keys: [Text]) {
+  change("s", (edit tree) => for key in keys { expect tree.erase(key) })
+}
+
+fn root_signposts() -> List<Text> {
+  tree = open("s")
+  :branch(branch) = read_node(tree.pages, tree.pages.header.root) else return []
+  branch.links.map(link => link.signpost.utf8_lossy())
+}
+
+test "erasing the key on either side of a signpost replaces it" {
+  create("s")
+  change(
+    "s",
+    (edit tree) => for key in ["a", "bank", "dating/rose", "dating/tulip", "mail", "shop"] {
+      tree.put(key, "x".repeat(700))
+    },
+  )
+
+  expect root_signposts() == ["dating/t"]
+  (key, expected) = each(("dating/tulip", "m"), ("dating/rose", "d"))
+  erase_notes([key])
+  expect root_signposts() == [expected]
+}
+
+type Order = ascending | descending | shuffled
+
+test "a deep tree is emptied one note at a time, and each leaves nothing" {
+  var notes = create_with(80, padding: each(900, 5000))
+  expect level_count() >= 4
+  var keys = notes.keys()
+  match each(Order.all) {
+    :ascending => keys.sort()
+    :descending => keys = keys.sorted().reversed()
+    :shuffled => {}
+  }
+
+  for key in keys {
+    text = notes.swap_remove(key) else panic("it's one of the keys")
+    traces = [key.last_bytes(7), text.first_bytes(9)]
+    erase_notes([key])
+    expect not traces.any(trace => has_on_disk(trace))
+    expect stored_notes() == notes
+  }
+
+  expect level_count() == 1 and not has_on_disk("-----")
+}
+
+test "erasing a key that isn't there writes nothing" {
+  _ = create_with(5, padding: 0)
+  writes = Disk.write_at.calls.size
+  change("s", (edit tree) => { expect not tree.erase("key") })
+  expect Disk.write_at.calls.size == writes
+}
+
+// Returns the store's files once a note has been stored beside this key, and erased.
+fn files_after_erasing(number: Int, secret: Str) -> Map<Text, List<u8>> {
+  io.remove_tree("s")
+  create("s")
+  key = "{key_of(number, 900)}{secret}"
+  change("s", (edit tree) => {
+    tree.put(key, secret.repeat(1 + number % 3 * 500))
+    for other in 0..30 { tree.put("{key_of(other, 900)}a", "text") }
+  })
+
+  erase_notes([key])
+  Fs.files
+}
+
+// This would notice a trace in any form, even a checksum.
+test "the files are the same, byte for byte, whatever the erased note said" {
+  number = each(0..30)
+  expect files_after_erasing(number, "secret") == files_after_erasing(number, "hidden")
 }
