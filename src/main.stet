@@ -11,10 +11,15 @@ claim never uses files except [files.read, storage.create, storage.open, storage
 
 // Keeps notes in the folder STORE, and erases them without leaving a copy in its files.
 type Command =
-  | init(store: cli.File)           // make a store, in a new or empty folder
+  | init(store: cli.File)  // make a store, in a new or empty folder
   | put(store: cli.File, key: Key)  // store standard input as a note, and erase any older text
   | get(store: cli.File, key: Key)  // print a note
-  | list(store: cli.File)           // print the keys, in order
+  | list(store: cli.File)  // print the keys, in order
+  | erase(store: cli.File, keys: List<Text>, Source)  // erase all of these notes, or none
+
+data Source {
+  stdin: Bool,  // read more from standard input, one to a line, out of the shell's history
+}
 
 Command is cli.Cli
 
@@ -52,6 +57,34 @@ fn list(folder: Path) -> List<u8> {
   lines
 }
 
+fn Source.gather(self, operands: [Text]) -> List<Text> {
+  var lines = copy operands
+  if @stdin {
+    input = io.read_stdin().into_text() else fail cli.invalid("settled", "the input isn't UTF-8")
+    for line in input.lines() {
+      if not line.is_empty() { lines.push(line) }
+    }
+  }
+
+  Set.of(lines).keys()
+}
+
+// A mistyped key stops the whole erasure, so that nobody takes a note for gone when it isn't.
+fn erase(folder: Path, keys: [Text]) {
+  claim before Console.print(_) { tree.Tree.commit returned _ }
+  claim before tree.Tree.commit(_) { not tree.Tree.erase returned false }
+
+  if keys.is_empty() { fail cli.invalid("settled", "erase needs a key") }
+  tree.change(
+    folder,
+    (edit notes) => for key in keys {
+      if not notes.erase(key) { fail NoSuchNote { key } }
+    },
+  )
+
+  Console.print("erased {keys.size.with_noun("note", "notes")}")
+}
+
 fn print(bytes: [u8]) { io.with_stdout(add => add(bytes)) }
 
 fn run(command: Command) {
@@ -60,6 +93,7 @@ fn run(command: Command) {
     :put(store, key) => put(store.path(), key)
     :get(store, key) => print(get(store.path(), key))
     :list(store) => print(list(store.path()))
+    :erase(store, keys, source) => erase(store.path(), source.gather(keys))
   }
 }
 
@@ -69,6 +103,7 @@ fn main() -> u8 {
   run(command) catch failure {
     return match failure {
       NoSuchNote(missing) => io.report(1, "settled: there's no note with the key {missing.key}")
+      cli.Error(misuse) => cli.report(misuse)
       storage.Refusal(refusal) => io.report(2, "settled: {refusal}")
       io.Error(cause) => io.report(2, "settled: {cause}")
       page.Damage(damage) => io.report(3, "settled: the store is damaged: {damage}")

@@ -57,10 +57,87 @@ test "whatever fails, a note has its old text or its new one" with scenarios {
   )
 }
 
+fn has_on_disk(text: Str) -> Bool {
+  main_host().edit_disk(disk => disk.files.any((_, bytes) => bytes.contains(text)))
+}
+
+test "an erased note is gone from the files, and the others stay" with scenarios {
+  with_store(() => {
+    expect has_on_disk("harbor") and has_on_disk("teapot")
+    expect run_command("erase s bank/harbor") == CommandResult { stdout: "erased 1 note\n" }
+    expect not has_on_disk("harbor") and not has_on_disk("teapot")
+    expect run_command("list s").stdout == "mail/fern\n"
+  })
+}
+
+test "keys may come from standard input, and may be repeated" with scenarios {
+  with_store(() => {
+    expect run_command("erase s --stdin").exit_code == 2
+    expect run_command("erase s --stdin", input: [0xff]).exit_code == 2
+    expect run_command("erase s mail/fern --stdin", input: "bank/harbor\r\n\nmail/fern")
+      == CommandResult { stdout: "erased 2 notes\n" }
+    expect run_command("list s") == CommandResult {}
+  })
+}
+
+test "one wrong key stops the whole erasure" with scenarios {
+  with_store(() => {
+    expect run_command("erase s bank/harbor mail")
+      == refusal(1, "there's no note with the key mail")
+    expect run_command("list s").stdout == "bank/harbor\nmail/fern\n"
+  })
+}
+
+test "whatever fails, all of the notes are erased or none" with scenarios {
+  with_store(() => {
+    store_note("dating/rose", "secret".repeat(1000))
+    check_all_or_nothing("erase s bank/harbor dating/rose", reads: reads + ["get s dating/rose"])
+  })
+}
+
+test "whatever fails, a note that's gone is gone from the disk too" with scenarios {
+  with_store(() => {
+    store_note("dating/rose", "secret".repeat(1000))
+
+    // The first erasure copies the second one's key into the journal.
+    erasure = simulate(() => {
+      _ = run_command("erase s bank/harbor")
+      run_command("erase s dating/rose")
+    })
+
+    main_host().power_loss()
+    main_host().start()
+    if erasure.stdout != "" or run_command("get s dating/rose").exit_code == 1 {
+      expect not has_on_disk("rose") and not has_on_disk("secret")
+    } else {
+      expect run_command("get s dating/rose").stdout == "secret".repeat(1000)
+    }
+
+    expect run_command("get s mail/fern").stdout == "Write to the cousins first."
+  })
+}
+
+test "an erasure that the disk cuts short says so, and the next command finishes it"
+    with scenarios {
+  with_store(() => {
+    main_host().edit_disk(disk => { disk.failing_changes = [5] })
+    erasure = run_command("erase s bank/harbor")
+    expect erasure.exit_code == 4 and erasure.stdout == ""
+    expect erasure.stderr.contains("isn't confirmed")
+    expect run_command("list s") == CommandResult {
+      stdout: "mail/fern\n",
+      stderr: "settled: finished a change that had been interrupted\n",
+    }
+
+    expect not has_on_disk("teapot")
+  })
+}
+
 table Concurrent | arguments: Str {
   add            | "put s shop/quill"
   replace        | "put s bank/harbor"
   list           | "list s"
+  erase          | "erase s bank/harbor"
 }
 
 test "two commands at once act as if one ran after the other" (

@@ -28,6 +28,11 @@ expect_exit 0 "$PROGRAM" get estate bank/harbor
 diff note out
 expect_exit 1 "$PROGRAM" get estate bank/other
 
+grep -q teapot estate/notes.pages
+expect_exit 0 "$PROGRAM" erase estate bank/harbor
+expect_exit 1 grep -e teapot -e harbor estate/notes.pages estate/notes.journal
+expect_exit 1 "$PROGRAM" erase estate bank/harbor
+
 # Only the owner can read the notes.
 test -z "$(find estate -perm -040 -o -perm -004)"
 
