@@ -22,14 +22,20 @@ pub data Page { kind: Kind, body: Body = [], next: PageId = no_page }
 // Ends a list of pages. Page 0 is the store's label, which nothing links to.
 pub const no_page: PageId = 0
 
-pub table Flaw | message: LogLine {
-  bytes_in_gap | "has leftover bytes in its gap"
-  bad_checksum | "doesn't match its checksum"
-  malformed    | "is malformed"
-  missing      | "is past the end of the file"
-  wrong_kind   | "isn't the kind of page that its link expects"
-  loops        | "leads into a loop"
-  out_of_order | "has keys that are out of order"
+pub table Flaw       | message: LogLine {
+  bytes_in_gap       | "has leftover bytes in its gap"
+  bad_checksum       | "doesn't match its checksum"
+  malformed          | "is malformed"
+  missing            | "is past the end of the file"
+  wrong_kind         | "isn't the kind of page that its link expects"
+  loops              | "leads into a loop"
+  out_of_order       | "has keys that are out of order"
+  wrong_level        | "is at the wrong level of the tree"
+  used_twice         | "is linked to twice"
+  stale_signpost     | "has a signpost that doesn't come from the live keys beside it"
+  bytes_in_free_page | "is free, but has leftover bytes"
+  unreachable        | "is neither in the tree nor on the free list"
+  bytes_past_end     | "is past the store's end, and there are leftover bytes from there on"
 }
 
 pub data Damage { page: PageId, flaw: Flaw }

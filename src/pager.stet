@@ -25,7 +25,7 @@ fn read_header(files: Storage) -> Header {
 }
 
 pub type Pager {
-  files: Storage,
+  pub readonly files: Storage,
   pub readonly header: Header,
   saved_page_count: PageId,
   changed: Map<PageId, Page> = Map(),
@@ -58,7 +58,12 @@ fn Pager.read_page(self, id: PageId, kind: Kind) -> Page {
 }
 
 // Visits each page of a chain. The free pages are a chain too.
-pub fn Pager.each_page<E>(self, first: PageId, kind: Kind, visit: fn(PageId, [u8]) fails E) {
+pub fn Pager.each_page<E>(
+  self,
+  first: PageId,
+  kind: Kind,
+  visit: fn(PageId, [u8]) fails E | Damage,
+) {
   var id = first
   for _ in 0..@header.page_count {
     found = @read_page(id, kind)

@@ -16,7 +16,7 @@ pub const pages_name = "notes.pages"
 pub const journal_name = "notes.journal"
 
 // Page 0 is written once, so it identifies a store even in the middle of a change.
-pub const label = Page { kind: :label, body: "settled page tree, format 1".bytes }
+const label = Page { kind: :label, body: "settled page tree, format 1".bytes }
 
 const max_zeros_per_write = 1 << 20
 
@@ -92,6 +92,17 @@ pub fn Storage.size(self) -> Size { @pages.size() }
 pub fn Storage.read(self, id: PageId) -> Page {
   bytes = @pages.read_exact(offset_of(id), page_size) else fail Damage { page: id, flaw: :missing }
   Image.checked(id, bytes).page()
+}
+
+pub fn Storage.has_intact_label(self) -> Bool {
+  @pages.read_exact(0, page_size) == label.image(0).bytes
+}
+
+// Whether the page file has only zeros from this page to its end.
+pub fn Storage.is_blank_from(self, id: PageId) -> Bool {
+  var is_blank = true
+  @pages.read_with(at: offset_of(id), chunk => if chunk.any(byte => byte != 0) { is_blank = false })
+  is_blank
 }
 
 // Writes all of these pages or none. The counts are of the store's pages, before and after.

@@ -40,11 +40,11 @@ fn Tree.commit(take self) {
   @pages.commit()
 }
 
-pub fn read_node(pages: Pager, id: PageId) -> Node {
+fn read_node(pages: Pager, id: PageId) -> Node {
   node.decode(pages.read(id, :node)) else fail Damage { page: id, flaw: :malformed }
 }
 
-pub fn read_text(pages: Pager, stored: Stored) -> List<u8> {
+fn read_text(pages: Pager, stored: Stored) -> List<u8> {
   match stored {
     :in_leaf(text) => text
     :chain(first) => pages.read(first, :text)

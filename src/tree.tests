@@ -1,6 +1,7 @@
 import io
 import random
 import system { FakeDisk }
+import ./audit
 
 with Fs, Disk, FileInfo, FileControl = FakeDisk.new()
 
@@ -9,6 +10,7 @@ fn has_on_disk(text: [u8]) -> Bool { Fs.files.any((_, bytes) => bytes.contains(t
 type Notes = Map<Text, Text>
 
 fn stored_notes() -> Notes {
+  expect audit.run("s").damage == []
   var tree = open("s"), keys = List<Text>()
   tree.each_key(key => keys.push(key.utf8_lossy()))
   expect keys.is_sorted() and Set.of(keys).size == keys.size
