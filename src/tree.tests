@@ -157,3 +157,51 @@ test "the files are the same, byte for byte, whatever the erased note said" {
   number = each(0..30)
   expect files_after_erasing(number, "secret") == files_after_erasing(number, "hidden")
 }
+
+// Keys of very different sizes that share prefixes, so that a new signpost may be much longer or
+// shorter than the one that it replaces.
+fn random_key(edit rng: random.Rng) -> Text {
+  padding = [0, 1, 2, 300, 900, 1300, 2100, 4500][rng.below(8)]
+  "{rng.below(3)}{"-".repeat(padding)}<key {padding} {rng.below(1_000_000_000)}>"
+}
+
+fn random_text(edit rng: random.Rng) -> Text {
+  "<text {rng.below(1_000_000_000)}>".repeat([1, 2, 30, 60, 70, 600][rng.below(6)])
+}
+
+// The part of a key or a text that no other has.
+fn marker_of(text: Str) -> Text { "<{text.cut_last('<').1 else panic("it has a marker")}" }
+
+test "any mix of changes matches a plain map, passes the audit and leaves nothing" (seed: u32) {
+  set_time_limit(120s)
+  create("s")
+  var rng = random.new(seed), model = Notes()
+  for erase_percent in [0, 20, 50, 80, 95] {
+    var gone = List<Text>()
+    change(
+      "s",
+      (edit tree) => for _ in 0..rng.between(1, 40) {
+        picked = rng.choice(model.entry_list())
+        if picked is some(note) and rng.below(100) < erase_percent {
+          expect tree.erase(note.key) and not tree.erase(note.key)
+          _ = model.swap_remove(note.key)
+          gone.extend([note.key, note.value])
+        } else {
+          key = if picked is some(note) and rng.below(5) == 0 {
+            copy note.key
+          } else {
+            random_key(edit rng)
+          }
+
+          text = random_text(edit rng)
+          if model.get(key) is some(replaced) { gone.push(replaced) }
+          tree.put(key, text)
+          model[key] = text
+        }
+      },
+    )
+
+    expect not gone.any(text => has_on_disk(marker_of(text)))
+    expect stored_notes() == model
+  }
+}
