@@ -5,6 +5,7 @@ import io
 import ./node { Entry, Key }
 import ./page { Damage, Flaw, Kind, PageId, no_page }
 import ./pager { Pager }
+import ./search { Search, Sighting }
 import ./storage
 import ./tree
 
@@ -15,14 +16,18 @@ pub data Report {
   free_pages: Size = 0,
   damage: List<Damage> = [],
   stray_files: List<Text> = [],
+  sightings: List<Sighting> = [],
 }
 
-pub fn Report.is_clean(self) -> Bool { @damage.is_empty() and @stray_files.is_empty() }
+pub fn Report.is_clean(self) -> Bool {
+  @damage.is_empty() and @stray_files.is_empty() and @sightings.is_empty()
+}
 
 // Goes through the tree from its first key to its last.
 type Walk {
   pages: Pager,
   report: Report,
+  search: Search,
   is_seen: List<Bool>,
   leaf_level: Int? = none,
   last_key: Key? = none,
@@ -30,25 +35,37 @@ type Walk {
   signpost: (Key, PageId)? = none,
 }
 
-pub fn run(folder: Path) -> Report {
+// It also looks for each of `phrases`, in the raw files and in the live notes.
+pub fn run(folder: Path, phrases: [Text] = []) -> Report {
+  var phrase_search = Search(phrases)
   files = storage.open(folder)
   var report = Report {
     stray_files: io.list_names(folder)
       .filter(name => name != storage.pages_name and name != storage.journal_name),
   }
 
+  for entry in io.walk(folder, _ => true) {
+    if entry.stat.kind == :file { phrase_search.scan_file(entry.name, entry.path) }
+  }
+
   if not files.has_intact_label() { report.damage.push(Damage { page: 0, flaw: :malformed }) }
   pages = Pager(files) catch Damage(damage) {
     report.damage.push(damage)
-    return report
+    return Report { ..report, sightings: phrase_search.sightings }
   }
 
   report.pages = pages.header.page_count
-  var walk = Walk { is_seen: List.filled(report.pages, false), pages, report }
+  var walk = Walk {
+    is_seen: List.filled(report.pages, false),
+    pages,
+    report,
+    search: phrase_search,
+  }
+
   walk.check_node(walk.pages.header.root, 1)
   walk.check_free_pages()
   walk.check_other_pages()
-  walk.report
+  Report { ..walk.report, sightings: walk.search.sightings }
 }
 
 fn Walk.flag(edit self, id: PageId, flaw: Flaw) { @report.damage.push(Damage { page: id, flaw }) }
@@ -119,7 +136,12 @@ fn Walk.check_entry(edit self, leaf: PageId, entry: Entry) {
     }
   }
 
-  if entry.text is :chain(first) { _ = @check_chain(first, :text) }
+  match entry.text {
+    :in_leaf(text) => @search.scan_note(entry.key, text)
+    :chain(first) => if @check_chain(first, :text) is some(text) {
+      @search.scan_note(entry.key, text)
+    }
+  }
 }
 
 // This doesn't call `signpost.between`, so that a mistake there would show here.

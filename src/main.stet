@@ -1,8 +1,11 @@
 // The command that drives the engine in tree.stet.
 import cli
 import io
+import printf
 import system
+import ./audit
 import ./page
+import ./search
 import ./storage
 import ./tree
 
@@ -16,6 +19,7 @@ type Command =
   | get(store: cli.File, key: Key)  // print a note
   | list(store: cli.File)  // print the keys, in order
   | erase(store: cli.File, keys: List<Text>, Source)  // erase all of these notes, or none
+  | audit(store: cli.File, phrases: List<Phrase>, Source)  // search the raw files for leftovers
 
 data Source {
   stdin: Bool,  // read more from standard input, one to a line, out of the shell's history
@@ -29,6 +33,8 @@ type Key = Text where is_printable_line(it), "has to be one line of printable te
 fn is_printable_line(text: Str) -> Bool {
   not text.is_empty() and not text.chars.any(c => c is '\n' | '\t' or c.is_unsafe_to_print())
 }
+
+type Phrase = Text where not it.is_empty(), "can't be empty"
 
 type NoSuchNote { key: Text }
 
@@ -85,31 +91,60 @@ fn erase(folder: Path, keys: [Text]) {
   Console.print("erased {keys.size.with_noun("note", "notes")}")
 }
 
+fn quoted(bytes: [u8]) -> Text { "\"{printf.replace_control_chars(bytes.utf8_lossy())}\"" }
+
+fn print_audit(report: audit.Report) {
+  notes = report.notes.with_noun("note", "notes")
+  signposts = report.signposts.with_noun("signpost", "signposts")
+  Console.print("{notes}, {signposts}, {report.pages} pages ({report.free_pages} free)")
+  for damage in report.damage { Console.print("{damage}") }
+  for name in report.stray_files {
+    Console.print("{quoted(name)} isn't one of the store's files")
+  }
+
+  for sighting in report.sightings {
+    place = match sighting.place {
+      :file(name, offset) => "the file {quoted(name)}, first at byte {offset}"
+      :live_note(key) => "the live note {quoted(key)}"
+    }
+
+    Console.print("{quoted(sighting.phrase)} is in {place}")
+  }
+
+  Console.print(if report.is_clean() { "clean" } else { "not clean" })
+}
+
 fn print(bytes: [u8]) { io.with_stdout(add => add(bytes)) }
 
-fn run(command: Command) {
+fn run(command: Command) -> u8 {
   match command {
     :init(store) => tree.create(store.path())
     :put(store, key) => put(store.path(), key)
     :get(store, key) => print(get(store.path(), key))
     :list(store) => print(list(store.path()))
     :erase(store, keys, source) => erase(store.path(), source.gather(keys))
+    :audit(store, phrases, source) => {
+      report = audit.run(store.path(), source.gather(phrases))
+      print_audit(report)
+      if not report.is_clean() { return 1 }
+    }
   }
+
+  0
 }
 
 fn main() -> u8 {
   system.private_file_modes()
   command = cli.read<Command>("settled") catch e { return cli.report(e) }
   run(command) catch failure {
-    return match failure {
+    match failure {
       NoSuchNote(missing) => io.report(1, "settled: there's no note with the key {missing.key}")
       cli.Error(misuse) => cli.report(misuse)
       storage.Refusal(refusal) => io.report(2, "settled: {refusal}")
+      search.TooMuchToFind(_) => io.report(2, "settled: that's too much text to search for at once")
       io.Error(cause) => io.report(2, "settled: {cause}")
       page.Damage(damage) => io.report(3, "settled: the store is damaged: {damage}")
       storage.Unconfirmed(change) => io.report(4, "settled: {change}")
     }
   }
-
-  0
 }

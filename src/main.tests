@@ -114,6 +114,7 @@ test "whatever fails, a note that's gone is gone from the disk too" with scenari
     }
 
     expect run_command("get s mail/fern").stdout == "Write to the cousins first."
+    expect run_command("audit s").exit_code == 0
   })
 }
 
@@ -133,10 +134,44 @@ test "an erasure that the disk cuts short says so, and the next command finishes
   })
 }
 
+test "the audit finds a phrase until its note is erased" with scenarios {
+  with_store(() => {
+    expect run_command("audit s teapot") == CommandResult {
+      exit_code: 1,
+      stdout: """
+        2 notes, 0 signposts, 3 pages (0 free)
+        "teapot" is in the file "notes.pages", first at byte 8232
+        "teapot" is in the live note "bank/harbor"
+        not clean
+
+        """,
+    }
+
+    _ = run_command("erase s bank/harbor")
+    expect run_command("audit s harbor --stdin", input: "teapot\n")
+      == CommandResult { stdout: "1 note, 0 signposts, 3 pages (0 free)\nclean\n" }
+    expect run_command("audit s ''").exit_code == 2
+  })
+}
+
+test "the audit finds a phrase that's split between pages, or in a stray file" with scenarios {
+  with_store(() => {
+    store_note("will", "{"x".repeat(page.max_body_size - 3)}secret")
+    main_host().write_file("s/old/copy", "a secret")
+    expect run_command("audit s secret").stdout.lines()[1..] == [
+      `"old" isn't one of the store's files`,
+      `"secret" is in the file "old/copy", first at byte 2`,
+      `"secret" is in the live note "will"`,
+      "not clean",
+    ]
+  })
+}
+
 table Concurrent | arguments: Str {
   add            | "put s shop/quill"
   replace        | "put s bank/harbor"
   list           | "list s"
+  audit          | "audit s teapot"
   erase          | "erase s bank/harbor"
 }
 

@@ -33,6 +33,13 @@ expect_exit 0 "$PROGRAM" erase estate bank/harbor
 expect_exit 1 grep -e teapot -e harbor estate/notes.pages estate/notes.journal
 expect_exit 1 "$PROGRAM" erase estate bank/harbor
 
+expect_exit 0 "$PROGRAM" audit estate teapot harbor
+
+# Plants a leftover in the gap of the only leaf.
+printf teapot | dd of=estate/notes.pages bs=1 seek=10000 conv=notrunc 2> err
+expect_exit 1 "$PROGRAM" audit estate
+expect_text out 'page 2 has leftover bytes in its gap'
+
 # Only the owner can read the notes.
 test -z "$(find estate -perm -040 -o -perm -004)"
 
