@@ -5,6 +5,7 @@ import printf
 import system
 import ./audit
 import ./page
+import ./samples
 import ./search
 import ./storage
 import ./tree
@@ -15,6 +16,8 @@ claim never uses files except [files.read, storage.create, storage.open, storage
 // Keeps notes in the folder STORE, and erases them without leaving a copy in its files.
 type Command =
   | init(store: cli.File)  // make a store, in a new or empty folder
+  // store the first COUNT made-up notes, where their keys are free
+  | seed(store: cli.File, count: u32)
   | put(store: cli.File, key: Key)  // store standard input as a note, and erase any older text
   | get(store: cli.File, key: Key)  // print a note
   | list(store: cli.File)  // print the keys, in order
@@ -37,6 +40,24 @@ fn is_printable_line(text: Str) -> Bool {
 type Phrase = Text where not it.is_empty(), "can't be empty"
 
 type NoSuchNote { key: Text }
+
+fn seed(folder: Path, count: u32) {
+  claim before Console.print(_) { tree.Tree.commit returned _ }
+
+  var stored = 0
+  tree.change(
+    folder,
+    (edit notes) => for number in 0..count {
+      sample = samples.note(number + 1)
+      if notes.get(sample.key) is none {
+        notes.put(sample.key, sample.text)
+        stored += 1
+      }
+    },
+  )
+
+  Console.print("stored {stored.with_noun("note", "notes")}")
+}
 
 fn put(folder: Path, key: Key) {
   claim before Console.print(_) { tree.Tree.commit returned _ }
@@ -119,6 +140,7 @@ fn print(bytes: [u8]) { io.with_stdout(add => add(bytes)) }
 fn run(command: Command) -> u8 {
   match command {
     :init(store) => tree.create(store.path())
+    :seed(store, count) => seed(store.path(), count)
     :put(store, key) => put(store.path(), key)
     :get(store, key) => print(get(store.path(), key))
     :list(store) => print(list(store.path()))

@@ -167,6 +167,26 @@ test "the audit finds a phrase that's split between pages, or in a stray file" w
   })
 }
 
+test "made-up notes never replace a note that's there" with scenarios {
+  with_store(() => {
+    store_note(samples.note(2).key, "mine")
+    expect run_command("seed s 100") == CommandResult { stdout: "stored 99 notes\n" }
+    expect run_command("get s {samples.note(2).key}").stdout == "mine"
+    expect run_command("get s {samples.note(100).key}").stdout == samples.note(100).text
+    expect run_command("audit s").exit_code == 0
+  })
+}
+
+test "whatever fails, an erasure that joins leaves is whole and harms no other note"
+    with scenarios {
+  set_time_limit(120s)
+  with_store(() => {
+    _ = run_command("seed s 80")
+    keys = List.filled_by(65, number => samples.note(number + 1).key)
+    check_all_or_nothing("erase s {keys.join(" ")}", reads: reads + ["audit s"])
+  })
+}
+
 table Concurrent | arguments: Str {
   add            | "put s shop/quill"
   replace        | "put s bank/harbor"
