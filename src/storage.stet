@@ -112,7 +112,16 @@ pub fn Storage.commit(self, images: [Image], old_count: PageId, new_count: PageI
   claim if succeeds { Storage.clear_journal returned _ }
 
   record = journal.encode(images)
-  @reserve(offset_of(old_count), offset_of(new_count), record.size)
+  @reserve(offset_of(old_count), offset_of(new_count), record.size) catch cause {
+    if cause.reason is :full {
+      // Only zeros were written, so their room can be given back as it is.
+      @journal.resize(0)
+      @pages.resize(offset_of(old_count))
+    }
+
+    fail cause
+  }
+
   @apply(record, images) catch cause { fail Unconfirmed { cause } }
   @clear_journal() catch cause { fail Unconfirmed { cause } }
 }

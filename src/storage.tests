@@ -76,10 +76,12 @@ test "a change that's made again after a failed write or sync lasts" {
   expect is_changed()
 }
 
-test "a full disk refuses a change, and the store can still be read" {
+test "a full disk refuses a change, and gets back the room that it had" {
   create_sample()
+  before = copy Fs.files[pages_path]
   Fs.free_bytes = each(0, 100, 4096, 9000)
   expect change_sample() fails io.Error { reason: :full, .. }
+  expect Fs.files[pages_path] == before and Fs.files[journal_path].is_empty()
   expect not is_changed()
 }
 
