@@ -56,6 +56,8 @@ pub fn create(folder: Path, pages: [Page]) {
 
 // Waits for its turn, and then finishes any change that was interrupted.
 pub fn open(folder: Path) -> Storage {
+  claim if succeeds { Storage.recover returned _ }
+
   pages = io.open_to_write(
     "{folder}/{pages_name}",
     create: false,
@@ -75,6 +77,13 @@ pub fn open(folder: Path) -> Storage {
 }
 
 fn Storage.recover(self) {
+  // A whole record is never thrown away unfinished, and no record is left lying in the journal.
+  claim before Storage.clear_journal(_) { journal.decode returned none or Storage.apply returned _ }
+  claim if succeeds {
+    Storage.clear_journal returned _
+      or any io.File.read_all(_, _) returned found { found.is_empty() }
+  }
+
   record = @journal.read_all()
   if record.is_empty() { return }
 
