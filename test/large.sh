@@ -1,0 +1,28 @@
+#!/bin/sh
+# Erases half of 200,000 notes and one of 50 MB, and looks for them with grep as well as the audit.
+set -eu
+export LC_ALL=C
+
+"$PROGRAM" init estate
+"$PROGRAM" seed estate 200000
+yes 'a line of the diary' | head -c 50000000 > diary
+"$PROGRAM" put estate diary < diary
+"$PROGRAM" get estate diary | cmp - diary
+"$PROGRAM" erase estate diary
+test "$(grep -a -c diary estate/notes.pages)" = 0
+
+"$PROGRAM" list estate > all
+test "$(wc -l < all)" -eq 200000
+awk 'NR % 2 == 0' all > settled
+awk 'NR % 2 == 1' all > kept
+"$PROGRAM" erase estate --stdin < settled
+test ! -s estate/notes.journal
+
+# The raw file has exactly one copy of each live key and reference, and none of any other.
+grep -a -o 'maud[0-9]*@mail\.example' estate/notes.pages | sort > found
+grep -o 'maud.*' kept | sort | cmp - found
+grep -a -o 'EST-[0-9]*-' estate/notes.pages | tr -cd '0-9\n' | sort > found
+tr -cd '0-9\n' < kept | sort | cmp - found
+
+"$PROGRAM" list estate | cmp - kept
+"$PROGRAM" audit estate --stdin < settled
