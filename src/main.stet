@@ -16,8 +16,7 @@ claim never uses files except [files.read, storage.create, storage.open, storage
 // Keeps notes in the folder STORE, and erases them without leaving a copy in its files.
 type Command =
   | init(store: cli.File)  // make a store, in a new or empty folder
-  // store the first COUNT made-up notes, where their keys are free
-  | seed(store: cli.File, count: u32)
+  | seed(store: cli.File, count: u32)  // store the first COUNT made-up notes
   | put(store: cli.File, key: Key)  // store standard input as a note, and erase any older text
   | get(store: cli.File, key: Key)  // print a note
   | list(store: cli.File)  // print the keys, in order
@@ -117,7 +116,8 @@ fn quoted(bytes: [u8]) -> Text { "\"{printf.replace_control_chars(bytes.utf8_los
 fn print_audit(report: audit.Report) {
   notes = report.notes.with_noun("note", "notes")
   signposts = report.signposts.with_noun("signpost", "signposts")
-  Console.print("{notes}, {signposts}, {report.pages} pages ({report.free_pages} free)")
+  pages = report.pages.with_noun("page", "pages")
+  Console.print("{notes}, {signposts}, {pages} ({report.free_pages.with_commas()} free)")
   for damage in report.damage { Console.print("{damage}") }
   for name in report.stray_files {
     Console.print("{quoted(name)} isn't one of the store's files")
