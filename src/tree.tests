@@ -108,6 +108,17 @@ test "erasing the key on either side of a signpost replaces it" {
   expect root_signposts() == [expected]
 }
 
+// With "!", erasing the key on a signpost's left always changes it. With "z", the one on its right.
+test "a signpost is replaced however far above its keys it is" {
+  ending = each("!", "z")
+  keys = List.filled_by(60, n => "{"a".repeat(900 + n)}{ending}")
+  create("s")
+  change("s", (edit tree) => for key in keys { tree.put(key, "") })
+  expect level_count() >= 4
+  erase_notes([keys[each(0..60)]])
+  expect stored_notes().size == 59
+}
+
 type Order = ascending | descending | shuffled
 
 test "a deep tree is emptied one note at a time, and each leaves nothing" {
