@@ -29,11 +29,13 @@ data Source {
 
 Command is cli.Cli
 
-// Keys are printed one to a line.
+// Keys are printed one to a line, and have to read back the same. A byte-order mark wouldn't, so
+// erasing a key that began with one could erase another note.
 type Key = Text where is_printable_line(it), "has to be one line of printable text"
 
 fn is_printable_line(text: Str) -> Bool {
-  not text.is_empty() and not text.chars.any(c => c is '\n' | '\t' or c.is_unsafe_to_print())
+  not text.is_empty()
+    and not text.chars.any(c => c is '\n' | '\t' | '\u{feff}' or c.is_unsafe_to_print())
 }
 
 type Phrase = Text where not it.is_empty(), "can't be empty"

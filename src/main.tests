@@ -37,7 +37,9 @@ test "each refusal has its message and exit code" with scenarios {
     expect run_command("get s bank") == refusal(1, "there's no note with the key bank")
     expect run_command("list other") == refusal(2, "there's no store in that folder")
     expect run_command("init s") == refusal(2, "a new store needs an empty folder")
-    for key in ["", "a\nb", "a\rb"] { expect run_command("put s '{key}'").exit_code == 2 }
+    for key in ["", "a\nb", "a\rb", "\u{feff}a"] {
+      expect run_command("put s '{key}'").exit_code == 2
+    }
 
     main_host().edit_disk(disk => { disk.files["s/notes.pages"][page.offset_of(2) + 10] ^= 1 })
     expect run_command("list s")
@@ -79,6 +81,8 @@ test "keys may come from standard input, and may be repeated" with scenarios {
     expect run_command("list s") == CommandResult {}
   })
 }
+
+test "any key reads back from a list of keys" (key: Key) { expect "{key}\n".lines() == [key[..]] }
 
 test "one wrong key stops the whole erasure" with scenarios {
   with_store(() => {
