@@ -30,3 +30,11 @@ test "a leaf splits by its bytes, and not by its count" {
 }
 
 expect not Node.leaf([entry("k".repeat(9000), 0)]).should_split()
+
+// Stores that people already have depend on these bytes.
+test "the layout stays as it is" {
+  leaf = Node.leaf([entry("a", 2), Entry { key: "b".bytes, text: :chain(258) }])
+  expect leaf.encode() == [0, 1, 'a', 0, 2, 'x', 'x', 1, 'b', 1, 0, 0, 1, 2]
+  branch = Node.branch(Branch { first: 2, links: [Link { signpost: "m".bytes, child: 3 }] })
+  expect branch.encode() == [1, 0, 0, 0, 2, 1, 'm', 0, 0, 0, 3]
+}

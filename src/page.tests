@@ -27,3 +27,11 @@ test "a byte in the gap is refused, even under a good checksum" {
 test "a page in the wrong place is refused" {
   expect Image.checked(4, sample_bytes()) fails Damage { page: 4, flaw: :bad_checksum }
 }
+
+// Stores that people already have depend on these bytes.
+test "the layout stays as it is" {
+  expect Kind.all.map(kind => kind.name) == ["label", "header", "node", "text", "free"]
+  bytes = Page { kind: :text, body: "hi".bytes, next: 258 }.image(9).bytes
+  expect bytes[..10] == [3, 2, 0, 2, 1, 0, 0, 'h', 'i', 0]
+  expect bytes.load_le32(4092) == xxh.xxh32(bytes[..4092], 9)
+}
