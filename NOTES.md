@@ -17,3 +17,17 @@
 4. Storing or erasing one note never changes or loses another, whatever fails.
 5. A note that I was told is stored reads back exactly, until I replace it or erase it.
 6. The audit never calls a store clean if its files hold a byte that it can't account for.
+
+## Other rules
+- On the command line, a key is one line of printable UTF-8. Keys are compared and sorted as bytes.
+- A note is any bytes, and may be empty. Neither keys nor notes have a size limit, but a store has
+  fewer than 2^32 pages (16 TB).
+- Erasing a key that isn't there is an error, and stops the erasure of the other keys too.
+- Every command on an existing store, even `get` and `audit`, waits for its turn and first finishes
+  any interrupted change, which it says on standard error. So each needs permission to write.
+- An erasure needs free room for its journal. On a full disk it's refused, and changes nothing.
+- The audit only reports, and repairs nothing. Any other file in the store's folder makes it
+  unclean, and so does a phrase that's found anywhere, even in a live note. Case matters.
+- Words that a live note shares with an erased one stay, and so do signposts made from them.
+- `seed` always makes the same notes, and skips any whose key is in use.
+- A new store's folder and files can be read only by their owner.
