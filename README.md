@@ -69,15 +69,15 @@ sync, and that a power cut leaves each sector with its old bytes or its new ones
 ## What's proved, and what isn't
 
 **Proved**
-- Every page that the engine builds or accepts has only zeros in its gap, and a page that the pager
-  marks as free holds no text.
+- Every page that the engine builds has only zeros in its gap, and one that the pager marks as free
+  holds no text.
 - A signpost that's made between two keys separates them, and is the shortest prefix of the later
   one that does.
 - Removing a key from a leaf that's in order removes that entry and no other. Inserting in a leaf,
   cutting a node in two and joining two nodes lose and repeat no entry or child.
-- A change writes to no page, other than to reserve new room, until its record has been written to
-  the journal and synced. The journal is cleared only after the pages have been synced, and is cut
-  only after the zeros written to it have been synced.
+- A change writes nothing but zeros to the page file until its record has been written to the
+  journal and synced. It clears the journal only after the pages have been synced, and clearing
+  syncs the zeros before it cuts the file.
 - Opening a store applies a whole record before it clears it, and clears any record that it finds.
 - "erased" and "stored" are printed only after the commit has succeeded, and an erasure isn't
   committed if the tree reported one of its keys missing.
@@ -89,7 +89,8 @@ sync, and that a power cut leaves each sector with its old bytes or its new ones
   should, and replaces every signpost that an erasure affects. Random changes are compared with a
   plain map, with an audit and a search of the raw files after each. Two stores whose erased notes
   said different things, at the same length, have to end up the same byte for byte.
-- That a change is all or nothing, and that the zeros cover the whole journal. The tests simulate
-  kills, power cuts, and full or failing disks, during recovery too, and kill the real program.
+- That a change is all or nothing, and that zeros cover the whole journal but no live page. The
+  tests simulate kills, power cuts, and full or failing disks, during recovery too, and kill the
+  real program.
 - That nodes and records read back as they were written, that the audit finds planted leftovers,
   and that commands which run at the same time take turns.

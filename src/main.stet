@@ -13,6 +13,12 @@ import ./tree
 // Every change to a store goes through its journal.
 claim never uses files except [files.read, storage.create, storage.open, storage.Storage.commit]
 
+claim never uses io.File.write_at except [
+  storage.create,
+  storage.Storage.apply,
+  storage.write_zeros,
+]
+
 // Keeps notes in the folder STORE, and erases them without leaving a copy in its files.
 type Command =
   | init(store: cli.File)  // make a store, in a new or empty folder
@@ -42,8 +48,12 @@ type Phrase = Text where not it.is_empty(), "can't be empty"
 
 type NoSuchNote { key: Text }
 
+spec fn is_committed() -> Bool {
+  tree.Tree.commit returned _ and storage.Storage.commit never failed
+}
+
 fn seed(folder: Path, count: u32) {
-  claim before Console.print(_) { tree.Tree.commit returned _ }
+  claim before Console.print(_) { is_committed() }
 
   var stored = 0
   tree.change(
@@ -61,7 +71,7 @@ fn seed(folder: Path, count: u32) {
 }
 
 fn put(folder: Path, key: Key) {
-  claim before Console.print(_) { tree.Tree.commit returned _ }
+  claim before Console.print(_) { is_committed() }
 
   // This comes before the lock, so that a slow typist doesn't hold up other commands.
   text = io.read_stdin()
@@ -99,7 +109,7 @@ fn Source.gather(self, operands: [Text]) -> List<Text> {
 
 // A mistyped key stops the whole erasure, so that nobody takes a note for gone when it isn't.
 fn erase(folder: Path, keys: [Text]) {
-  claim before Console.print(_) { tree.Tree.commit returned _ }
+  claim before Console.print(_) { is_committed() }
   claim before tree.Tree.commit(_) { not tree.Tree.erase returned false }
 
   if keys.is_empty() { fail cli.invalid("settled", "erase needs a key") }
