@@ -85,7 +85,16 @@ fn split_leaf(edit entries: List<Entry>) -> (Key, List<Entry>) {
     entries + result.1 == old entries and entries.size > 0 and result.1.size > 0
   }
 
-  claim if succeeds { result.1[0].key.starts_with(result.0) }
+  // The signpost is the one for the two keys at the cut, and guides a search for any of the keys.
+  claim if succeeds {
+    signpost.is_between(entries[entries.size - 1].key, result.0, result.1[0].key)
+  }
+
+  claim if is_in_order(old entries) {
+    succeeds
+      and (every entry in entries { entry.key[..] < result.0[..] })
+      and every entry in result.1 { result.0[..] <= entry.key[..] }
+  }
 
   at = middle(entries.map(entry => entry.size())).clamp(1, entries.size - 1)
   sign = signpost.between(entries[at - 1].key, entries[at].key) else fail page.Flaw.out_of_order
