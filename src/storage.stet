@@ -119,6 +119,18 @@ pub fn Storage.commit(self, images: [Image], old_count: PageId, new_count: PageI
   claim before Storage.apply(_, _, _) { Storage.reserve returned _ }
   claim before Storage.clear_journal(_) { Storage.apply returned _ }
   claim if succeeds { Storage.clear_journal returned _ }
+  claim if succeeds { has_written(@pages.name, images) and is_synced(@pages.name) }
+
+  // Whatever fails, no other page that the store had is written over or cut off.
+  claim before io.File.write_at(file, at, bytes) {
+    if file.name == @pages.name {
+      is_one_of(images, at, bytes) or (at >= old_count * 4096 and is_blank(bytes))
+    }
+  }
+
+  claim before io.File.resize(file, size) {
+    if file.name == @pages.name { size == old_count * 4096 and not Storage.apply called }
+  }
 
   record = journal.encode(images)
   @reserve(offset_of(old_count), offset_of(new_count), record.size) catch cause {
@@ -156,6 +168,19 @@ spec fn is_synced(name: Str) -> Bool {
   }
 }
 
+spec fn is_one_of(images: [Image], at: Int, bytes: [u8]) -> Bool {
+  any image in images { at == image.id * 4096 and bytes == image.bytes }
+}
+
+// Whether each of these images has been written to its place in a file.
+spec fn has_written(name: Str, images: [Image]) -> Bool {
+  every image in images {
+    any io.File.write_at(file, at, bytes) returned _ {
+      file.name == name and at == image.id * 4096 and bytes == image.bytes
+    }
+  }
+}
+
 fn Storage.apply(self, record: [u8], images: [Image]) {
   // No page is touched until the record is safely in the journal.
   claim before io.File.write_at(file, _, _) {
@@ -168,6 +193,16 @@ fn Storage.apply(self, record: [u8], images: [Image]) {
 
   claim if succeeds { is_synced(@pages.name) and io.File.write_at never failed }
 
+  // Each page is written whole, in its own place, and nothing else is written but the record.
+  claim if succeeds { has_written(@pages.name, images) }
+  claim before io.File.write_at(file, at, bytes) {
+    if file.name == @pages.name {
+      is_one_of(images, at, bytes)
+    } else {
+      file.name == @journal.name and at == 0 and bytes == record
+    }
+  }
+
   @journal.write_at(0, record)
   @journal.sync()
   for image in images { @pages.write_at(offset_of(image.id), image.bytes) }
@@ -177,10 +212,12 @@ fn Storage.apply(self, record: [u8], images: [Image]) {
 // Only cutting the file would hand its blocks back to the file system with the text still in them.
 fn Storage.clear_journal(self) {
   claim before io.File.resize(_, _) {
-    is_synced(@journal.name) and any write_zeros(file, start, end) returned _ {
-      file.name == @journal.name and start == 0 and io.File.size returned end
+    is_synced(@journal.name) and any io.File.size(file) returned size {
+      file.name == @journal.name and has_zeroed(@journal.name, 0, size)
     }
   }
+
+  claim before io.File.write_at(file, _, bytes) { file.name == @journal.name and is_blank(bytes) }
 
   claim if succeeds {
     any io.File.resize(file, size) returned _ { file.name == @journal.name and size == 0 }
@@ -192,11 +229,29 @@ fn Storage.clear_journal(self) {
   @journal.sync()
 }
 
+spec fn is_blank(bytes: [u8]) -> Bool {
+  every byte in bytes { byte == 0 }
+}
+
+// Whether a zero has been written at each position in this range of a file.
+spec fn has_zeroed(name: Str, start: Int, end: Int) -> Bool {
+  every position in start..end {
+    any io.File.write_at(file, at, bytes) returned _ {
+      file.name == name and at <= position < at + bytes.size and bytes[position - at] == 0
+    }
+  }
+}
+
 fn write_zeros(file: io.File, start: Size, end: Size) {
   require start <= end
-  claim before io.File.write_at(_, _, bytes) {
-    every byte in bytes { byte == 0 }
+
+  // It writes only zeros, and only in this range of this file.
+  claim before io.File.write_at(written, at, bytes) {
+    written.name == file.name and start <= at and at + bytes.size <= end and is_blank(bytes)
   }
+
+  // It leaves out no byte of the range.
+  claim if succeeds { has_zeroed(file.name, start, end) }
 
   zeros = List.filled(min(end - start, max_zeros_per_write), u8(0))
   for at in start..end by max_zeros_per_write { file.write_at(at, zeros.first_items(end - at)) }
