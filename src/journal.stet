@@ -11,10 +11,36 @@ const id_size = 4
 const entry_size = id_size + page_size
 const checksum_size = 8
 
+// Whether a record has exactly these pages, in this order, and their checksum.
+pub spec fn holds(record: [u8], images: [Image]) -> Bool {
+  end = images.size * 4100
+  record.size == end + 8
+    and little_endian(record[end..]) == xxh.xxh64(record[..end])
+    and has_entries(record, images)
+}
+
+spec fn has_entries(record: [u8], images: [Image]) -> Bool {
+  every index, image in images { has_entry(record, index * 4100, image) }
+}
+
+spec fn has_entry(record: [u8], start: Int, image: Image) -> Bool {
+  0 <= start <= record.size - 4100
+    and little_endian(record[start..start + 4]) == image.id
+    and record[start + 4..start + 4100] == image.bytes
+}
+
+pub proof fn reads_back(images: [Image]) {
+  claim decode(encode(images)) is some(found) and found == images
+}
+
 pub fn encode(images: [Image]) -> List<u8> {
+  claim holds(result, images)
+
   var record = List<u8>()
   record.reserve(images.size * entry_size + checksum_size)
-  for image in images {
+  for done, image in images {
+    invariant record.size == done * 4100 and has_entries(record, images[..done])
+
     record.put_le32(image.id)
     record.extend(image.bytes)
   }
@@ -25,8 +51,40 @@ pub fn encode(images: [Image]) -> List<u8> {
 
 // Returns none unless the record is whole, as when it was only partly written or partly cleared.
 pub fn decode(record: [u8]) -> List<Image>? {
+  claim if succeeds and result is some(found) { holds(record, found) }
+  claim every written: List<Image> {
+    if holds(record, written) { succeeds and result == written }
+  }
+
   if record.size % entry_size != checksum_size { return none }
   entries = record[..record.size - checksum_size]
   if record.load_le64(entries.size) != xxh.xxh64(entries) { return none }
-  entries.chunks(entry_size).map(entry => Image.checked(entry.load_le32(0), entry[id_size..]))
+
+  var images = List<Image>()
+  for index in 0..entries.size / entry_size {
+    invariant images.size == index and has_entries(record, images)
+    invariant every written: List<Image> {
+      if holds(record, written) { index <= written.size and images == written[..index] }
+    }
+
+    prove every written: List<Image> {
+      if holds(record, written) {
+        index < written.size and has_entry(record, index * 4100, written[index])
+      }
+    }
+
+    images.push(read_entry(record, index * entry_size))
+  }
+
+  images
+}
+
+fn read_entry(record: [u8], start: Size) -> Image {
+  require start + entry_size <= record.size
+  claim if succeeds { has_entry(record, start, result) }
+  claim every image: Image {
+    if has_entry(record, start, image) { succeeds and result == image }
+  }
+
+  Image.checked(record.load_le32(start), record[start + id_size..start + entry_size])
 }

@@ -50,6 +50,7 @@ pub type Image { pub readonly id: PageId, pub readonly bytes: List<u8> }
   // Nothing lingers between the body and the checksum.
   claim 7 + @bytes.load_le16(1) <= 4092
   claim every at in 7 + @bytes.load_le16(1)..4092 { @bytes[at] == 0 }
+  claim @bytes.load_le32(4092) == xxh.xxh32(@bytes[..4092], @id)
 
 pub fn offset_of(id: PageId) -> Size { Int(id) * page_size }
 
@@ -60,6 +61,7 @@ pub fn Page.image(self, id: PageId) -> Image {
   // The image holds the body and no other text.
   claim result.id == id and result.bytes.load_le16(1) == @body.size
   claim result.bytes[7..7 + @body.size] == @body
+  claim result.page() == self
 
   var bytes = List.filled(page_size, u8(0))
   bytes[0] = u8(Int(@kind))
@@ -73,6 +75,10 @@ pub fn Page.image(self, id: PageId) -> Image {
 // Checks bytes that were read from a file.
 pub fn Image.checked(id: PageId, take bytes: List<u8>) -> Image {
   require bytes.size == page_size
+  claim if succeeds { result.id == id and result.bytes == old bytes }
+  claim every image: Image {
+    if image.id == id and image.bytes == old bytes { succeeds }
+  }
 
   gap_start = body_start + Int(bytes.load_le16(1))
   if gap_start > checksum_start { fail Damage { page: id, flaw: :malformed } }

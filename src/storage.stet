@@ -76,6 +76,13 @@ pub fn open(folder: Path) -> Storage {
   storage
 }
 
+// Whether this file was read, and held a whole record of these pages.
+spec fn has_found(name: Str, images: [Image]) -> Bool {
+  any io.File.read_all(file, _) returned record {
+    file.name == name and journal.holds(record, images)
+  }
+}
+
 fn Storage.recover(self) {
   // A whole record is never thrown away unfinished, and no record is left lying in the journal.
   claim before Storage.clear_journal(_) { journal.decode returned none or Storage.apply returned _ }
@@ -83,6 +90,25 @@ fn Storage.recover(self) {
     Storage.clear_journal returned _
       or any io.File.read_all(_, _) returned found { found.is_empty() }
   }
+
+  // If the journal holds a change, all of its pages are written and synced before it's cleared.
+  claim before Storage.clear_journal(_) {
+    is_synced(@pages.name) and every images: List<Image> {
+      if has_found(@journal.name, images) { has_written(@pages.name, images) }
+    }
+  }
+
+  // No other page is touched, and none at all if the record isn't whole.
+  claim before io.File.write_at(file, at, bytes) {
+    if file.name == @pages.name {
+      any images: List<Image> {
+        has_found(@journal.name, images) and is_one_of(images, at, bytes)
+      }
+    }
+  }
+
+  claim before io.File.resize(file, _) { file.name == @journal.name }
+  claim before io.File.read_all(file, _) { file.name == @journal.name }
 
   record = @journal.read_all()
   if record.is_empty() { return }
@@ -182,6 +208,8 @@ spec fn has_written(name: Str, images: [Image]) -> Bool {
 }
 
 fn Storage.apply(self, record: [u8], images: [Image]) {
+  proved require journal.holds(record, images)
+
   // No page is touched until the record is safely in the journal.
   claim before io.File.write_at(file, _, _) {
     if file.name == @pages.name {
