@@ -73,7 +73,7 @@ fn Walk.flag(edit self, id: PageId, flaw: Flaw) { @report.damage.push(Damage { p
 // Returns a chain's bytes, or none if it's damaged.
 fn Walk.check_chain(edit self, first: PageId, kind: Kind) -> List<u8>? {
   var bytes = List<u8>()
-  @pages.each_page(first, kind, (id, body) => {
+  _ = @pages.each_page(first, kind, (id, body) => {
     if replace(edit @is_seen[id], true) { fail Damage { page: id, flaw: :used_twice } }
     if kind == :free {
       @report.free_pages += 1

@@ -57,11 +57,17 @@ pub fn offset_of(id: PageId) -> Size { Int(id) * page_size }
 // The page's number is the seed, so that a page in the wrong place is noticed too.
 fn checksum(id: PageId, bytes: [u8]) -> u32 { xxh.xxh32(bytes[..checksum_start], id) }
 
+pub spec fn Image.is_of(self, page: Page) -> Bool {
+  @bytes[0] == Int(page.kind)
+    and @bytes.load_le32(3) == page.next
+    and @bytes[7..7 + @bytes.load_le16(1)] == page.body
+}
+
 pub fn Page.image(self, id: PageId) -> Image {
   // The image holds the body and no other text.
   claim result.id == id and result.bytes.load_le16(1) == @body.size
   claim result.bytes[7..7 + @body.size] == @body
-  claim result.page() == self
+  claim result.is_of(self) and result.page() == self
 
   var bytes = List.filled(page_size, u8(0))
   bytes[0] = u8(Int(@kind))
@@ -94,6 +100,8 @@ pub fn Image.checked(id: PageId, take bytes: List<u8>) -> Image {
 }
 
 pub fn Image.page(self) -> Page {
+  claim if succeeds { @is_of(result) }
+
   kind = Kind.all.get(@bytes[0]) else fail Damage { page: @id, flaw: :malformed }
   body = @bytes[body_start..body_start + Int(@bytes.load_le16(1))]
   Page { kind, body, next: @bytes.load_le32(3) }

@@ -1,7 +1,7 @@
 // Hands out a store's pages as chains, each of which holds one run of bytes of any length. Changes
 // stay in memory until `commit`.
-import ./page { Damage, Kind, Page, PageId, max_body_size, no_page, offset_of }
-import ./storage { Refusal, Storage }
+import ./page { Damage, Image, Kind, Page, PageId, max_body_size, no_page, offset_of }
+import ./storage { Refusal, Saved, Storage, reads_agree }
 
 pub const header_id: PageId = 1
 
@@ -9,13 +9,30 @@ pub data Header { root: PageId, page_count: PageId, first_free: PageId }
 
 const header_size = 12
 
+spec fn Header.is_in(self, contents: Page) -> Bool {
+  contents.kind == :header
+    and contents.next == no_page
+    and contents.body.size == 12
+    and contents.body.le32(0) == @root
+    and contents.body.le32(4) == @page_count
+    and contents.body.le32(8) == @first_free
+}
+
 fn Header.page(self) -> Page {
+  claim @is_in(result)
+
   var body = List<u8>()
-  for field in [@root, @page_count, @first_free] { body.put_le32(field) }
+  body.put_le32(@root)
+  body.put_le32(@page_count)
+  body.put_le32(@first_free)
   Page { kind: :header, body }
 }
 
 fn read_header(files: Storage) -> Header {
+  claim if succeeds {
+    any Storage.read(_, id) returned found { id == header_id and result.is_in(found) }
+  }
+
   Page { kind, body, next } = files.read(header_id)
   if kind != :header or body.size != header_size or next != no_page {
     fail Damage { page: header_id, flaw: :malformed }
@@ -32,6 +49,32 @@ pub type Pager {
 }
   // A page that's written as free has nothing in it but its link to the next one.
   claim every _, contents in @changed { contents.kind != :free or contents.body.is_empty() }
+
+// A page as it will be once this change is committed.
+spec fn Pager.page(self, saved: Saved, id: PageId) -> Page? {
+  if @changed.has(id) { @changed.get(id) } else { saved.get(id) }
+}
+
+spec fn Pager.links(self, saved: Saved, id: PageId, kind: Kind, next: PageId) -> Bool {
+  @page(saved, id) is some(found) and found.kind == kind and found.next == next
+}
+
+// Whether each of these pages is of this kind, and links to the one after it, or at last to `end`.
+spec fn Pager.leads_to(self, saved: Saved, ids: [PageId], kind: Kind, end: PageId) -> Bool {
+  every at, id in ids {
+    @links(saved, id, kind, if at + 1 < ids.size { ids[at + 1] } else { end })
+      and (at == 0 or id != no_page)
+  }
+}
+
+// Whether these are all of the pages of the chain that begins at `first`.
+spec fn Pager.is_chain(self, saved: Saved, first: PageId, kind: Kind, ids: [PageId]) -> Bool {
+  ids.first() == first and @leads_to(saved, ids, kind, no_page)
+}
+
+spec fn Pager.has_blanked(self, id: PageId) -> Bool {
+  @changed.get(id) is some(found) and found.kind == :free and found.body.is_empty()
+}
 
 // Makes a store whose only node has these bytes.
 pub fn create(folder: Path, root: page.Body) {
@@ -57,18 +100,29 @@ fn Pager.read_page(self, id: PageId, kind: Kind) -> Page {
   found
 }
 
-// Visits each page of a chain. The free pages are a chain too.
+// Visits each page of a chain, and returns their numbers. The free pages are a chain too.
 pub fn Pager.each_page<E>(
   self,
   first: PageId,
   kind: Kind,
   visit: fn(PageId, [u8]) fails E | Damage,
-) {
-  var id = first
+) -> List<PageId> {
+  claim every saved: Saved {
+    if succeeds and reads_agree(saved) { @is_chain(saved, first, kind, result) }
+  }
+
+  var id = first, ids = List<PageId>()
   for _ in 0..@header.page_count {
+    invariant every saved: Saved {
+      if reads_agree(saved) { @leads_to(saved, ids, kind, id) }
+    }
+
+    invariant if ids.is_empty() { id == first } else { ids[0] == first and id != no_page }
+
     found = @read_page(id, kind)
     visit(id, found.body)
-    if found.next == no_page { return }
+    ids.push(id)
+    if found.next == no_page { return ids }
     id = found.next
   }
 
@@ -77,7 +131,7 @@ pub fn Pager.each_page<E>(
 
 pub fn Pager.read(self, first: PageId, kind: Kind) -> List<u8> {
   var bytes = List<u8>()
-  @each_page(first, kind, (_, body) => bytes.extend(body))
+  _ = @each_page(first, kind, (_, body) => bytes.extend(body))
   bytes
 }
 
@@ -101,9 +155,27 @@ pub fn Pager.rewrite(edit self, first: PageId, kind: Kind, bytes: [u8]) {
 
 // Blanks each page of a chain now, and doesn't wait for it to be used again.
 pub fn Pager.free(edit self, first: PageId, kind: Kind) {
-  var ids = List<PageId>()
-  @each_page(first, kind, (id, _) => ids.push(id))
-  for id in reverse ids {
+  // Every page of the chain is blanked, and no other page changes.
+  claim every saved: Saved {
+    if succeeds and reads_agree(saved) {
+      any chain: List<PageId> {
+        (old self).is_chain(saved, first, kind, chain) and every id: PageId {
+          if chain.has(id) { @has_blanked(id) } else { @changed.get(id) == (old @changed).get(id) }
+        }
+      }
+    }
+  }
+
+  ids = @each_page(first, kind, (_, _) => {})
+  for at, id in reverse ids {
+    invariant every other: PageId {
+      if ids[at..].has(other) {
+        @has_blanked(other)
+      } else {
+        @changed.get(other) == (old @changed).get(other)
+      }
+    }
+
     @changed[id] = Page { kind: :free, next: @header.first_free }
     @header.first_free = id
   }
@@ -137,14 +209,39 @@ fn Pager.fill(edit self, first: PageId, kind: Kind, bytes: [u8]) {
 }
 
 pub fn Pager.commit(take self) {
+  // Every page that changed is handed on as it now is, with the header and no other page.
+  claim if succeeds and not @changed.is_empty() { Storage.commit returned _ }
+  claim before Storage.commit(_, images, old_count, new_count) {
+    pages = SpecMap.of(@changed).with_entry(header_id, @header.page())
+    (every id, _ in pages {
+      any image in images { image.id == id }
+    })
+      and (every image in images {
+        pages.get(image.id) is some(contents) and image.is_of(contents)
+      })
+      and old_count == @saved_page_count
+      and new_count == @header.page_count
+  }
+
   if @changed.is_empty() { return }
   @changed[header_id] = @header.page()
 
   // Each page is let go as its image is made, since a large change is most of a program's memory.
-  images = @changed.keys().sorted().map(id => {
+  spec pages = @changed
+  ids = @changed.keys().sorted()
+  var images = List<Image>()
+  for done, id in ids {
+    invariant images.size == done and every at, image in images {
+      image.id == ids[at] and pages.get(image.id) is some(contents) and image.is_of(contents)
+    }
+
+    invariant every other: PageId {
+      if @changed.has(other) { @changed.get(other) == pages.get(other) }
+    }
+
     contents = @changed.swap_remove(id) else panic("the id is one of the map's keys")
-    contents.image(id)
-  })
+    images.push(contents.image(id))
+  }
 
   @files.commit(images, @saved_page_count, @header.page_count)
 }

@@ -124,7 +124,24 @@ fn Storage.recover(self) {
 
 pub fn Storage.size(self) -> Size { @pages.size() }
 
+// What the page file holds. A proof can't see the disk, so a claim about it is made for every
+// `Saved` that the reads agree with.
+pub type Saved = Map<PageId, Page>
+
+pub spec fn reads_agree(saved: Saved) -> Bool {
+  every Storage.read(_, id) returned found { saved.get(id) == found }
+}
+
 pub fn Storage.read(self, id: PageId) -> Page {
+  // It reads the place that `apply` writes.
+  claim if succeeds {
+    any io.File.read_exact(file, at, _) returned bytes {
+      file.name == @pages.name and at == id * 4096 and any image: Image {
+        image.id == id and bytes == image.bytes and image.is_of(result)
+      }
+    }
+  }
+
   bytes = @pages.read_exact(offset_of(id), page_size) else fail Damage { page: id, flaw: :missing }
   Image.checked(id, bytes).page()
 }
