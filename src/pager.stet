@@ -44,7 +44,7 @@ fn read_header(files: Storage) -> Header {
 pub type Pager {
   pub readonly files: Storage,
   pub readonly header: Header,
-  saved_page_count: PageId,
+  saved_header: Header,
   changed: Map<PageId, Page> = Map(),
 }
   // A page that's written as free has nothing in it but its link to the next one.
@@ -88,7 +88,7 @@ pub fn Pager.new(take files: Storage) -> Pager {
     fail Damage { page: header.page_count - 1, flaw: :missing }
   }
 
-  Pager { files, header, saved_page_count: header.page_count }
+  Pager { files, header, saved_header: header }
 }
 
 pub fn Pager.set_root(edit self, id: PageId) { @header.root = id }
@@ -210,7 +210,10 @@ fn Pager.fill(edit self, first: PageId, kind: Kind, bytes: [u8]) {
 
 pub fn Pager.commit(take self) {
   // Every page that changed is handed on as it now is, with the header and no other page.
-  claim if succeeds and not @changed.is_empty() { Storage.commit returned _ }
+  claim if succeeds and (not @changed.is_empty() or @header != @saved_header) {
+    Storage.commit returned _
+  }
+
   claim before Storage.commit(_, images, old_count, new_count) {
     pages = SpecMap.of(@changed).with_entry(header_id, @header.page())
     (every id, _ in pages {
@@ -219,11 +222,11 @@ pub fn Pager.commit(take self) {
       and (every image in images {
         pages.get(image.id) is some(contents) and image.is_of(contents)
       })
-      and old_count == @saved_page_count
+      and old_count == @saved_header.page_count
       and new_count == @header.page_count
   }
 
-  if @changed.is_empty() { return }
+  if @changed.is_empty() and @header == @saved_header { return }
   @changed[header_id] = @header.page()
 
   // Each page is let go as its image is made, since a large change is most of a program's memory.
@@ -243,5 +246,5 @@ pub fn Pager.commit(take self) {
     images.push(contents.image(id))
   }
 
-  @files.commit(images, @saved_page_count, @header.page_count)
+  @files.commit(images, @saved_header.page_count, @header.page_count)
 }

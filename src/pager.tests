@@ -71,3 +71,13 @@ test "a page file that's been cut short is damage" {
   Fs.files["s/notes.pages"].truncate(offset_of(3) - 1)
   expect open_sample() fails Damage { page: 2, flaw: :missing }
 }
+
+test "a new root is saved, even if no other page changes" {
+  var pager = new_sample()
+  root = pager.add(:node, "")
+  pager.commit()
+  pager = open_sample()
+  pager.set_root(root)
+  pager.commit()
+  expect open_sample().header.root == root
+}
