@@ -3,6 +3,8 @@
 import ./page { Damage, Image, Kind, Page, PageId, max_body_size, no_page, offset_of }
 import ./storage { Refusal, Saved, Storage, reads_agree }
 
+part proofs/pager
+
 pub const header_id: PageId = 1
 
 pub data Header { root: PageId, page_count: PageId, first_free: PageId }
@@ -49,6 +51,8 @@ pub type Pager {
 }
   // A page that's written as free has nothing in it but its link to the next one.
   claim every _, contents in @changed { contents.kind != :free or contents.body.is_empty() }
+  // A page that's added at the end is never the label or the header.
+  claim @header.page_count > header_id
 
 // A page as it will be once this change is committed.
 spec fn Pager.page(self, saved: Saved, id: PageId) -> Page? {
@@ -72,8 +76,33 @@ spec fn Pager.is_chain(self, saved: Saved, first: PageId, kind: Kind, ids: [Page
   ids.first() == first and @leads_to(saved, ids, kind, no_page)
 }
 
+spec fn Pager.body(self, saved: Saved, id: PageId) -> [u8] {
+  if @page(saved, id) is some(found) { found.body } else { [] }
+}
+
+spec fn Pager.bytes_in(self, saved: Saved, ids: [PageId]) -> [u8] {
+  ids.flat_map(id => @body(saved, id))
+}
+
+// Whether the chain that begins at `first` holds these bytes and no others.
+pub spec fn Pager.holds(self, saved: Saved, first: PageId, kind: Kind, bytes: [u8]) -> Bool {
+  any ids: List<PageId> {
+    @is_chain(saved, first, kind, ids) and @bytes_in(saved, ids) == bytes
+  }
+}
+
+spec fn Pager.is_in_use(self, saved: Saved, id: PageId) -> Bool {
+  id < @header.page_count and not (@page(saved, id) is some(found) and found.kind == :free)
+}
+
 spec fn Pager.has_blanked(self, id: PageId) -> Bool {
   @changed.get(id) is some(found) and found.kind == :free and found.body.is_empty()
+}
+
+spec fn Pager.has_blanked_only(self, before: Pager, ids: [PageId]) -> Bool {
+  every id: PageId {
+    if ids.has(id) { @has_blanked(id) } else { @changed.get(id) == before.changed.get(id) }
+  }
 }
 
 // Makes a store whose only node has these bytes.
@@ -84,6 +113,7 @@ pub fn create(folder: Path, root: page.Body) {
 
 pub fn Pager.new(take files: Storage) -> Pager {
   header = read_header(files)
+  if header.page_count <= header_id { fail Damage { page: header_id, flaw: :malformed } }
   if files.size() < offset_of(header.page_count) {
     fail Damage { page: header.page_count - 1, flaw: :missing }
   }
@@ -130,27 +160,131 @@ pub fn Pager.each_page<E>(
 }
 
 pub fn Pager.read(self, first: PageId, kind: Kind) -> List<u8> {
-  var bytes = List<u8>()
-  _ = @each_page(first, kind, (_, body) => bytes.extend(body))
-  bytes
+  claim every saved: Saved {
+    if succeeds and reads_agree(saved) { @holds(saved, first, kind, result) }
+  }
+
+  var id = first, bytes = List<u8>()
+  spec var ids: [PageId] = []
+  for count in 0..@header.page_count {
+    invariant ids.size == count
+    invariant every saved: Saved {
+      if reads_agree(saved) {
+        @leads_to(saved, ids, kind, id) and @bytes_in(saved, ids) == bytes
+      }
+    }
+
+    invariant if ids.is_empty() { id == first } else { ids[0] == first and id != no_page }
+
+    found = @read_page(id, kind)
+    bytes.extend(found.body)
+    spec ids = ids + [id]
+    if found.next == no_page {
+      prove every saved: Saved {
+        if reads_agree(saved) {
+          @is_chain(saved, first, kind, ids) and @bytes_in(saved, ids) == bytes
+        }
+      }
+
+      return bytes
+    }
+
+    id = found.next
+  }
+
+  fail Damage { page: first, flaw: :loops }
 }
 
 // Returns the first page of a new chain.
 pub fn Pager.add(edit self, kind: Kind, bytes: [u8]) -> PageId {
   require kind != :free
 
+  // The chain holds the bytes, and takes no page that was in use.
+  claim every saved: Saved {
+    if succeeds and reads_agree(saved) {
+      @holds(saved, result, kind, bytes)
+        and not (old self).is_in_use(saved, result)
+        and every id: PageId {
+          if (old self).is_in_use(saved, id) { @changed.get(id) == (old @changed).get(id) }
+        }
+    }
+  }
+
   first = @allocate(kind)
   @fill(first, kind, bytes)
   first
 }
 
+// Whether each page that was in a chain is still in it or blanked, and no other in use has changed.
+spec fn Pager.has_replaced(
+  self,
+  before: Pager,
+  saved: Saved,
+  was: [PageId],
+  chain: [PageId],
+) -> Bool {
+  opaque
+  every id: PageId {
+    if was.has(id) {
+      chain.has(id) or @has_blanked(id)
+    } else {
+      not before.is_in_use(saved, id) or @changed.get(id) == before.changed.get(id)
+    }
+  }
+}
+
 // Replaces what a chain holds. Its first page stays the same.
 pub fn Pager.rewrite(edit self, first: PageId, kind: Kind, bytes: [u8]) {
   require kind != :free
+  claim every saved: Saved {
+    if succeeds and reads_agree(saved) { @holds(saved, first, kind, bytes) }
+  }
+
+  claim every saved: Saved {
+    every was: List<PageId> {
+      if succeeds and reads_agree(saved) and (old self).is_chain(saved, first, kind, was) {
+        any chain: List<PageId> {
+          @is_chain(saved, first, kind, chain) and @has_replaced(old self, saved, was, chain)
+        }
+      }
+    }
+  }
+
+  @free_rest(first, kind)
+  spec freed = self
+  @fill(first, kind, bytes)
+  prove every saved: Saved {
+    every was: List<PageId> {
+      every chain: List<PageId> {
+        if was.first() == first
+            and freed.has_blanked_only(old self, was[1..])
+            and @has_filled(freed, saved, first, kind, chain, bytes) {
+          @has_replaced(old self, saved, was, chain)
+        }
+      }
+    }
+  }
+}
+
+// Frees all of a chain but its first page.
+fn Pager.free_rest(edit self, first: PageId, kind: Kind) {
+  require kind != :free
+  claim @header.page_count == old @header.page_count
+  claim every saved: Saved {
+    if succeeds and reads_agree(saved) { @is_in_use(saved, first) }
+  }
+
+  claim every saved: Saved {
+    every was: List<PageId> {
+      if succeeds and reads_agree(saved) and (old self).is_chain(saved, first, kind, was) {
+        @has_blanked_only(old self, was[1..])
+      }
+    }
+  }
 
   rest = @read_page(first, kind).next
+  proof rest_of_chain(self, first, kind, rest)
   if rest != no_page { @free(rest, kind) }
-  @fill(first, kind, bytes)
 }
 
 // Blanks each page of a chain now, and doesn't wait for it to be used again.
@@ -159,22 +293,14 @@ pub fn Pager.free(edit self, first: PageId, kind: Kind) {
   claim every saved: Saved {
     if succeeds and reads_agree(saved) {
       any chain: List<PageId> {
-        (old self).is_chain(saved, first, kind, chain) and every id: PageId {
-          if chain.has(id) { @has_blanked(id) } else { @changed.get(id) == (old @changed).get(id) }
-        }
+        (old self).is_chain(saved, first, kind, chain) and @has_blanked_only(old self, chain)
       }
     }
   }
 
   ids = @each_page(first, kind, (_, _) => {})
   for at, id in reverse ids {
-    invariant every other: PageId {
-      if ids[at..].has(other) {
-        @has_blanked(other)
-      } else {
-        @changed.get(other) == (old @changed).get(other)
-      }
-    }
+    invariant @has_blanked_only(old self, ids[at..])
 
     @changed[id] = Page { kind: :free, next: @header.first_free }
     @header.first_free = id
@@ -182,6 +308,10 @@ pub fn Pager.free(edit self, first: PageId, kind: Kind) {
 }
 
 fn Pager.allocate(edit self, kind: Kind) -> PageId {
+  claim every saved: Saved {
+    if succeeds and reads_agree(saved) { not (old self).is_in_use(saved, result) }
+  }
+
   var id = @header.first_free
   if id != no_page {
     @header.first_free = @read_page(id, :free).next
@@ -194,18 +324,74 @@ fn Pager.allocate(edit self, kind: Kind) -> PageId {
   id
 }
 
+// Whether only this chain's pages have changed, and it took none that was in use but its first.
+spec fn Pager.has_filled(
+  self,
+  before: Pager,
+  saved: Saved,
+  first: PageId,
+  kind: Kind,
+  chain: [PageId],
+  bytes: [u8],
+) -> Bool {
+  @is_chain(saved, first, kind, chain) and @bytes_in(saved, chain) == bytes and every id: PageId {
+    if chain.has(id) {
+      id == first or not before.is_in_use(saved, id)
+    } else {
+      @changed.get(id) == before.changed.get(id)
+    }
+  }
+}
+
 fn Pager.fill(edit self, first: PageId, kind: Kind, bytes: [u8]) {
   require kind != :free
+  claim every saved: Saved {
+    if succeeds and reads_agree(saved) and (old self).is_in_use(saved, first) {
+      any chain: List<PageId> { @has_filled(old self, saved, first, kind, chain, bytes) }
+    }
+  }
 
   var id = first, rest = bytes
+  spec var ids: [PageId] = []
   while rest.size > max_body_size {
+    invariant ids.size + rest.size <= bytes.size and (ids.is_empty() or rest.size > 0)
+    invariant if ids.is_empty() { id == first } else { ids[0] == first and id != no_page }
+    invariant @header.page_count >= old @header.page_count
+    invariant every other: PageId {
+      other == id or ids.has(other) or @changed.get(other) == (old @changed).get(other)
+    }
+
+    invariant every saved: Saved {
+      if reads_agree(saved) and (old self).is_in_use(saved, first) {
+        @leads_to(saved, ids, kind, id) and not ids.has(id) and every other in ids + [id] {
+          @is_in_use(saved, other) and (other == first or not (old self).is_in_use(saved, other))
+        }
+      }
+    }
+
+    invariant every saved: Saved {
+      if reads_agree(saved) and (old self).is_in_use(saved, first) {
+        @bytes_in(saved, ids) + rest == bytes
+      }
+    }
+
+    spec earlier = self
     next = @allocate(kind)
     @changed[id] = Page { kind, body: rest[..max_body_size], next }
+    proof keeps_bytes(earlier, self, ids)
+    spec ids = ids + [id]
     id = next
     rest = rest[max_body_size..]
   }
 
+  spec unfinished = self
   @changed[id] = Page { kind, body: rest }
+  proof keeps_bytes(unfinished, self, ids)
+  prove every saved: Saved {
+    if reads_agree(saved) and (old self).is_in_use(saved, first) {
+      @has_filled(old self, saved, first, kind, ids + [id], bytes)
+    }
+  }
 }
 
 pub fn Pager.commit(take self) {

@@ -81,3 +81,10 @@ test "a new root is saved, even if no other page changes" {
   pager.commit()
   expect open_sample().header.root == root
 }
+
+test "a header that leaves no room for itself is damage" {
+  create("s", [])
+  header = Header { root: 2, page_count: each(0, 1), first_free: no_page }
+  Fs.files["s/notes.pages"][offset_of(1)..offset_of(2)].copy_from(header.page().image(1).bytes)
+  expect open_sample() fails Damage { page: 1, flaw: :malformed }
+}
