@@ -8,6 +8,7 @@
 // Page numbers are big-endian here. A low byte straight after a signpost could read as one more
 // letter, and a search of the file would then seem to find an erased key.
 import cursor
+import leb128
 import ./page { PageId, max_body_size }
 import ./signpost
 
@@ -24,6 +25,9 @@ pub type Node = leaf(List<Entry>) | branch(Branch)
 pub fn Branch.child(self, index: Int) -> PageId {
   if index == 0 { @first } else { @links[index - 1].child }
 }
+
+// Such a branch is only seen in the middle of a change.
+pub spec fn Node.has_one_child(self) -> Bool { self is :branch(branch) and branch.links.is_empty() }
 
 // Returns the index of the child that a key belongs under.
 pub fn Branch.route(self, key: [u8]) -> Int {
@@ -200,18 +204,53 @@ fn Node.size(self) -> Int {
   }
 }
 
+spec fn sized(bytes: [u8]) -> [u8] { leb128.encoding(bytes.size) + bytes }
+
+spec fn entry_bytes(entry: Entry) -> List<u8> {
+  match entry.text {
+    :in_leaf(text) => sized(entry.key) + [0] + sized(text)
+    :chain(first) => sized(entry.key) + [1] + big_endian_bytes(first, 4)
+  }
+}
+
+spec fn link_bytes(link: Link) -> List<u8> {
+  sized(link.signpost) + big_endian_bytes(link.child, 4)
+}
+
+spec fn leaf_bytes(entries: [Entry]) -> [u8] { [0] + entries.flat_map(entry_bytes) }
+
+spec fn branch_bytes(first: PageId, links: [Link]) -> [u8] {
+  [1] + big_endian_bytes(first, 4) + links.flat_map(link_bytes)
+}
+
+// The layout at the top of this file. It has no room for anything but what the node now holds.
+pub spec fn Node.bytes(self) -> [u8] {
+  match self {
+    :leaf(entries) => leaf_bytes(entries)
+    :branch(branch) => branch_bytes(branch.first, branch.links)
+  }
+}
+
 pub fn Node.encode(self) -> List<u8> {
+  claim result == @bytes()
+
   var out = List<u8>()
   out.reserve(@size())
   match self {
     :leaf(entries) => {
       out.push(0)
-      for entry in entries { put_entry(edit out, entry) }
+      for done, entry in entries {
+        invariant out == leaf_bytes(entries[..done])
+
+        put_entry(edit out, entry)
+      }
     }
     :branch(branch) => {
       out.push(1)
       out.put_be32(branch.first)
-      for link in branch.links {
+      for done, link in branch.links {
+        invariant out == branch_bytes(branch.first, branch.links[..done])
+
         cursor.put_length_prefixed(edit out, link.signpost)
         out.put_be32(link.child)
       }
@@ -222,6 +261,8 @@ pub fn Node.encode(self) -> List<u8> {
 }
 
 fn put_entry(edit out: List<u8>, entry: Entry) {
+  claim out == old out + entry_bytes(entry)
+
   cursor.put_length_prefixed(edit out, entry.key)
   match entry.text {
     :in_leaf(text) => {
@@ -237,34 +278,96 @@ fn put_entry(edit out: List<u8>, entry: Entry) {
 
 // Returns none unless every byte is part of the node.
 pub fn decode(bytes: [u8]) -> Node? {
+  // A node reads back as it was written.
+  claim every node: Node {
+    if bytes == node.bytes() and not node.has_one_child() { result == node }
+  }
+
   var input = cursor.new(bytes)
   read_node(edit input) catch cursor.Error(_) { none }
 }
 
 fn read_node(edit input: cursor.Cursor) -> Node? {
   match input.u8() {
-    0 => {
-      var entries = List<Entry>()
-      while not input.is_at_end() { entries.push(try read_entry(edit input)) }
-      :leaf(entries)
-    }
-    1 => {
-      var branch = Branch { first: input.be32(), links: [] }
-      while branch.links.is_empty() or not input.is_at_end() {
-        branch.links.push(Link { signpost: input.length_prefixed(), child: input.be32() })
-      }
-
-      :branch(branch)
-    }
+    0 => :leaf(try read_entries(edit input))
+    1 => :branch(Branch { first: input.be32(), links: read_links(edit input) })
     else => none
   }
 }
 
+fn read_entries(edit input: cursor.Cursor) -> List<Entry>? {
+  claim every written: List<Entry> {
+    if old input.rest == written.flat_map(entry_bytes) { succeeds and result == written }
+  }
+
+  var entries = List<Entry>()
+  while not input.is_at_end() {
+    invariant every written: List<Entry> {
+      if old input.rest == written.flat_map(entry_bytes) {
+        entries.is_prefix_of(written)
+          and input.rest == written[entries.size..].flat_map(entry_bytes)
+      }
+    }
+
+    entries.push(try read_entry(edit input))
+  }
+
+  entries
+}
+
 fn read_entry(edit input: cursor.Cursor) -> Entry? {
-  key = input.length_prefixed()
+  claim every entry: Entry {
+    if (old input.rest).starts_with(entry_bytes(entry)) {
+      succeeds and result == entry and old input.rest == entry_bytes(entry) + input.rest
+    }
+  }
+
+  key = read_sized(edit input)
   match input.u8() {
-    0 => Entry { key, text: :in_leaf(input.length_prefixed()) }
+    0 => Entry { key, text: :in_leaf(read_sized(edit input)) }
     1 => Entry { key, text: :chain(input.be32()) }
     else => none
   }
+}
+
+// A branch has at least one link.
+fn read_links(edit input: cursor.Cursor) -> List<Link> {
+  claim every written: List<Link> {
+    if written.size > 0 and old input.rest == written.flat_map(link_bytes) {
+      succeeds and result == written
+    }
+  }
+
+  var links = List<Link>()
+  while links.is_empty() or not input.is_at_end() {
+    invariant every written: List<Link> {
+      if written.size > 0 and old input.rest == written.flat_map(link_bytes) {
+        links.is_prefix_of(written) and input.rest == written[links.size..].flat_map(link_bytes)
+      }
+    }
+
+    links.push(read_link(edit input))
+  }
+
+  links
+}
+
+fn read_link(edit input: cursor.Cursor) -> Link {
+  claim every link: Link {
+    if (old input.rest).starts_with(link_bytes(link)) {
+      succeeds and result == link and old input.rest == link_bytes(link) + input.rest
+    }
+  }
+
+  Link { signpost: read_sized(edit input), child: input.be32() }
+}
+
+fn read_sized(edit input: cursor.Cursor) -> List<u8> {
+  claim every bytes: List<u8> {
+    if (old input.rest).starts_with(sized(bytes)) {
+      succeeds and result == bytes and old input.rest == sized(bytes) + input.rest
+    }
+  }
+
+  input.length_prefixed()
 }
