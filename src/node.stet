@@ -22,6 +22,27 @@ pub data Branch { first: PageId, links: List<Link> }
 
 pub type Node = leaf(List<Entry>) | branch(Branch)
 
+// A branch on the way down to a leaf, and which of its children was taken.
+pub data Step { branch: PageId, index: Int }
+
+pub spec fn Node.entries(self) -> [Entry] {
+  if self is :leaf(entries) { entries } else { [] }
+}
+
+pub spec fn Node.links(self) -> [Link] {
+  if self is :branch(branch) { branch.links } else { [] }
+}
+
+pub spec fn Node.first(self) -> PageId {
+  if self is :branch(branch) { branch.first } else { page.no_page }
+}
+
+pub spec fn Node.child(self, index: Int) -> PageId {
+  if 0 < index <= @links().size { @links()[index - 1].child } else { @first() }
+}
+
+pub spec fn Node.is_empty(self) -> Bool { @entries().is_empty() and @links().is_empty() }
+
 pub fn Branch.child(self, index: Int) -> PageId {
   if index == 0 { @first } else { @links[index - 1].child }
 }

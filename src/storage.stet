@@ -24,6 +24,7 @@ pub table Refusal  | message: LogLine {
   not_a_store      | "there's no store in that folder"
   folder_not_empty | "a new store needs an empty folder"
   out_of_pages     | "the store has run out of page numbers"
+  unfinished       | "an earlier part of this change failed"
 }
 
 pub Refusal is Shown {

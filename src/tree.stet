@@ -2,11 +2,12 @@
 //
 // Each signpost is always `signpost.between` the two live keys beside it. That's stricter than a
 // search needs, and it's why no branch remembers an erased key.
-import ./node { Branch, Entry, Link, Node, Stored }
+import ./node { Branch, Entry, Link, Node, Step, Stored }
 import ./page { Damage, PageId }
 import ./pager { Pager }
+import ./shape { Shape }
 import ./signpost
-import ./storage
+import ./storage { Refusal }
 
 // A longer text gets pages of its own, so that it isn't rewritten whenever a neighbor changes.
 const max_text_in_leaf = 1000
@@ -15,10 +16,13 @@ const max_text_in_leaf = 1000
 pub const max_levels = 32
 
 // It holds the store's lock until it's dropped.
-pub type Tree { pages: Pager, loaded: Map<PageId, Node> = Map(), changed: Set<PageId> = Set() }
-
-// A branch on the way down to a leaf, and which of its children was taken.
-data Step { branch: PageId, index: Int }
+pub type Tree {
+  pages: Pager,
+  loaded: Map<PageId, Node> = Map(),
+  changed: Set<PageId> = Set(),
+  // A put or an erasure has begun and not ended. It stays set if that fails.
+  is_unfinished: Bool = false,
+}
 
 pub fn create(folder: Path) { pager.create(folder, Node.leaf([]).encode()) }
 
@@ -32,7 +36,15 @@ pub fn change<E>(folder: Path, work: fn(edit Tree) fails E) {
   tree.commit()
 }
 
+// A caller may catch a failure and carry on, but a tree that's half changed could lose other notes.
+fn Tree.check_finished(self) {
+  if @is_unfinished { fail Refusal.unfinished }
+}
+
 fn Tree.commit(take self) {
+  claim before Pager.commit(_) { not @is_unfinished }
+
+  @check_finished()
   for id, contents in take @loaded {
     if @changed.has(id) { @pages.rewrite(id, :node, contents.encode()) }
   }
@@ -88,6 +100,7 @@ fn Tree.descend_to(edit self, key: [u8]) -> (List<Step>, PageId) {
 }
 
 pub fn Tree.get(edit self, key: [u8]) -> List<u8>? {
+  @check_finished()
   (_, id) = @descend_to(key)
   entries = @leaf(id)
   read_text(@pages, entries[try node.find(entries, key)].text)
@@ -95,6 +108,8 @@ pub fn Tree.get(edit self, key: [u8]) -> List<u8>? {
 
 // Stores a note. If the key had one, its old text is erased.
 pub fn Tree.put(edit self, key: [u8], text: [u8]) {
+  @check_finished()
+  @is_unfinished = true
   (path, id) = @descend_to(key)
   _ = @remove_entry(id, key)
   stored: Stored = if text.size <= max_text_in_leaf {
@@ -106,17 +121,24 @@ pub fn Tree.put(edit self, key: [u8], text: [u8]) {
   node.insert(edit @leaf(id), Entry { key, text: stored })
   @changed.add(id)
   @rebalance(path, id)
+  @is_unfinished = false
 }
 
 // Returns false if there's no such note.
 pub fn Tree.erase(edit self, key: [u8]) -> Bool {
+  @check_finished()
+  @is_unfinished = true
   (path, id) = @descend_to(key)
-  if not @remove_entry(id, key) { return false }
-  @rebalance(path, id)
+  was_there = @remove_entry(id, key)
+  if was_there {
+    @rebalance(path, id)
 
-  // This comes last, since rebalancing can move the signpost to another branch, or drop it.
-  @replace_signpost_at(key)
-  true
+    // This comes last, since rebalancing can move the signpost to another branch, or drop it.
+    @replace_signpost_at(key)
+  }
+
+  @is_unfinished = false
+  was_there
 }
 
 // The keys on either side of an erased one have become neighbors. If they're in different leaves,
@@ -216,6 +238,7 @@ fn Tree.split_child(edit self, parent: PageId, index: Int) {
 
 // Visits the keys in order. It keeps only one path of the tree in memory.
 pub fn Tree.each_key<E>(self, visit: fn([u8]) fails E) {
+  @check_finished()
   var pending: List<(PageId, Int)> = [(@pages.header.root, 1)]
   while pending.pop() is some((id, level)) {
     if level > max_levels { fail Damage { page: id, flaw: :loops } }

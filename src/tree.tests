@@ -73,6 +73,22 @@ test "a change that fails writes nothing" {
   expect Fs.files == before
 }
 
+test "a change that failed partway is never committed, even if its caller carries on" {
+  notes = create_with(12, padding: 900)
+  damaged = u32(each(2..9))
+  Fs.files["s/notes.pages"][page.offset_of(damaged) + 10] ^= 1
+  writes = Disk.write_at.calls.size
+  should_erase = each(true, false)
+  expect change(
+    "s",
+    (edit tree) => for key, _ in notes {
+      (if should_erase { _ = tree.erase(key) } else { tree.put(key, "") }) catch _ {}
+    },
+  ) fails Refusal.unfinished
+
+  expect Disk.write_at.calls.size == writes
+}
+
 test "a branch that leads back to itself is damage" {
   _ = create_with(20, padding: 600)
   var tree = open("s")
