@@ -151,6 +151,8 @@ fn middle(sizes: [Int]) -> Int {
 }
 
 pub fn Node.should_split(self) -> Bool {
+  claim if result { not @is_empty() }
+
   can_split = match self {
     :leaf(entries) => entries.size >= 2
     :branch(branch) => branch.links.size >= 3
@@ -159,7 +161,34 @@ pub fn Node.should_split(self) -> Bool {
   can_split and @size() > max_body_size
 }
 
+// Whether two nodes, and the signpost between them, have just what this one has.
+pub spec fn Node.is_made_of(self, left: Node, sign: Key, right: Node) -> Bool {
+  match self {
+    :leaf(entries) =>
+      left is :leaf(_) and right is :leaf(_) and entries == left.entries() + right.entries()
+    :branch(branch) => left is :branch(_)
+      and right is :branch(_)
+      and branch.first == left.first()
+      and branch.links
+        == left.links() + [Link { signpost: sign, child: right.first() }] + right.links()
+  }
+}
+
+// Whether neither part is empty, and two leaves have the signpost that their keys call for.
+pub spec fn are_parts(left: Node, sign: Key, right: Node) -> Bool {
+  not left.is_empty()
+    and not right.is_empty()
+    and if left is :leaf(entries) {
+      right.entries().size > 0
+        and signpost.is_between(entries[entries.size - 1].key, sign, right.entries()[0].key)
+    }
+}
+
 pub fn Node.split(edit self) -> (Key, Node) {
+  claim if succeeds {
+    (old self).is_made_of(self, result.0, result.1) and are_parts(self, result.0, result.1)
+  }
+
   match edit self {
     :leaf(entries) => {
       (sign, right) = split_leaf(edit entries)
@@ -173,21 +202,15 @@ pub fn Node.split(edit self) -> (Key, Node) {
 }
 
 // This is true of an empty leaf and of a branch with one child, so neither stays below the root.
-pub fn Node.should_join(self) -> Bool { @size() < max_body_size / 4 }
+pub fn Node.should_join(self) -> Bool {
+  claim if @is_empty() { result }
+
+  @size() < max_body_size / 4
+}
 
 // Takes in the node on this one's right. `sign` is the signpost that was between them.
 pub fn Node.join(edit self, take sign: Key, take right: Node) {
-  claim if succeeds and old self is :leaf(first) {
-    old right is :leaf(second) and self is :leaf(joined) and joined == first + second
-  }
-
-  claim if succeeds and old self is :branch(first) {
-    old right is :branch(second)
-      and self is :branch(joined)
-      and joined.first == first.first
-      and joined.links
-        == first.links + [Link { signpost: old sign, child: second.first }] + second.links
-  }
+  claim if succeeds { @is_made_of(old self, old sign, old right) }
 
   match edit self {
     :leaf(entries) => {
