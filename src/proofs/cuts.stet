@@ -235,3 +235,126 @@ pub proof fn split_keeps_search_tree(joined: Shape, split: Shape, cut: Cut) {
     split_nests(joined, split, cut, lower, upper)
   }
 }
+
+// ## Joining
+
+spec fn Cut.joins(self, joined: Shape, split: Shape) -> Bool {
+  split.is_search_tree() and @relates(joined, split)
+}
+
+proof fn whole_in_order(whole: Place, left: Place, sign: Key, right: Place) {
+  require whole.is_made_of(left, sign, right),
+    left.is_in_order(),
+    right.is_in_order(),
+    sign.size > 0
+  claim whole.is_in_order()
+}
+
+proof fn shorter_in_order(longer: Place, shorter: Place, cut: Cut) {
+  require longer.has_link_for(shorter, cut), longer.is_in_order()
+  claim shorter.is_in_order()
+}
+
+proof fn siblings(joined: Shape, split: Shape, cut: Cut) {
+  require cut.joins(joined, split)
+
+  spec parent = split.at(cut.parent)
+  claim parent.height > 0 and parent.straddles(cut.sign)
+  claim split.child_fits(parent, cut.index) and split.child_fits(parent, cut.index + 1)
+  claim joined.at(cut.left).straddles(cut.sign)
+
+  place_in_order(split, cut.parent)
+  child_within(split, cut.parent, cut.index)
+  child_within(split, cut.parent, cut.index + 1)
+}
+
+proof fn join_is_in_order(joined: Shape, split: Shape, cut: Cut) {
+  require cut.joins(joined, split)
+  claim joined.is_in_order()
+  claim joined.is_rooted()
+  claim joined.holds_notes()
+
+  siblings(joined, split, cut)
+  place_in_order(split, cut.left)
+  place_in_order(split, cut.right)
+  place_in_order(split, cut.parent)
+  whole_in_order(joined.at(cut.left), split.at(cut.left), cut.sign, split.at(cut.right))
+  parts_hold(joined.at(cut.left), split.at(cut.left), cut.sign, split.at(cut.right), joined.notes)
+  shorter_in_order(split.at(cut.parent), joined.at(cut.parent), cut)
+}
+
+proof fn joined_child_fits(joined: Shape, split: Shape, cut: Cut, id: PageId, index: Int) {
+  require cut.joins(joined, split), joined.has(id), joined.at(id).has_child(index)
+  claim joined.child_fits(joined.at(id), index)
+
+  siblings(joined, split, cut)
+  if id == cut.parent {
+    was = if index <= cut.index { index } else { index + 1 }
+    parent_edges(split.at(id), joined.at(id), cut, index)
+    parent_edges(split.at(id), joined.at(id), cut, index + 1)
+    child_within(split, id, was)
+    only_parent(split, id, was, cut.parent, cut.index)
+    only_parent(split, id, was, cut.parent, cut.index + 1)
+    return
+  }
+
+  if id == cut.left {
+    count = split.at(cut.left).node.links().size + 1
+    place_in_order(split, cut.left)
+    part_edges(joined.at(id), split.at(id), cut.sign, split.at(cut.right), index)
+    part_edges(joined.at(id), split.at(id), cut.sign, split.at(cut.right), index + 1)
+    if index < count {
+      child_within(split, cut.left, index)
+    } else {
+      child_within(split, cut.right, index - count)
+    }
+
+    return
+  }
+
+  child_within(split, id, index)
+  only_parent(split, id, index, cut.parent, cut.index)
+  only_parent(split, id, index, cut.parent, cut.index + 1)
+}
+
+proof fn join_nests(joined: Shape, split: Shape, cut: Cut, lower: PageId, upper: PageId) {
+  require cut.joins(joined, split), joined.has(lower), joined.has(upper)
+  claim joined.nests(lower, upper)
+
+  siblings(joined, split, cut)
+  nesting(split, lower, upper)
+  if upper == cut.left { nesting(split, lower, cut.right) }
+  if lower == cut.left {
+    place_in_order(split, upper)
+    nesting(split, cut.right, upper)
+    nesting(split, cut.parent, upper)
+  }
+}
+
+proof fn join_derives_signposts(joined: Shape, split: Shape, cut: Cut) {
+  require split.has_derived_signposts(), cut.relates(joined, split)
+  claim joined.has_derived_signposts()
+}
+
+pub proof fn join_keeps_search_tree(joined: Shape, split: Shape, cut: Cut) {
+  require split.is_search_tree(), cut.relates(joined, split)
+  claim joined.is_search_tree()
+
+  join_is_in_order(joined, split, cut)
+  join_derives_signposts(joined, split, cut)
+  prove every id: PageId {
+    every index: Int {
+      if joined.has(id) and joined.at(id).has_child(index) {
+        joined.child_fits(joined.at(id), index)
+      }
+    }
+  } by {
+    joined_child_fits(joined, split, cut, id, index)
+  }
+
+  prove every lower: PageId {
+    every upper: PageId { joined.nests(lower, upper) }
+  } by {
+    join_nests(joined, split, cut, lower, upper)
+  }
+}
