@@ -5,20 +5,6 @@ part of shape
 // Two nodes side by side. `left` is the parent's child at `index`.
 pub spec data Cut { parent: PageId, index: Int, left: PageId, sign: Key, right: PageId }
 
-pub spec fn Place.with_node(self, node: Node) -> Place { Place { ..self, node } }
-
-pub spec fn Shape.with_place(self, id: PageId, place: Place) -> Shape {
-  Shape { ..self, places: @places.with_entry(id, place) }
-}
-
-pub spec fn Shape.with_node(self, id: PageId, node: Node) -> Shape {
-  @with_place(id, @at(id).with_node(node))
-}
-
-pub spec fn Shape.without(self, id: PageId) -> Shape {
-  Shape { ..self, places: @places.without(id) }
-}
-
 pub spec fn Place.is_made_of(self, left: Place, sign: Key, right: Place) -> Bool {
   @node.is_made_of(left.node, left.high, right.node)
     and left.height == @height
