@@ -1,0 +1,206 @@
+// An erasure leaves at most one signpost stale, and replacing that one keeps a search tree.
+part of shape
+
+// The keys that have a prefix sort together.
+proof fn prefix_between(first: [u8], middle: [u8], last: [u8], prefix: [u8]) {
+  claim if first <= middle
+      and middle <= last
+      and first.starts_with(prefix)
+      and last.starts_with(prefix) {
+    middle.starts_with(prefix)
+  } by {
+    common = middle.common_prefix(prefix).size
+    less_past(middle, first, common)
+    less_past(last, middle, common)
+  }
+}
+
+// If a signpost could have come from a key, it could have come from any that's nearer to it.
+proof fn nearer_key(far: Key, near: Key, sign: Key) {
+  claim if signpost.comes_after(far, sign) and far <= near and near < sign {
+    signpost.comes_after(near, sign)
+  }
+
+  claim if far.starts_with(sign) and sign <= near and near <= far { near.starts_with(sign) }
+  claim if far.starts_with(sign) { sign <= far }
+
+  prefix_between(sign, near, far, sign)
+  if sign.size > 0 { prefix_between(far, near, sign, sign[..sign.size - 1]) }
+}
+
+// The first leaf under a node, or the last.
+spec fn Shape.outer_leaf(self, id: PageId, is_last: Bool) -> PageId {
+  require @is_search_tree(), @has(id)
+  decreases max(@at(id).height, 0)
+  claim @has_leaf(result)
+  claim if is_last { @at(result).high == @at(id).high } else { @at(result).low == @at(id).low }
+
+  place = @at(id)
+  proof place_in_order(self, id)
+  if place.height <= 0 { return id }
+  index = if is_last { place.node.links().size } else { 0 }
+  proof child_within(self, id, index)
+  @outer_leaf(place.node.child(index), is_last)
+}
+
+pub spec fn Place.first_key(self) -> Key { @node.entries().first()?.key else [] }
+
+pub spec fn Place.last_key(self) -> Key { @node.entries().last()?.key else [] }
+
+// A leaf below the root has a first key and a last, and the other notes in its range are between.
+proof fn leaf_ends(tree: Shape, id: PageId) {
+  require tree.is_search_tree(), tree.is_filled_but(none), tree.has_leaf(id)
+
+  spec place = tree.at(id)
+
+  require place.low.size > 0 or place.high.size > 0
+
+  claim place.node.entries().size > 0
+  claim tree.notes.has(place.first_key()) and place.covers(place.first_key())
+  claim tree.notes.has(place.last_key()) and place.covers(place.last_key())
+  claim every key: Key {
+    if tree.notes.has(key) and place.covers(key) {
+      place.first_key() <= key and key <= place.last_key()
+    }
+  }
+
+  leaf_holds(tree, id)
+  root_covers_all(tree)
+  prove tree.is_filled_at(id)
+}
+
+// Each signpost has a leaf that ends at it, and one that begins there.
+proof fn leaves_beside(tree: Shape, id: PageId, index: Int) {
+  require tree.is_search_tree(), 0 <= index < tree.at(id).node.links().size
+
+  spec sign = tree.at(id).node.links()[index].signpost
+  claim tree.has(id) and tree.at(id).straddles(sign) and comes_from(sign, tree.notes, tree.erased)
+  claim tree.child_fits(tree.at(id), index) and tree.child_fits(tree.at(id), index + 1)
+
+  place_in_order(tree, id)
+  child_within(tree, id, index)
+  child_within(tree, id, index + 1)
+}
+
+// Every signpost in a sound tree is the one for two live keys that have no other between them.
+pub proof fn signposts_come_from_live_keys(tree: Shape, id: PageId, index: Int) {
+  require tree.is_sound(), 0 <= index < tree.at(id).node.links().size
+
+  spec sign = tree.at(id).node.links()[index].signpost
+  claim any left: Key {
+    any right: Key {
+      tree.are_neighbors(left, right) and signpost.is_between(left, sign, right)
+    }
+  }
+
+  leaves_beside(tree, id, index)
+  left_leaf = tree.outer_leaf(tree.at(id).node.child(index), true)
+  right_leaf = tree.outer_leaf(tree.at(id).node.child(index + 1), false)
+  leaf_ends(tree, left_leaf)
+  leaf_ends(tree, right_leaf)
+  (last, first) = (tree.at(left_leaf).last_key(), tree.at(right_leaf).first_key())
+  left_source(tree, left_leaf, sign)
+  right_source(tree, right_leaf, sign)
+  prove tree.are_neighbors(last, first) and signpost.is_between(last, sign, first)
+}
+
+pub spec fn Shape.are_neighbors(self, left: Key, right: Key) -> Bool {
+  @notes.has(left)
+    and @notes.has(right)
+    and every key: Key { not (@notes.has(key) and left < key and key < right) }
+}
+
+// A signpost fits the last key before it, unless the erased key was nearer.
+proof fn left_source(tree: Shape, id: PageId, sign: Key) {
+  require tree.is_search_tree(), tree.is_filled_but(none), tree.has_leaf(id)
+  require tree.at(id).high == sign, comes_from(sign, tree.notes, tree.erased)
+
+  spec last = tree.at(id).last_key()
+  claim signpost.comes_after(last, sign) or (tree.erased is some(key) and last < key and key < sign)
+
+  unfold comes_from(sign, tree.notes, tree.erased)
+  leaf_ends(tree, id)
+  prove every far: Key {
+    if signpost.comes_after(far, sign) and far <= last { signpost.comes_after(last, sign) }
+  } by {
+    nearer_key(far, last, sign)
+  }
+}
+
+proof fn right_source(tree: Shape, id: PageId, sign: Key) {
+  require tree.is_search_tree(), tree.is_filled_but(none), tree.has_leaf(id)
+  require tree.at(id).low == sign, comes_from(sign, tree.notes, tree.erased)
+
+  spec first = tree.at(id).first_key()
+  claim first.starts_with(sign) or (tree.erased is some(key) and sign <= key and key < first)
+
+  unfold comes_from(sign, tree.notes, tree.erased)
+  leaf_ends(tree, id)
+  prove every far: Key {
+    if far.starts_with(sign) { sign <= far and (far < first or first.starts_with(sign)) }
+  } by {
+    nearer_key(far, first, sign)
+  }
+}
+
+// ## Finding the stale signpost
+
+// Whether every signpost but this one comes from live keys.
+pub spec fn Shape.is_fresh_but(self, stale: Key) -> Bool {
+  opaque
+  every id: PageId {
+    every link in @at(id).node.links() {
+      link.signpost == stale or comes_from(link.signpost, @notes, none)
+    }
+  }
+}
+
+// The end of a leaf's range that an erased key was next to. It's empty if there's no such signpost.
+pub spec fn Place.edge_beside(self, erased: [u8]) -> Key {
+  if @node.entries().is_empty() or erased < @first_key() {
+    @low
+  } else if @last_key() < erased {
+    @high
+  } else {
+    []
+  }
+}
+
+pub proof fn only_one_is_stale(tree: Shape, leaf: PageId, erased: Key) {
+  require tree.is_search_tree(), tree.is_filled_but(none), tree.erased == erased
+  require tree.has_leaf(leaf), tree.at(leaf).covers(erased)
+
+  spec stale = tree.at(leaf).edge_beside(erased)
+  claim tree.is_fresh_but(stale)
+
+  prove every id: PageId {
+    every index, link in tree.at(id).node.links() {
+      link.signpost == stale or comes_from(link.signpost, tree.notes, none)
+    }
+  } by {
+    leaves_beside(tree, id, index)
+    left = tree.outer_leaf(tree.at(id).node.child(index), true)
+    right = tree.outer_leaf(tree.at(id).node.child(index + 1), false)
+    leaf_ends(tree, left)
+    leaf_ends(tree, right)
+    left_source(tree, left, link.signpost)
+    right_source(tree, right, link.signpost)
+    only_cover(tree, leaf, left, erased)
+    only_cover(tree, leaf, right, erased)
+    unfold comes_from(link.signpost, tree.notes, none)
+  }
+}
+
+pub proof fn nothing_is_stale(tree: Shape) {
+  require tree.is_search_tree(), tree.is_fresh_but([])
+
+  spec after = Shape { ..tree, erased: none }
+  claim after.is_search_tree()
+
+  prove after.is_in_order()
+  prove after.is_rooted()
+  prove after.is_linked()
+  prove after.is_nested()
+  prove after.holds_notes()
+  prove after.has_derived_signposts()
+}
