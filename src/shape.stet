@@ -3,7 +3,7 @@ import ./node { Entry, Key, Link, Node, Step, Stored }
 import ./page { PageId }
 import ./signpost
 
-part proofs/shape, proofs/cuts, proofs/edits, proofs/signposts
+part proofs/shape, proofs/cuts, proofs/edits, proofs/paths, proofs/signposts
 
 // A node, and the range of keys that belong under it. No signpost is empty, so an empty `high`
 // means that the range has no end. A leaf's height is 0.

@@ -204,3 +204,215 @@ pub proof fn nothing_is_stale(tree: Shape) {
   prove after.holds_notes()
   prove after.has_derived_signposts()
 }
+
+// ## Replacing it
+
+pub spec fn replaced(edge: Key, stale: Key, sign: Key) -> Key {
+  if edge == stale { sign } else { edge }
+}
+
+pub spec fn Place.with_edge_moved(self, stale: Key, sign: Key) -> Place {
+  Place { ..self, low: replaced(@low, stale, sign), high: replaced(@high, stale, sign) }
+}
+
+// Every range that began or ended at one signpost now does so at another.
+pub spec fn Shape.with_edge_moved(self, stale: Key, sign: Key) -> Shape {
+  opaque
+
+  require sign.size <= Size.max_items()
+  claim result.root == @root and identical(result.notes, @notes) and result.erased is none
+  claim every id: PageId {
+    result.has(id) == @has(id)
+      and if @has(id) { result.at(id) == @at(id).with_edge_moved(stale, sign) }
+  }
+
+  var places = SpecMap<PageId, Place>()
+  ids = @places.keys()
+  for done, id in ids {
+    invariant every other: PageId {
+      if ids[..done].has(other) {
+        places.get(other) == @at(other).with_edge_moved(stale, sign)
+      } else {
+        not places.has(other)
+      }
+    }
+
+    places = places.with_entry(id, @at(id).with_edge_moved(stale, sign))
+  }
+
+  Shape { root: @root, places, notes: @notes }
+}
+
+// A branch's signpost is replaced by one that's made from the two leaves beside it.
+pub spec data Replacement {
+  branch: PageId,
+  index: Int,
+  stale: Key,
+  sign: Key,
+  left_leaf: PageId,
+  right_leaf: PageId,
+}
+
+pub spec fn Replacement.suits(self, tree: Shape) -> Bool {
+  (left, right) = (tree.at(@left_leaf), tree.at(@right_leaf))
+  tree.is_search_tree()
+    and tree.is_filled_but(none)
+    and 0 <= @index < tree.at(@branch).node.links().size
+    and tree.at(@branch).node.links()[@index].signpost == @stale
+    and tree.has_leaf(@left_leaf)
+    and left.high == @stale
+    and tree.has_leaf(@right_leaf)
+    and right.low == @stale
+    and signpost.is_between(left.last_key(), @sign, right.first_key())
+}
+
+pub spec fn Replacement.turns(self, was: Node, now: Node) -> Bool {
+  now.first() == was.first()
+    and now.links().size == was.links().size
+    and every index, link in now.links() {
+      link.child == was.links()[index].child
+        and link.signpost == if index == @index { @sign } else { was.links()[index].signpost }
+    }
+}
+
+pub spec fn Replacement.relates(self, before: Shape, after: Shape) -> Bool {
+  @suits(before)
+    and after.root == before.root
+    and identical(after.notes, before.notes)
+    and after.erased is none
+    and @turns(before.at(@branch).node, after.at(@branch).node)
+    and every id: PageId {
+      (was, now) = (before.at(id), after.at(id))
+      after.has(id) == before.has(id)
+        and if before.has(id) {
+          now.height == was.height
+            and now.low == replaced(was.low, @stale, @sign)
+            and now.high == replaced(was.high, @stale, @sign)
+            and (id == @branch or now.node == was.node)
+        }
+    }
+}
+
+// Whether a key or an edge is on the same side of the old signpost and the new one.
+spec fn Replacement.is_clear_of(self, edge: Key) -> Bool {
+  (edge < @stale and edge < @sign) or (@stale < edge and @sign < edge)
+}
+
+proof fn passes_nothing(tree: Shape, change: Replacement, id: PageId) {
+  require change.suits(tree), tree.has(id)
+  claim change.stale.size > 0 and change.sign.size > 0
+  claim tree.at(id).low == change.stale or change.is_clear_of(tree.at(id).low)
+  claim tree.at(id).high == change.stale or change.is_clear_of(tree.at(id).high)
+
+  leaves_beside(tree, change.branch, change.index)
+  leaf_ends(tree, change.left_leaf)
+  leaf_ends(tree, change.right_leaf)
+  nearer_key(tree.at(change.right_leaf).first_key(), [], change.sign)
+  place_in_order(tree, id)
+  nesting(tree, change.left_leaf, id)
+  nesting(tree, change.right_leaf, id)
+}
+
+proof fn passes_no_key(tree: Shape, change: Replacement) {
+  require change.suits(tree)
+  claim every key: Key {
+    if tree.notes.has(key) { (key < change.stale) == (key < change.sign) }
+  }
+
+  claim comes_from(change.sign, tree.notes, none)
+
+  leaves_beside(tree, change.branch, change.index)
+  leaf_ends(tree, change.left_leaf)
+  leaf_ends(tree, change.right_leaf)
+  nearer_key(tree.at(change.right_leaf).first_key(), [], change.sign)
+}
+
+proof fn passes_no_signpost(tree: Shape, change: Replacement, id: PageId) {
+  require change.suits(tree)
+  claim every index, link in tree.at(id).node.links() {
+    (id == change.branch and index == change.index) or change.is_clear_of(link.signpost)
+  } by {
+    leaves_beside(tree, change.branch, change.index)
+    leaves_beside(tree, id, index)
+    place_in_order(tree, id)
+    passes_nothing(tree, change, link.child)
+    nesting(tree, change.branch, link.child)
+    nesting(tree, id, tree.at(change.branch).node.child(change.index + 1))
+    only_cover(tree, id, change.branch, change.stale)
+  }
+}
+
+proof fn moved_place(before: Shape, after: Shape, change: Replacement, id: PageId) {
+  require change.relates(before, after), after.has(id)
+  claim after.at(id).is_in_order()
+  claim if after.has_leaf(id) { after.at(id).holds(after.notes) }
+
+  place_in_order(before, id)
+  passes_nothing(before, change, id)
+  passes_no_key(before, change)
+  if before.has_leaf(id) { leaf_holds(before, id) } else { passes_no_signpost(before, change, id) }
+}
+
+proof fn moved_child_fits(
+  before: Shape,
+  after: Shape,
+  change: Replacement,
+  id: PageId,
+  index: Int,
+) {
+  require change.relates(before, after), after.has(id), after.at(id).has_child(index)
+  claim after.child_fits(after.at(id), index)
+
+  child_within(before, id, index)
+  passes_no_signpost(before, change, id)
+}
+
+proof fn moved_nests(
+  before: Shape,
+  after: Shape,
+  change: Replacement,
+  lower: PageId,
+  upper: PageId,
+) {
+  require change.relates(before, after), after.has(lower), after.has(upper)
+  claim after.nests(lower, upper)
+
+  nesting(before, lower, upper)
+  passes_nothing(before, change, lower)
+  passes_nothing(before, change, upper)
+}
+
+pub proof fn replacement_keeps_search_tree(before: Shape, after: Shape, change: Replacement) {
+  require change.relates(before, after), before.is_fresh_but(change.stale)
+  claim after.is_search_tree()
+
+  leaves_beside(before, change.branch, change.index)
+  passes_no_key(before, change)
+  prove after.is_rooted()
+  prove after.has_derived_signposts()
+  prove every id: PageId {
+    if after.has(id) { after.at(id).is_in_order() }
+  } by {
+    moved_place(before, after, change, id)
+  }
+
+  prove every id: PageId {
+    if after.has_leaf(id) { after.at(id).holds(after.notes) }
+  } by {
+    moved_place(before, after, change, id)
+  }
+
+  prove every id: PageId {
+    every index: Int {
+      if after.has(id) and after.at(id).has_child(index) { after.child_fits(after.at(id), index) }
+    }
+  } by {
+    moved_child_fits(before, after, change, id, index)
+  }
+
+  prove every lower: PageId {
+    every upper: PageId { after.nests(lower, upper) }
+  } by {
+    moved_nests(before, after, change, lower, upper)
+  }
+}
