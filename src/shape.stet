@@ -42,6 +42,12 @@ pub spec fn Shape.has(self, id: PageId) -> Bool { @places.has(id) }
 
 pub spec fn Shape.at(self, id: PageId) -> Place { @places.get(id) else Place {} }
 
+pub spec fn Shape.has_node(self, id: PageId, contents: Node) -> Bool {
+  @has(id) and @at(id).node == contents
+}
+
+pub spec fn Shape.height(self) -> Int { @at(@root).height }
+
 pub spec fn Shape.has_leaf(self, id: PageId) -> Bool { @has(id) and @at(id).height == 0 }
 
 // ## What makes a tree sound
@@ -178,6 +184,9 @@ pub spec fn empty(root: PageId) -> Shape {
   }
 }
 
+// Stands for a store's tree where no claim needs to name it.
+pub fn unknown() -> ProofOnly<Shape> { proof_only(empty(2)) }
+
 // ## Paths
 
 pub spec fn node_on(path: [Step], end: PageId, level: Int) -> PageId {
@@ -192,4 +201,29 @@ pub spec fn Shape.is_path(self, top: PageId, path: [Step], end: PageId) -> Bool 
       and place.node.child(step.index) == node_on(path, end, level + 1)
       and place.height == @at(end).height + path.size - level
   }
+}
+
+pub spec fn Shape.leads_to(self, path: [Step], end: PageId) -> Bool { @is_path(@root, path, end) }
+
+// ## What a change leaves alone
+
+pub spec fn Shape.has_notes_of(self, before: Shape) -> Bool {
+  identical(@notes, before.notes) and @erased == before.erased
+}
+
+pub spec fn Shape.has_other_notes_of(self, before: Shape, key: [u8]) -> Bool {
+  every other: Key { other == key or @notes.get(other) == before.notes.get(other) }
+}
+
+pub spec fn Shape.is_same_above(self, before: Shape, id: PageId) -> Bool {
+  height = before.at(id).height
+  @has_notes_of(before)
+    and @root == before.root
+    and @has(id)
+    and @at(id).height == height
+    and every other: PageId {
+      if before.has(other) and before.at(other).height > height {
+        @has(other) and @at(other) == before.at(other)
+      }
+    }
 }

@@ -5,7 +5,7 @@
 import ./node { Branch, Entry, Link, Node, Step, Stored }
 import ./page { Damage, PageId }
 import ./pager { Pager }
-import ./shape { Shape }
+import ./shape { Cut, Place, Replacement, Shape }
 import ./signpost
 import ./storage { Refusal }
 
@@ -22,16 +22,54 @@ pub type Tree {
   changed: Set<PageId> = Set(),
   // A put or an erasure has begun and not ended. It stays set if that fails.
   is_unfinished: Bool = false,
+  // The whole tree as it was opened, and as it is now.
+  pub readonly saved: ProofOnly<Shape>,
+  pub readonly shape: ProofOnly<Shape>,
+  // All that the claims here assume. `saved` is sound, each node that's been read is as it says,
+  // and the pager hasn't handed out the page of a node that's in the tree.
+  pub readonly is_intact: ProofOnly<Bool>,
 }
+  // Between one call and the next, the whole tree is sound.
+  claim if @is_intact and not @is_unfinished { @matches_shape() and @shape.is_sound() }
+  claim every method except [node, leaf, branch] {
+    if @is_intact { old @is_intact }
+  }
+
+// Whether writing the changed nodes would turn `saved` into `shape`.
+spec fn Tree.matches_shape(self) -> Bool {
+  @shape.root == @pages.header.root and every id: PageId {
+    contents = @shape.at(id).node
+    (if @loaded.has(id) { @shape.has(id) and @loaded.get(id) == contents })
+      and if @changed.has(id) {
+        @loaded.has(id)
+      } else {
+        not @shape.has(id) or @saved.has_node(id, contents)
+      }
+  }
+}
+
+// This holds between the steps of a put or an erasure.
+spec fn Tree.is_search_tree(self) -> Bool { @matches_shape() and @shape.is_search_tree() }
 
 pub fn create(folder: Path) { pager.create(folder, Node.leaf([]).encode()) }
 
 // Opens a store to read it.
-pub fn open(folder: Path) -> Tree { Tree { pages: Pager(storage.open(folder)) } }
+//
+// No code can read `saved`, and the claims are proved for every value of it. So they hold for the
+// tree that's really in the store, and a caller only passes one to make claims of its own.
+pub fn open(folder: Path, saved: ProofOnly<Shape> = shape.unknown()) -> Tree {
+  pages = Pager(storage.open(folder))
+  is_intact: ProofOnly<Bool> = proof_only(saved.is_sound() and saved.root == pages.header.root)
+  Tree { pages, saved, shape: saved, is_intact }
+}
 
 // Makes all of `work`'s changes or none. They're on the disk when this returns.
-pub fn change<E>(folder: Path, work: fn(edit Tree) fails E) {
-  var tree = open(folder)
+pub fn change<E>(
+  folder: Path,
+  work: fn(edit Tree) fails E,
+  saved: ProofOnly<Shape> = shape.unknown(),
+) {
+  var tree = open(folder, saved)
   work(edit tree)
   tree.commit()
 }
@@ -43,6 +81,9 @@ fn Tree.check_finished(self) {
 
 fn Tree.commit(take self) {
   claim before Pager.commit(_) { not @is_unfinished }
+  claim if succeeds {
+    Pager.commit returned _ and storage.Storage.commit never failed
+  }
 
   @check_finished()
   for id, contents in take @loaded {
@@ -64,7 +105,14 @@ fn read_text(pages: Pager, stored: Stored) -> List<u8> {
 }
 
 fn Tree.load(edit self, id: PageId) {
-  if not @loaded.has(id) { @loaded[id] = read_node(@pages, id) }
+  proved require if @is_intact { @matches_shape() and @shape.has(id) }
+  claim if @is_intact { @matches_shape() }
+  claim if succeeds { @loaded.has(id) }
+
+  if @loaded.has(id) { return }
+  contents = read_node(@pages, id)
+  @is_intact = proof_only(@is_intact and @saved.has_node(id, contents))
+  @loaded[id] = contents
 }
 
 fn Tree.node(self, id: PageId) -> edit Node {
@@ -83,31 +131,98 @@ fn Tree.branch(self, id: PageId) -> edit Branch {
 
 // Goes down from `top` to a leaf, and returns the steps and the leaf.
 fn Tree.descend(edit self, top: PageId, choose: fn(Branch) -> Int) -> (List<Step>, PageId) {
+  proved require if @is_intact { @is_search_tree() and @shape.has(top) }
+  claim if @is_intact { @matches_shape() }
+  claim if succeeds and @is_intact {
+    (steps, leaf) = result
+    @shape.is_path(top, steps, leaf)
+      and @shape.has_leaf(leaf)
+      and steps.size < max_levels
+      and every step in steps {
+        @shape.at(step.branch).node is :branch(passed) and step.index == choose(passed)
+      }
+  }
+
   var path = List<Step>(), id = top
-  for _ in 0..max_levels {
+  for level in 0..max_levels {
+    invariant path.size == level
+    invariant if @is_intact {
+      old @is_intact and @matches_shape() and @shape.is_path(top, path, id)
+    }
+
+    invariant if @is_intact {
+      every step in path {
+        @shape.at(step.branch).node is :branch(passed) and step.index == choose(passed)
+      }
+    }
+
     @load(id)
+    proof if @is_intact { shape.place_in_order(@shape, id) }
     :branch(branch) = @node(id) else return (path, id)
     index = choose(branch)
+    child = branch.child(index)
+    proof if @is_intact { shape.child_within(@shape, id, index) }
     path.push(Step { branch: id, index })
-    id = branch.child(index)
+    id = child
   }
 
   fail Damage { page: top, flaw: :loops }
 }
 
 fn Tree.descend_to(edit self, key: [u8]) -> (List<Step>, PageId) {
-  @descend(@pages.header.root, branch => branch.route(key))
+  proved require if @is_intact { @is_search_tree() }
+  claim if @is_intact { @matches_shape() }
+  claim if succeeds and @is_intact {
+    (steps, leaf) = result
+    @shape.leads_to(steps, leaf)
+      and @shape.has_leaf(leaf)
+      and @shape.at(leaf).covers(key)
+      and @shape.height() < max_levels
+  }
+
+  proof if @is_intact { shape.root_covers_all(@shape) }
+  (path, id) = @descend(@pages.header.root, branch => branch.route(key))
+  proof if @is_intact { shape.search_arrives(@shape, path, id, key) }
+  (path, id)
 }
 
 pub fn Tree.get(edit self, key: [u8]) -> List<u8>? {
+  // It finds each note that the tree has, and no other.
+  claim if succeeds and @is_intact {
+    match @shape.notes.get(key) {
+      none => result is none
+      some(:in_leaf(text)) => result == text
+      some(:chain(first)) => any Pager.read(_, start, kind) returned text {
+        start == first and kind == :text and result == text
+      }
+    }
+  }
+
   @check_finished()
   (_, id) = @descend_to(key)
+  proof if @is_intact { shape.leaf_holds(@shape, id) }
   entries = @leaf(id)
   read_text(@pages, entries[try node.find(entries, key)].text)
 }
 
+// Whether the pages of a note's text have been freed, if it had any.
+spec fn has_freed_text(text: Stored?) -> Bool {
+  if text is some(:chain(id)) { Pager.free(first: id) returned _ }
+}
+
 // Stores a note. If the key had one, its old text is erased.
 pub fn Tree.put(edit self, key: [u8], text: [u8]) {
+  // The key has this text, and no other note has changed.
+  claim if succeeds and @is_intact {
+    @shape.has_other_notes_of(old @shape, key) and match @shape.notes.get(key) {
+      none => false
+      some(:in_leaf(held)) => held == text
+      some(:chain(first)) => Pager.add(bytes: text) returned first
+    }
+  }
+
+  claim if succeeds and @is_intact { has_freed_text((old @shape).notes.get(key)) }
+
   @check_finished()
   @is_unfinished = true
   (path, id) = @descend_to(key)
@@ -118,14 +233,21 @@ pub fn Tree.put(edit self, key: [u8], text: [u8]) {
     :chain(@pages.add(:text, text))
   }
 
-  node.insert(edit @leaf(id), Entry { key, text: stored })
-  @changed.add(id)
+  @insert_entry(id, Entry { key, text: stored })
   @rebalance(path, id)
   @is_unfinished = false
 }
 
 // Returns false if there's no such note.
 pub fn Tree.erase(edit self, key: [u8]) -> Bool {
+  // The note is gone, the pages of its text are freed, and no other note has changed.
+  claim if succeeds and @is_intact {
+    result == (old @shape).notes.has(key)
+      and not @shape.notes.has(key)
+      and has_freed_text((old @shape).notes.get(key))
+      and @shape.has_other_notes_of(old @shape, key)
+  }
+
   @check_finished()
   @is_unfinished = true
   (path, id) = @descend_to(key)
@@ -144,10 +266,40 @@ pub fn Tree.erase(edit self, key: [u8]) -> Bool {
 // The keys on either side of an erased one have become neighbors. If they're in different leaves,
 // the signpost between them was made from the erased key. No other signpost can have been.
 fn Tree.replace_signpost_at(edit self, erased: [u8]) {
+  proved require @is_unfinished
+  proved require if @is_intact {
+    @is_search_tree()
+      and @shape.is_filled_but(none)
+      and @shape.erased == erased
+      and not @shape.notes.has(erased)
+  }
+
+  claim if succeeds and @is_intact {
+    @matches_shape() and @shape.is_sound() and identical(@shape.notes, (old @shape).notes)
+  }
+
   (path, id) = @descend_to(erased)
   place = node.place_of(@leaf(id), erased)
   is_at_end = place == @leaf(id).size
+  spec leaf = @shape.at(id)
+  spec stale = leaf.edge_beside(erased)
+  proof if @is_intact {
+    shape.only_one_is_stale(@shape, id, erased)
+    shape.leaf_holds(@shape, id)
+    shape.root_covers_all(@shape)
+    prove @shape.is_filled_at(id)
+    prove if place == 0 { stale == leaf.low }
+    prove if is_at_end { stale == leaf.high }
+    prove place == 0 or is_at_end or stale.is_empty()
+  }
+
   for level, step in reverse path {
+    invariant if @is_intact {
+      reached = @shape.at(shape.node_on(path, id, level))
+      (place != 0 or reached.low == stale) and (not is_at_end or reached.high == stale)
+    }
+
+    proof if @is_intact { shape.step_fits(@shape, @shape.root, path, id, level) }
     if place == 0 and step.index > 0 {
       return @replace_signpost(path[..level], step.branch, step.index - 1)
     }
@@ -156,46 +308,194 @@ fn Tree.replace_signpost_at(edit self, erased: [u8]) {
       return @replace_signpost(path[..level], step.branch, step.index)
     }
   }
+
+  proof if @is_intact { shape.nothing_is_stale(@shape) }
+  @shape = proof_only(Shape { ..@shape, erased: none })
 }
 
 // Works out the signpost after a child again, in the branch that `path` leads to.
 fn Tree.replace_signpost(edit self, path: [Step], id: PageId, index: Int) {
-  (_, left_leaf) = @descend(@branch(id).child(index), branch => branch.links.size)
-  (_, right_leaf) = @descend(@branch(id).child(index + 1), _ => 0)
+  proved require @is_unfinished
+  proved require if @is_intact {
+    @is_search_tree()
+      and @shape.is_filled_but(none)
+      and @shape.leads_to(path, id)
+      and @shape.height() < max_levels
+      and 0 <= index < @shape.at(id).node.links().size
+      and @shape.is_fresh_but(@shape.at(id).edge(index + 1))
+  }
+
+  claim if succeeds and @is_intact {
+    @matches_shape() and @shape.is_sound() and identical(@shape.notes, (old @shape).notes)
+  }
+
+  (left_leaf, right_leaf) = @leaves_beside(id, index)
   left = @leaf(left_leaf).last() else fail Damage { page: left_leaf, flaw: :malformed }
   right = @leaf(right_leaf).first() else fail Damage { page: right_leaf, flaw: :malformed }
   sign = signpost.between(left.key, right.key) else fail Damage { page: id, flaw: :out_of_order }
+  spec replacement = Replacement {
+    branch: id,
+    index,
+    stale: @shape.at(id).edge(index + 1),
+    sign,
+    left_leaf,
+    right_leaf,
+  }
+
   @branch(id).links[index].signpost = sign
   @changed.add(id)
+  @shape = proof_only(@shape.after_replacement(replacement, node_in(@loaded, id)))
+  prove if @is_intact {
+    replacement.suits(old @shape)
+      and replacement.turns((old @shape).at(id).node, node_in(@loaded, id))
+  }
+
   @rebalance(path, id)
 }
 
+// Returns the leaves on either side of the signpost after a child.
+fn Tree.leaves_beside(edit self, id: PageId, index: Int) -> (PageId, PageId) {
+  proved require if @is_intact {
+    @is_search_tree() and 0 <= index < @shape.at(id).node.links().size
+  }
+
+  claim if succeeds and @is_intact {
+    sign = @shape.at(id).edge(index + 1)
+    @matches_shape()
+      and @shape.has_leaf(result.0)
+      and @shape.at(result.0).high == sign
+      and @shape.has_leaf(result.1)
+      and @shape.at(result.1).low == sign
+  }
+
+  proof if @is_intact { shape.children_beside(@shape, id, index) }
+  (_left_path, left) = @descend(@branch(id).child(index), branch => branch.links.size)
+  proof if @is_intact {
+    shape.outer_path(@shape, @shape.at(id).node.child(index), _left_path, left)
+  }
+
+  (_right_path, right) = @descend(@branch(id).child(index + 1), _ => 0)
+  proof if @is_intact {
+    shape.outer_path(@shape, @shape.at(id).node.child(index + 1), _right_path, right)
+  }
+
+  (left, right)
+}
+
+spec fn node_in(loaded: Map<PageId, Node>, id: PageId) -> Node { loaded.get(id) else :leaf([]) }
+
 // Removes a key from a leaf, and frees the pages of its text. Returns false if it isn't there.
 fn Tree.remove_entry(edit self, id: PageId, key: [u8]) -> Bool {
+  proved require @is_unfinished
+  proved require if @is_intact {
+    @is_search_tree()
+      and @shape.has_leaf(id)
+      and @shape.at(id).covers(key)
+      and @shape.erased is none
+  }
+
+  claim if succeeds and @is_intact {
+    @is_search_tree()
+      and result == (old @shape).notes.has(key)
+      and has_freed_text((old @shape).notes.get(key))
+      and identical(
+        @shape,
+        if result { (old @shape).without_note(id, node_in(@loaded, id), key) } else { old @shape },
+      )
+  }
+
+  proof if @is_intact { shape.leaf_holds(@shape, id) }
   removed = node.remove(edit @leaf(id), key) else return false
   if removed.text is :chain(first) { @pages.free(first, :text) }
   @changed.add(id)
+  @shape = proof_only(@shape.without_note(id, node_in(@loaded, id), key))
+  proof if @is_intact { shape.edit_keeps_search_tree(old @shape, @shape, id, key) }
   true
 }
 
+fn Tree.insert_entry(edit self, id: PageId, take entry: Entry) {
+  spec added = old entry
+  proved require @is_unfinished
+  proved require if @is_intact {
+    @is_search_tree()
+      and @shape.has_leaf(id)
+      and @shape.at(id).covers(entry.key)
+      and not @shape.notes.has(entry.key)
+      and (@shape.erased is none or @shape.erased == entry.key)
+  }
+
+  claim if @is_intact {
+    @is_search_tree() and identical(@shape, (old @shape).with_note(id, node_in(@loaded, id), added))
+  }
+
+  proof if @is_intact { shape.leaf_holds(@shape, id) }
+  node.insert(edit @leaf(id), entry)
+  @changed.add(id)
+  @shape = proof_only(@shape.with_note(id, node_in(@loaded, id), added))
+  proof if @is_intact {
+    shape.edit_keeps_search_tree(old @shape, @shape, id, added.key)
+  }
+}
+
 fn Tree.add_node(edit self, take contents: Node) -> PageId {
+  proved require @is_unfinished
+
   id = @pages.add(:node, [])
+  @is_intact = proof_only(@is_intact and not @shape.has(id))
   @loaded[id] = contents
   @changed.add(id)
   id
 }
 
 fn Tree.remove_node(edit self, id: PageId) -> Node {
-  @load(id)
+  proved require @is_unfinished
+  claim if succeeds {
+    Pager.free(first: id) returned _ and (old @loaded).get(id) == result
+  }
+
+  claim if succeeds {
+    @pages.header.root == old @pages.header.root and every other: PageId {
+      @loaded.get(other) == (if other == id { none } else { (old @loaded).get(other) })
+        and @changed.has(other) == (other != id and (old @changed).has(other))
+    }
+  }
+
   @pages.free(id, :node)
   _ = @changed.swap_remove(id)
-  @loaded.swap_remove(id) else panic("the node has just been loaded")
+  @loaded.swap_remove(id) else panic("a node is loaded before it's removed")
 }
 
 // Brings each node on a path back to a proper size, starting with the one at its end.
 fn Tree.rebalance(edit self, path: [Step], end: PageId) {
+  proved require @is_unfinished
+  proved require if @is_intact {
+    @is_search_tree()
+      and @shape.leads_to(path, end)
+      and @shape.is_filled_but(end)
+      and @shape.height() < max_levels
+  }
+
+  claim if succeeds and @is_intact {
+    @is_search_tree() and @shape.is_filled_but(none) and @shape.has_notes_of(old @shape)
+  }
+
   var id = end
-  for step in reverse path {
+  for level, step in reverse path {
+    invariant @is_unfinished and id == shape.node_on(path, end, level)
+    invariant if @is_intact {
+      old @is_intact
+        and @is_search_tree()
+        and @shape.leads_to(path[..level], id)
+        and @shape.is_filled_but(id)
+        and @shape.has_notes_of(old @shape)
+        and @shape.height() < max_levels
+    }
+
+    spec before = @shape
+    proof if @is_intact {
+      shape.step_fits(@shape, @shape.root, path[..level + 1], id, level)
+    }
+
     if @node(id).should_split() {
       @split_child(step.branch, step.index)
     } else if @node(id).should_join() {
@@ -204,36 +504,101 @@ fn Tree.rebalance(edit self, path: [Step], end: PageId) {
       return
     }
 
+    proof if @is_intact { shape.path_stays(before, @shape, path[..level], step.branch) }
     id = step.branch
+  }
+
+  @rebalance_root(id)
+}
+
+fn Tree.rebalance_root(edit self, id: PageId) {
+  proved require @is_unfinished
+  proved require if @is_intact {
+    @is_search_tree()
+      and id == @shape.root
+      and @shape.is_filled_but(id)
+      and @shape.height() < max_levels
+  }
+
+  claim if succeeds and @is_intact {
+    @is_search_tree() and @shape.is_filled_but(none) and @shape.has_notes_of(old @shape)
   }
 
   if @node(id).should_split() {
     root = @add_node(:branch(Branch { first: id, links: [] }))
     @pages.set_root(root)
+    proof if @is_intact {
+      shape.root_covers_all(@shape)
+      shape.place_in_order(@shape, id)
+      shape.growing_keeps_search_tree(@shape, root, node_in(@loaded, root))
+    }
+
+    @shape = proof_only(
+      if @is_intact { @shape.with_root_above(root, node_in(@loaded, root)) } else { @shape }
+    )
     @split_child(root, 0)
   } else if @node(id) is :branch(branch) and branch.links.is_empty() {
     @pages.set_root(branch.first)
     _ = @remove_node(id)
+    proof if @is_intact { shape.shrinking_keeps_search_tree(@shape) }
+    @shape = proof_only(@shape.without_root())
+  }
+
+  proof if old @is_intact {
+    shape.root_covers_all(old @shape)
+    shape.place_in_order(old @shape, id)
   }
 }
 
 // Joins a child and the next. If that's too much for a page, they share it evenly instead.
 fn Tree.join_children(edit self, parent: PageId, index: Int) {
+  proved require @is_unfinished
+  proved require if @is_intact { @is_search_tree() and @shape.can_join(parent, index) }
+  claim if succeeds and @is_intact {
+    @is_search_tree() and @shape.is_filled_but(parent) and @shape.is_same_above(old @shape, parent)
+  }
+
+  proof if @is_intact { shape.children_beside(@shape, parent, index) }
   id = @branch(parent).child(index)
-  link = @branch(parent).links.remove(index)
-  right = @remove_node(link.child)
   @load(id)
+  @load(@branch(parent).child(index + 1))
+  link = @branch(parent).links.remove(index)
+  spec cut = Cut { parent, index, left: id, sign: link.signpost, right: link.child }
+  right = @remove_node(link.child)
   @node(id).join(link.signpost, right) catch flaw { fail Damage { page: id, flaw } }
   @changed.extend([id, parent])
+  @shape = proof_only(@shape.after_join(cut, node_in(@loaded, parent), node_in(@loaded, id)))
+  proof if @is_intact { shape.join_keeps_search_tree(@shape, old @shape, cut) }
+  prove if @is_intact { @matches_shape() }
   if @node(id).should_split() { @split_child(parent, index) }
 }
 
 fn Tree.split_child(edit self, parent: PageId, index: Int) {
+  proved require @is_unfinished
+  proved require if @is_intact {
+    @is_search_tree() and @shape.at(parent).has_child(index) and @shape.is_filled_but(parent)
+  }
+
+  claim if succeeds and @is_intact {
+    @is_search_tree() and @shape.is_filled_but(none) and @shape.is_same_above(old @shape, parent)
+  }
+
+  proof if @is_intact { shape.child_within(@shape, parent, index) }
   id = @branch(parent).child(index)
   (sign, right) = @node(id).split() catch flaw { fail Damage { page: id, flaw } }
   link = Link { signpost: sign, child: @add_node(right) }
+  spec cut = Cut { parent, index, left: id, sign: link.signpost, right: link.child }
   @branch(parent).links.insert(index, link)
   @changed.extend([id, parent])
+  @shape = proof_only(
+    @shape.after_split(
+      cut,
+      node_in(@loaded, parent),
+      node_in(@loaded, id),
+      node_in(@loaded, cut.right),
+    )
+  )
+  proof if @is_intact { shape.split_keeps_search_tree(old @shape, @shape, cut) }
 }
 
 // Visits the keys in order. It keeps only one path of the tree in memory.

@@ -73,6 +73,15 @@ proof fn part_edges(whole: Place, left: Place, sign: Key, right: Place, index: I
 
 // ## Splitting
 
+pub spec fn Shape.after_split(self, cut: Cut, parent: Node, left: Node, right: Node) -> Shape {
+  require cut.sign.size <= Size.max_items()
+
+  whole = @at(cut.left)
+  @with_node(cut.parent, parent)
+    .with_place(cut.left, Place { ..whole, node: left, high: cut.sign })
+    .with_place(cut.right, Place { ..whole, node: right, low: cut.sign })
+}
+
 proof fn parts_in_order(whole: Place, left: Place, sign: Key, right: Place) {
   require whole.is_in_order(),
     whole.is_made_of(left, sign, right),
@@ -202,9 +211,11 @@ proof fn split_derives_signposts(joined: Shape, split: Shape, cut: Cut) {
 pub proof fn split_keeps_search_tree(joined: Shape, split: Shape, cut: Cut) {
   require joined.is_search_tree(), cut.relates(joined, split)
   require node.are_parts(split.at(cut.left).node, cut.sign, split.at(cut.right).node)
-  claim split.is_search_tree()
+  claim split.is_search_tree() and split.is_same_above(joined, cut.parent)
+  claim if joined.is_filled_but(cut.parent) { split.is_filled_but(none) }
 
   split_is_in_order(joined, split, cut)
+  child_within(joined, cut.parent, cut.index)
   split_holds_notes(joined, split, cut)
   split_derives_signposts(joined, split, cut)
   prove every id: PageId {
@@ -223,6 +234,19 @@ pub proof fn split_keeps_search_tree(joined: Shape, split: Shape, cut: Cut) {
 }
 
 // ## Joining
+
+pub spec fn Shape.after_join(self, cut: Cut, parent: Node, whole: Node) -> Shape {
+  @with_node(cut.parent, parent)
+    .with_place(cut.left, Place { ..@at(cut.left), node: whole, high: @at(cut.right).high })
+    .without(cut.right)
+}
+
+// Whether a child has another after it, and the only node that may be empty is one of the two.
+pub spec fn Shape.can_join(self, parent: PageId, index: Int) -> Bool {
+  contents = @at(parent).node
+  0 <= index < contents.links().size
+    and (@is_filled_but(contents.child(index)) or @is_filled_but(contents.child(index + 1)))
+}
 
 spec fn Cut.joins(self, joined: Shape, split: Shape) -> Bool {
   split.is_search_tree() and @relates(joined, split)
@@ -324,8 +348,10 @@ proof fn join_derives_signposts(joined: Shape, split: Shape, cut: Cut) {
 
 pub proof fn join_keeps_search_tree(joined: Shape, split: Shape, cut: Cut) {
   require split.is_search_tree(), cut.relates(joined, split)
-  claim joined.is_search_tree()
+  claim joined.is_search_tree() and joined.is_same_above(split, cut.parent)
+  claim if split.can_join(cut.parent, cut.index) { joined.is_filled_but(cut.parent) }
 
+  siblings(joined, split, cut)
   join_is_in_order(joined, split, cut)
   join_derives_signposts(joined, split, cut)
   prove every id: PageId {

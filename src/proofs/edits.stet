@@ -20,6 +20,14 @@ pub proof fn leaf_holds(tree: Shape, id: PageId) {
   claim tree.at(id).is_in_order() and tree.at(id).holds(tree.notes)
 }
 
+pub spec fn Shape.with_note(self, id: PageId, leaf: Node, entry: Entry) -> Shape {
+  Shape { ..@with_node(id, leaf), notes: @notes.with_entry(entry.key, entry.text), erased: none }
+}
+
+pub spec fn Shape.without_note(self, id: PageId, leaf: Node, key: Key) -> Shape {
+  Shape { ..@with_node(id, leaf), notes: @notes.without(key), erased: key }
+}
+
 // Whether two trees differ only in one leaf, and only in what it has for this key.
 pub spec fn Shape.differs_at(self, before: Shape, id: PageId, key: Key) -> Bool {
   (was, now) = (before.at(id).node.entries(), @at(id).node.entries())
@@ -32,7 +40,7 @@ pub spec fn Shape.differs_at(self, before: Shape, id: PageId, key: Key) -> Bool 
       if entry.key == key { @notes.get(key) == entry.text } else { was.has(entry) }
     })
     and (not @notes.has(key) or any entry in now { entry.key == key })
-    and every other: Key { other == key or @notes.get(other) == before.notes.get(other) }
+    and @has_other_notes_of(before, key)
 }
 
 pub proof fn edit_keeps_search_tree(before: Shape, after: Shape, id: PageId, key: Key) {

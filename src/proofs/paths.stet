@@ -42,3 +42,8 @@ pub proof fn outer_path(tree: Shape, top: PageId, path: [Step], end: PageId) {
     outer_path(tree, top, path[..path.size - 1], last.branch)
   }
 }
+
+pub proof fn path_stays(before: Shape, after: Shape, path: [Step], end: PageId) {
+  require before.leads_to(path, end), after.is_same_above(before, end)
+  claim after.leads_to(path, end) and after.height() == before.height()
+}

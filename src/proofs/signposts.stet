@@ -69,8 +69,8 @@ proof fn leaf_ends(tree: Shape, id: PageId) {
   prove tree.is_filled_at(id)
 }
 
-// Each signpost has a leaf that ends at it, and one that begins there.
-proof fn leaves_beside(tree: Shape, id: PageId, index: Int) {
+// Each signpost has a child that ends at it, and one that begins there.
+pub proof fn children_beside(tree: Shape, id: PageId, index: Int) {
   require tree.is_search_tree(), 0 <= index < tree.at(id).node.links().size
 
   spec sign = tree.at(id).node.links()[index].signpost
@@ -93,7 +93,7 @@ pub proof fn signposts_come_from_live_keys(tree: Shape, id: PageId, index: Int) 
     }
   }
 
-  leaves_beside(tree, id, index)
+  children_beside(tree, id, index)
   left_leaf = tree.outer_leaf(tree.at(id).node.child(index), true)
   right_leaf = tree.outer_leaf(tree.at(id).node.child(index + 1), false)
   leaf_ends(tree, left_leaf)
@@ -178,7 +178,7 @@ pub proof fn only_one_is_stale(tree: Shape, leaf: PageId, erased: Key) {
       link.signpost == stale or comes_from(link.signpost, tree.notes, none)
     }
   } by {
-    leaves_beside(tree, id, index)
+    children_beside(tree, id, index)
     left = tree.outer_leaf(tree.at(id).node.child(index), true)
     right = tree.outer_leaf(tree.at(id).node.child(index + 1), false)
     leaf_ends(tree, left)
@@ -304,7 +304,7 @@ proof fn passes_nothing(tree: Shape, change: Replacement, id: PageId) {
   claim tree.at(id).low == change.stale or change.is_clear_of(tree.at(id).low)
   claim tree.at(id).high == change.stale or change.is_clear_of(tree.at(id).high)
 
-  leaves_beside(tree, change.branch, change.index)
+  children_beside(tree, change.branch, change.index)
   leaf_ends(tree, change.left_leaf)
   leaf_ends(tree, change.right_leaf)
   nearer_key(tree.at(change.right_leaf).first_key(), [], change.sign)
@@ -321,7 +321,7 @@ proof fn passes_no_key(tree: Shape, change: Replacement) {
 
   claim comes_from(change.sign, tree.notes, none)
 
-  leaves_beside(tree, change.branch, change.index)
+  children_beside(tree, change.branch, change.index)
   leaf_ends(tree, change.left_leaf)
   leaf_ends(tree, change.right_leaf)
   nearer_key(tree.at(change.right_leaf).first_key(), [], change.sign)
@@ -332,8 +332,8 @@ proof fn passes_no_signpost(tree: Shape, change: Replacement, id: PageId) {
   claim every index, link in tree.at(id).node.links() {
     (id == change.branch and index == change.index) or change.is_clear_of(link.signpost)
   } by {
-    leaves_beside(tree, change.branch, change.index)
-    leaves_beside(tree, id, index)
+    children_beside(tree, change.branch, change.index)
+    children_beside(tree, id, index)
     place_in_order(tree, id)
     passes_nothing(tree, change, link.child)
     nesting(tree, change.branch, link.child)
@@ -386,7 +386,7 @@ pub proof fn replacement_keeps_search_tree(before: Shape, after: Shape, change: 
   require change.relates(before, after), before.is_fresh_but(change.stale)
   claim after.is_search_tree()
 
-  leaves_beside(before, change.branch, change.index)
+  children_beside(before, change.branch, change.index)
   passes_no_key(before, change)
   prove after.is_rooted()
   prove after.has_derived_signposts()
@@ -415,4 +415,40 @@ pub proof fn replacement_keeps_search_tree(before: Shape, after: Shape, change: 
   } by {
     moved_nests(before, after, change, lower, upper)
   }
+}
+
+// The tree once a branch has these contents, with its new signpost.
+pub spec fn Shape.after_replacement(self, change: Replacement, contents: Node) -> Shape {
+  opaque
+
+  require change.sign.size <= Size.max_items()
+  claim if change.suits(self)
+      and change.turns(@at(change.branch).node, contents)
+      and @is_fresh_but(change.stale) {
+    result.is_sound()
+      and result.is_same_but_for(self, change.branch, contents)
+      and every path: List<Step> {
+        if @leads_to(path, change.branch) { result.leads_to(path, change.branch) }
+      }
+  }
+
+  after = @with_edge_moved(change.stale, change.sign).with_node(change.branch, contents)
+  proof if change.suits(self)
+      and change.turns(@at(change.branch).node, contents)
+      and @is_fresh_but(change.stale) {
+    replacement_keeps_search_tree(self, after, change)
+  }
+
+  after
+}
+
+// Whether only this node's contents have changed, though ranges may have.
+pub spec fn Shape.is_same_but_for(self, before: Shape, id: PageId, contents: Node) -> Bool {
+  @root == before.root
+    and @height() == before.height()
+    and identical(@notes, before.notes)
+    and every other: PageId {
+      @has(other) == before.has(other)
+        and @at(other).node == if other == id { contents } else { before.at(other).node }
+    }
 }
