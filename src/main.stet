@@ -5,6 +5,7 @@ import printf
 import system
 import ./audit
 import ./page
+import ./pager
 import ./samples
 import ./search
 import ./storage
@@ -17,6 +18,16 @@ claim never uses io.File.write_at except [
   storage.create,
   storage.Storage.apply,
   storage.write_zeros,
+]
+
+// Pages are only taken, changed and freed where the tree's claims account for them.
+claim never uses pager.Pager.add except [tree.Tree.add_node, tree.store_text]
+claim never uses pager.Pager.rewrite except [tree.Tree.commit]
+
+claim never uses pager.Pager.free except [
+  tree.Tree.remove_node,
+  tree.Tree.remove_entry,
+  pager.Pager.rewrite,
 ]
 
 // Keeps notes in the folder STORE, and erases them without leaving a copy in its files.

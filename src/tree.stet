@@ -25,6 +25,8 @@ pub type Tree {
   // The whole tree as it was opened, and as it is now.
   pub readonly saved: ProofOnly<Shape>,
   pub readonly shape: ProofOnly<Shape>,
+  // The first page of each node's chain that has been allocated and not freed.
+  chains: ProofOnly<SpecSet<PageId>>,
   // All that the claims here assume. `saved` is sound, each node that's been read is as it says,
   // and the pager hasn't handed out the page of a node that's in the tree.
   pub readonly is_intact: ProofOnly<Bool>,
@@ -35,11 +37,12 @@ pub type Tree {
     if @is_intact { old @is_intact }
   }
 
-// Whether writing the changed nodes would turn `saved` into `shape`.
+// Whether writing the changed nodes would turn `saved` into `shape`, and every other node is freed.
 spec fn Tree.matches_shape(self) -> Bool {
   @shape.root == @pages.header.root and every id: PageId {
     contents = @shape.at(id).node
-    (if @loaded.has(id) { @shape.has(id) and @loaded.get(id) == contents })
+    @chains.has(id) == @shape.has(id)
+      and (if @loaded.has(id) { @shape.has(id) and @loaded.get(id) == contents })
       and if @changed.has(id) {
         @loaded.has(id)
       } else {
@@ -58,9 +61,21 @@ pub fn create(folder: Path) { pager.create(folder, Node.leaf([]).encode()) }
 // No code can read `saved`, and the claims are proved for every value of it. So they hold for the
 // tree that's really in the store, and a caller only passes one to make claims of its own.
 pub fn open(folder: Path, saved: ProofOnly<Shape> = shape.unknown()) -> Tree {
+  claim if succeeds {
+    identical(result.saved, saved)
+      and identical(result.shape, saved)
+      and result.is_intact == (saved.is_sound() and saved.root == result.pages.header.root)
+  }
+
   pages = Pager(storage.open(folder))
   is_intact: ProofOnly<Bool> = proof_only(saved.is_sound() and saved.root == pages.header.root)
-  Tree { pages, saved, shape: saved, is_intact }
+  Tree {
+    pages,
+    saved,
+    shape: saved,
+    chains: proof_only(SpecSet.of(saved.places.keys())),
+    is_intact,
+  }
 }
 
 // Makes all of `work`'s changes or none. They're on the disk when this returns.
@@ -79,10 +94,27 @@ fn Tree.check_finished(self) {
   if @is_unfinished { fail Refusal.unfinished }
 }
 
+spec fn has_written(id: PageId, contents: Node) -> Bool {
+  any Pager.rewrite(_, first, _, bytes) returned _ { first == id and bytes == contents.bytes() }
+}
+
 fn Tree.commit(take self) {
   claim before Pager.commit(_) { not @is_unfinished }
   claim if succeeds {
     Pager.commit returned _ and storage.Storage.commit never failed
+  }
+
+  // Each node that differs from the saved tree is written as it now is, and nothing else is.
+  claim before Pager.commit(_) {
+    every id: PageId {
+      if @is_intact and @shape.has(id) {
+        @saved.has_node(id, @shape.at(id).node) or has_written(id, @shape.at(id).node)
+      }
+    }
+  }
+
+  claim before Pager.rewrite(_, id, _, bytes) {
+    if @is_intact { @shape.has(id) and bytes == @shape.at(id).node.bytes() }
   }
 
   @check_finished()
@@ -102,6 +134,22 @@ fn read_text(pages: Pager, stored: Stored) -> List<u8> {
     :in_leaf(text) => text
     :chain(first) => pages.read(first, :text)
   }
+}
+
+// Whether this is the text itself, or the chain that it's been written to.
+spec fn is_stored(stored: Stored, text: [u8]) -> Bool {
+  match stored {
+    :in_leaf(held) => held == text
+    :chain(first) => Pager.add(kind: :text, bytes: text) returned first
+  }
+}
+
+fn store_text(edit pages: Pager, text: [u8]) -> Stored {
+  claim if succeeds {
+    is_stored(result, text) and pages.header.root == old pages.header.root
+  }
+
+  if text.size <= max_text_in_leaf { :in_leaf(text) } else { :chain(pages.add(:text, text)) }
 }
 
 fn Tree.load(edit self, id: PageId) {
@@ -214,11 +262,9 @@ spec fn has_freed_text(text: Stored?) -> Bool {
 pub fn Tree.put(edit self, key: [u8], text: [u8]) {
   // The key has this text, and no other note has changed.
   claim if succeeds and @is_intact {
-    @shape.has_other_notes_of(old @shape, key) and match @shape.notes.get(key) {
-      none => false
-      some(:in_leaf(held)) => held == text
-      some(:chain(first)) => Pager.add(bytes: text) returned first
-    }
+    @shape.has_other_notes_of(old @shape, key)
+      and @shape.notes.get(key) is some(now)
+      and is_stored(now, text)
   }
 
   claim if succeeds and @is_intact { has_freed_text((old @shape).notes.get(key)) }
@@ -227,12 +273,7 @@ pub fn Tree.put(edit self, key: [u8], text: [u8]) {
   @is_unfinished = true
   (path, id) = @descend_to(key)
   _ = @remove_entry(id, key)
-  stored: Stored = if text.size <= max_text_in_leaf {
-    :in_leaf(text)
-  } else {
-    :chain(@pages.add(:text, text))
-  }
-
+  stored = store_text(edit @pages, text)
   @insert_entry(id, Entry { key, text: stored })
   @rebalance(path, id)
   @is_unfinished = false
@@ -404,6 +445,10 @@ fn Tree.remove_entry(edit self, id: PageId, key: [u8]) -> Bool {
       )
   }
 
+  claim before Pager.free(_, first, _) {
+    if old @is_intact { (old @shape).notes.get(key) == Stored.chain(first) }
+  }
+
   proof if @is_intact { shape.leaf_holds(@shape, id) }
   removed = node.remove(edit @leaf(id), key) else return false
   if removed.text is :chain(first) { @pages.free(first, :text) }
@@ -441,6 +486,7 @@ fn Tree.add_node(edit self, take contents: Node) -> PageId {
   proved require @is_unfinished
 
   id = @pages.add(:node, [])
+  @chains = proof_only(@chains.with_key(id))
   @is_intact = proof_only(@is_intact and not @shape.has(id))
   @loaded[id] = contents
   @changed.add(id)
@@ -457,10 +503,12 @@ fn Tree.remove_node(edit self, id: PageId) -> Node {
     @pages.header.root == old @pages.header.root and every other: PageId {
       @loaded.get(other) == (if other == id { none } else { (old @loaded).get(other) })
         and @changed.has(other) == (other != id and (old @changed).has(other))
+        and @chains.has(other) == (other != id and (old @chains).has(other))
     }
   }
 
   @pages.free(id, :node)
+  @chains = proof_only(@chains.without(id))
   _ = @changed.swap_remove(id)
   @loaded.swap_remove(id) else panic("a node is loaded before it's removed")
 }
