@@ -8,6 +8,7 @@ import ./page
 import ./pager
 import ./samples
 import ./search
+import ./shape { Shape }
 import ./storage
 import ./tree
 
@@ -118,17 +119,32 @@ fn Source.gather(self, operands: [Text]) -> List<Text> {
   Set.of(lines).keys()
 }
 
+spec fn has_erased(before: Shape, after: Shape, keys: [Text]) -> Bool {
+  every key: List<u8> {
+    after.notes.get(key)
+      == if keys.any(erased => erased.bytes == key) { none } else { before.notes.get(key) }
+  }
+}
+
 // A mistyped key stops the whole erasure, so that nobody takes a note for gone when it isn't.
-fn erase(folder: Path, keys: [Text]) {
+fn erase(folder: Path, keys: [Text], saved: ProofOnly<Shape> = shape.unknown()) {
   claim before Console.print(_) { is_committed() }
   claim before tree.Tree.commit(_) { not tree.Tree.erase returned false }
+
+  // Whatever tree the store had, what's committed has none of these notes, and all of the others.
+  claim before tree.Tree.commit(notes) {
+    if notes.is_intact { has_erased(saved, notes.shape, keys) }
+  }
 
   if keys.is_empty() { fail cli.invalid("settled", "erase needs a key") }
   tree.change(
     folder,
-    (edit notes) => for key in keys {
+    (edit notes) => for done, key in keys {
+      invariant if notes.is_intact { has_erased(saved, notes.shape, keys[..done]) }
+
       if not notes.erase(key) { fail NoSuchNote { key } }
     },
+    saved,
   )
 
   Console.print("erased {keys.size.with_noun("note", "notes")}")

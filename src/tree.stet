@@ -54,7 +54,11 @@ spec fn Tree.matches_shape(self) -> Bool {
 // This holds between the steps of a put or an erasure.
 spec fn Tree.is_search_tree(self) -> Bool { @matches_shape() and @shape.is_search_tree() }
 
-pub fn create(folder: Path) { pager.create(folder, Node.leaf([]).encode()) }
+pub fn create(folder: Path) {
+  claim before pager.create(_, root) { root == Node.leaf([]).bytes() }
+
+  pager.create(folder, Node.leaf([]).encode())
+}
 
 // Opens a store to read it.
 //
@@ -126,6 +130,15 @@ fn Tree.commit(take self) {
 }
 
 fn read_node(pages: Pager, id: PageId) -> Node {
+  // It reads back what `commit` wrote.
+  claim if succeeds {
+    any Pager.read(_, first, _) returned bytes {
+      first == id and every written: Node {
+        if bytes == written.bytes() and not written.has_one_child() { result == written }
+      }
+    }
+  }
+
   node.decode(pages.read(id, :node)) else fail Damage { page: id, flaw: :malformed }
 }
 
@@ -156,6 +169,7 @@ fn Tree.load(edit self, id: PageId) {
   proved require if @is_intact { @matches_shape() and @shape.has(id) }
   claim if @is_intact { @matches_shape() }
   claim if succeeds { @loaded.has(id) }
+  claim if succeeds and old @is_intact and @saved.has_node(id, node_in(@loaded, id)) { @is_intact }
 
   if @loaded.has(id) { return }
   contents = read_node(@pages, id)
