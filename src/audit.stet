@@ -93,9 +93,12 @@ fn Walk.check_chain(edit self, first: PageId, kind: Kind) -> List<u8>? {
 }
 
 fn Walk.read_node(edit self, id: PageId) -> node.Node? {
-  found = node.decode(try @check_chain(id, :node))
-  if found is none { @flag(id, :malformed) }
-  found
+  bytes = try @check_chain(id, :node)
+
+  // A size can be padded and still be read, so this asks for just the bytes that the node needs.
+  if node.decode(bytes) is some(found) and found.encode() == bytes { return found }
+  @flag(id, :malformed)
+  none
 }
 
 fn Walk.check_node(edit self, id: PageId, level: Int) {

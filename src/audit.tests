@@ -102,6 +102,52 @@ test "a tree of the wrong shape is found" {
   expect flaws().has((root, :used_twice))
 }
 
+test "text after a node's last entry is found" {
+  create_sample()
+  body = storage.open("s").read(left_leaf).body
+  plant(left_leaf, Page { kind: :node, body: body + "secret".bytes })
+  expect flaws() == [(left_leaf, :malformed)]
+}
+
+test "a spare byte in a node's sizes is found, though the node reads the same" {
+  create_sample()
+  body = storage.open("s").read(left_leaf).body
+  padded: List<u8> = [0, 0x81, 0] + body[2..]
+  expect node.decode(padded) == node.decode(body)
+  plant(left_leaf, Page { kind: :node, body: padded })
+  expect flaws() == [(left_leaf, :malformed)]
+}
+
+test "text after the label or the header is found, even under a good checksum" {
+  create_sample()
+  id = u32(each(0, 1))
+  found = storage.open("s").read(id)
+  plant(id, Page { ..found, body: found.body + "secret".bytes })
+  expect flaws() == [(id, :malformed)]
+}
+
+test "leaves at different depths are found" {
+  create_sample()
+  var pages = Pager(storage.open("s"))
+  leaf = pages.add(:node, Node.leaf([Entry { key: "z".bytes, text: :in_leaf([]) }]).encode())
+  top = Node.branch(Branch { first: root, links: [Link { signpost: "z".bytes, child: leaf }] })
+  pages.set_root(pages.add(:node, top.encode()))
+  pages.commit()
+  expect flaws() == [(leaf, :wrong_level)]
+}
+
+test "two notes that share a text's pages are found" {
+  create_sample()
+  plant_node(left_leaf, :leaf([Entry { key: "dating/rose".bytes, text: :chain(long_text) }]))
+  expect flaws() == [(long_text, :used_twice)]
+}
+
+test "a link past the store's last page is found" {
+  create_sample()
+  plant_root("dating/t", 7)
+  expect flaws() == [(7, :missing), (right_leaf, :unreachable), (long_text, :unreachable)]
+}
+
 test "a change to any byte of the page file is found" (position: u16, flipped_bits: u8) {
   create_sample()
   Fs.files[pages_path][Int(position) % offset_of(7)] ^= flipped_bits

@@ -101,3 +101,12 @@ test "files that aren't a store's are left alone" {
   expect create_sample() fails Refusal.folder_not_empty
   expect Fs.files == before
 }
+
+test "text in a journal that isn't a record is cleared, and changes no page" {
+  create_sample()
+  before = copy Fs.files[pages_path]
+  Fs.files[journal_path] = "secret".repeat(each(1, 1000, 200_000)).bytes
+  expect not is_changed()
+  Disk.restart(0)
+  expect Fs.files[journal_path].is_empty() and Fs.files[pages_path] == before
+}
