@@ -2,6 +2,7 @@ import io
 import random
 import system { FakeDisk }
 import ./audit
+import ./journal
 
 with Fs, Disk, FileInfo, FileControl = FakeDisk.new()
 
@@ -183,6 +184,40 @@ fn files_after_erasing(number: Int, secret: Str) -> Map<Text, List<u8>> {
 test "the files are the same, byte for byte, whatever the erased note said" {
   number = each(0..30)
   expect files_after_erasing(number, "secret") == files_after_erasing(number, "hidden")
+}
+
+fn page_file() -> List<u8> { Fs.files["s/notes.pages"] }
+
+// Returns the keys to erase. They empty some leaves, and one has a text of several pages.
+fn create_deep_sample() -> List<Text> {
+  io.remove_tree("s")
+  _ = create_with(24, padding: 900)
+  change("s", (edit tree) => tree.put(key_of(9, 900), "secret".repeat(1500)))
+  expect level_count() >= 3
+  List.filled_by(9, n => key_of(7 + n, 900))
+}
+
+// The number of steps is measured, so that a step that's added later is tried too.
+test "after a power cut at any step, a deep tree is as it was or as it would have been" {
+  keys = create_deep_sample()
+  (before, start) = (page_file(), Disk.changes_tried)
+  erase_notes(keys)
+  (after, steps) = (page_file(), Disk.changes_tried - start)
+  expect not keys.any(key => after.contains(key)) and not after.contains("secret")
+
+  _ = create_deep_sample()
+  step = each(0..=steps)
+  Disk.power_loss_after = step
+  var is_confirmed = true
+  erase_notes(keys) catch _ { is_confirmed = false }
+  expect is_confirmed == (step == steps)
+
+  Disk.restart(each(0..3))
+  is_recorded = journal.decode(Fs.files["s/notes.journal"]) is not none
+  has_begun = is_confirmed or is_recorded or page_file() != before
+  expect audit.run("s").is_clean()
+  expect page_file() == if has_begun { after } else { before }
+  expect Fs.files["s/notes.journal"].is_empty()
 }
 
 // Keys of very different sizes that share prefixes, so that a new signpost may be much longer or
