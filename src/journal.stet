@@ -63,9 +63,6 @@ pub fn decode(record: [u8]) -> List<Image>? {
   var images = List<Image>()
   for index in 0..entries.size / entry_size {
     invariant images.size == index and has_entries(record, images)
-    invariant every written: List<Image> {
-      if holds(record, written) { index <= written.size and images == written[..index] }
-    }
 
     prove every written: List<Image> {
       if holds(record, written) {

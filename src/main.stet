@@ -140,6 +140,7 @@ fn erase(folder: Path, keys: [Text], saved: ProofOnly<Shape> = shape.unknown()) 
   tree.change(
     folder,
     (edit notes) => for done, key in keys {
+      // Each erasure takes away its own note, and no other.
       invariant if notes.is_intact { has_erased(saved, notes.shape, keys[..done]) }
 
       if not notes.erase(key) { fail NoSuchNote { key } }

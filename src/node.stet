@@ -283,11 +283,7 @@ pub fn Node.encode(self) -> List<u8> {
   match self {
     :leaf(entries) => {
       out.push(0)
-      for done, entry in entries {
-        invariant out == leaf_bytes(entries[..done])
-
-        put_entry(edit out, entry)
-      }
+      for entry in entries { put_entry(edit out, entry) }
     }
     :branch(branch) => {
       out.push(1)

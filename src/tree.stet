@@ -543,7 +543,6 @@ fn Tree.rebalance(edit self, path: [Step], end: PageId) {
 
   var id = end
   for level, step in reverse path {
-    invariant @is_unfinished and id == shape.node_on(path, end, level)
     invariant if @is_intact {
       old @is_intact
         and @is_search_tree()

@@ -124,6 +124,8 @@ proof fn split_child_fits(joined: Shape, split: Shape, cut: Cut, id: PageId, ind
   claim split.child_fits(split.at(id), index)
 
   child_within(joined, cut.parent, cut.index)
+
+  // Each case finds where the child was before, and that only the parent linked to the split node.
   if id == cut.parent {
     was = if index <= cut.index { index } else { index - 1 }
     parent_edges(split.at(id), joined.at(id), cut, was)
@@ -154,12 +156,9 @@ proof fn cut_is_clean(joined: Shape, split: Shape, cut: Cut, id: PageId) {
 
   split_is_in_order(joined, split, cut)
   only_cover(joined, id, cut.left, cut.sign)
-  place_in_order(joined, id)
-  place_in_order(joined, cut.left)
   if joined.at(cut.left).height > 0 {
     index = split.at(cut.left).node.links().size + 1
     child_within(joined, cut.left, index)
-    nesting(joined, id, joined.at(cut.left).node.child(index))
   }
 }
 
@@ -194,17 +193,14 @@ proof fn split_holds_notes(joined: Shape, split: Shape, cut: Cut) {
   require cut.splits(joined, split)
   claim split.holds_notes()
 
-  place_in_order(joined, cut.left)
   parts_in_order(joined.at(cut.left), split.at(cut.left), cut.sign, split.at(cut.right))
   parts_hold(joined.at(cut.left), split.at(cut.left), cut.sign, split.at(cut.right), joined.notes)
-  place_in_order(joined, cut.parent)
 }
 
 proof fn split_derives_signposts(joined: Shape, split: Shape, cut: Cut) {
   require cut.splits(joined, split)
   claim split.has_derived_signposts()
 
-  place_in_order(joined, cut.left)
   prove comes_from(cut.sign, joined.notes, joined.erased)
 }
 
@@ -272,10 +268,6 @@ proof fn siblings(joined: Shape, split: Shape, cut: Cut) {
   claim parent.height > 0 and parent.straddles(cut.sign)
   claim split.child_fits(parent, cut.index) and split.child_fits(parent, cut.index + 1)
   claim joined.at(cut.left).straddles(cut.sign)
-
-  place_in_order(split, cut.parent)
-  child_within(split, cut.parent, cut.index)
-  child_within(split, cut.parent, cut.index + 1)
 }
 
 proof fn join_is_in_order(joined: Shape, split: Shape, cut: Cut) {
@@ -284,10 +276,7 @@ proof fn join_is_in_order(joined: Shape, split: Shape, cut: Cut) {
   claim joined.is_rooted()
   claim joined.holds_notes()
 
-  siblings(joined, split, cut)
   place_in_order(split, cut.left)
-  place_in_order(split, cut.right)
-  place_in_order(split, cut.parent)
   whole_in_order(joined.at(cut.left), split.at(cut.left), cut.sign, split.at(cut.right))
   parts_hold(joined.at(cut.left), split.at(cut.left), cut.sign, split.at(cut.right), joined.notes)
   shorter_in_order(split.at(cut.parent), joined.at(cut.parent), cut)
@@ -298,6 +287,8 @@ proof fn joined_child_fits(joined: Shape, split: Shape, cut: Cut, id: PageId, in
   claim joined.child_fits(joined.at(id), index)
 
   siblings(joined, split, cut)
+
+  // Each case finds where the child was before, and that only the parent linked to the two nodes.
   if id == cut.parent {
     was = if index <= cut.index { index } else { index + 1 }
     parent_edges(split.at(id), joined.at(id), cut, index)
@@ -334,6 +325,8 @@ proof fn join_nests(joined: Shape, split: Shape, cut: Cut, lower: PageId, upper:
   siblings(joined, split, cut)
   nesting(split, lower, upper)
   if upper == cut.left { nesting(split, lower, cut.right) }
+
+  // The joined node straddles the old signpost. So did its parent, so no higher range ends there.
   if lower == cut.left {
     place_in_order(split, upper)
     nesting(split, cut.right, upper)

@@ -85,14 +85,11 @@ pub proof fn growing_keeps_search_tree(before: Shape, id: PageId, contents: Node
   spec after = before.with_root_above(id, contents)
   claim after.is_search_tree()
 
-  root_covers_all(before)
-  place_in_order(before, before.root)
   prove after.is_in_order()
   prove after.is_rooted()
   prove after.is_linked()
   prove after.is_nested()
   prove after.holds_notes()
-  prove after.has_derived_signposts()
 }
 
 pub spec fn Shape.without_root(self) -> Shape {
@@ -105,20 +102,14 @@ pub proof fn shrinking_keeps_search_tree(before: Shape) {
   spec after = before.without_root()
   claim after.is_search_tree()
 
-  root_covers_all(before)
-  place_in_order(before, before.root)
   child_within(before, before.root, 0)
   prove every id: PageId {
     if after.has(id) { before.at(id).height < before.at(before.root).height }
   } by {
-    place_in_order(before, id)
     only_cover(before, id, before.root, before.at(id).low)
   }
 
   prove after.is_in_order()
-  prove after.is_rooted()
   prove after.is_linked()
   prove after.is_nested()
-  prove after.holds_notes()
-  prove after.has_derived_signposts()
 }

@@ -10,8 +10,6 @@ pub proof fn step_fits(tree: Shape, top: PageId, path: [Step], end: PageId, leve
   require tree.is_search_tree(), tree.is_path(top, path, end), 0 <= level < path.size
   claim tree.child_fits(tree.at(path[level].branch), path[level].index)
   claim tree.is_path(top, path[..level], path[level].branch)
-
-  child_within(tree, path[level].branch, path[level].index)
 }
 
 // A search ends at a node that covers its key.
@@ -21,7 +19,6 @@ pub proof fn search_arrives(tree: Shape, path: [Step], end: PageId, key: [u8]) {
   decreases path.size
   claim tree.at(end).covers(key)
 
-  root_covers_all(tree)
   if path.last() is some(step) {
     step_fits(tree, tree.root, path, end, path.size - 1)
     search_arrives(tree, path[..path.size - 1], step.branch, key)

@@ -4,8 +4,6 @@ part of shape
 pub proof fn place_in_order(tree: Shape, id: PageId) {
   require tree.is_search_tree(), tree.has(id)
   claim tree.at(id).is_in_order()
-
-  unfold tree.is_in_order()
 }
 
 pub proof fn root_covers_all(tree: Shape) {
@@ -13,15 +11,11 @@ pub proof fn root_covers_all(tree: Shape) {
   claim tree.has(tree.root)
     and tree.at(tree.root).low.is_empty()
     and tree.at(tree.root).high.is_empty()
-
-  unfold tree.is_rooted()
 }
 
 proof fn nesting(tree: Shape, lower: PageId, upper: PageId) {
   require tree.is_nested()
   claim tree.nests(lower, upper) and tree.nests(upper, lower)
-
-  unfold tree.is_nested()
 }
 
 // A child's range is within its parent's.
@@ -32,9 +26,6 @@ pub proof fn child_within(tree: Shape, parent: PageId, index: Int) {
   claim tree.child_fits(place, index)
   claim place.covers(place.edge(index)) and is_below(place.edge(index), place.edge(index + 1))
   claim place.edge(index + 1) == place.high or place.straddles(place.edge(index + 1))
-
-  unfold tree.is_linked()
-  place_in_order(tree, parent)
 }
 
 // At each height, only one node covers a key.
@@ -45,8 +36,6 @@ pub proof fn only_cover(tree: Shape, one: PageId, other: PageId, key: [u8]) {
       and tree.at(other).covers(key) {
     one == other
   }
-
-  nesting(tree, one, other)
 }
 
 // No node is linked to twice.
@@ -59,6 +48,4 @@ proof fn only_parent(tree: Shape, one: PageId, index: Int, other: PageId, other_
 
   child_within(tree, one, index)
   child_within(tree, other, other_index)
-  only_cover(tree, one, other, tree.at(one).edge(index))
-  place_in_order(tree, one)
 }

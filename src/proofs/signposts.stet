@@ -1,20 +1,6 @@
 // An erasure leaves at most one signpost stale, and replacing that one keeps a search tree.
 part of shape
 
-// The keys that have a prefix sort together.
-proof fn prefix_between(first: [u8], middle: [u8], last: [u8], prefix: [u8]) {
-  claim if first <= middle
-      and middle <= last
-      and first.starts_with(prefix)
-      and last.starts_with(prefix) {
-    middle.starts_with(prefix)
-  } by {
-    common = middle.common_prefix(prefix).size
-    less_past(middle, first, common)
-    less_past(last, middle, common)
-  }
-}
-
 // If a signpost could have come from a key, it could have come from any that's nearer to it.
 proof fn nearer_key(far: Key, near: Key, sign: Key) {
   claim if signpost.comes_after(far, sign) and far <= near and near < sign {
@@ -23,9 +9,6 @@ proof fn nearer_key(far: Key, near: Key, sign: Key) {
 
   claim if far.starts_with(sign) and sign <= near and near <= far { near.starts_with(sign) }
   claim if far.starts_with(sign) { sign <= far }
-
-  prefix_between(sign, near, far, sign)
-  if sign.size > 0 { prefix_between(far, near, sign, sign[..sign.size - 1]) }
 }
 
 // The first leaf under a node, or the last.
@@ -63,10 +46,6 @@ proof fn leaf_ends(tree: Shape, id: PageId) {
       place.first_key() <= key and key <= place.last_key()
     }
   }
-
-  leaf_holds(tree, id)
-  root_covers_all(tree)
-  prove tree.is_filled_at(id)
 }
 
 // Each signpost has a child that ends at it, and one that begins there.
@@ -76,10 +55,6 @@ pub proof fn children_beside(tree: Shape, id: PageId, index: Int) {
   spec sign = tree.at(id).node.links()[index].signpost
   claim tree.has(id) and tree.at(id).straddles(sign) and comes_from(sign, tree.notes, tree.erased)
   claim tree.child_fits(tree.at(id), index) and tree.child_fits(tree.at(id), index + 1)
-
-  place_in_order(tree, id)
-  child_within(tree, id, index)
-  child_within(tree, id, index + 1)
 }
 
 // Every signpost in a sound tree is the one for two live keys that have no other between them.
@@ -118,7 +93,6 @@ proof fn left_source(tree: Shape, id: PageId, sign: Key) {
   spec last = tree.at(id).last_key()
   claim signpost.comes_after(last, sign) or (tree.erased is some(key) and last < key and key < sign)
 
-  unfold comes_from(sign, tree.notes, tree.erased)
   leaf_ends(tree, id)
   prove every far: Key {
     if signpost.comes_after(far, sign) and far <= last { signpost.comes_after(last, sign) }
@@ -134,12 +108,9 @@ proof fn right_source(tree: Shape, id: PageId, sign: Key) {
   spec first = tree.at(id).first_key()
   claim first.starts_with(sign) or (tree.erased is some(key) and sign <= key and key < first)
 
-  unfold comes_from(sign, tree.notes, tree.erased)
   leaf_ends(tree, id)
   prove every far: Key {
     if far.starts_with(sign) { sign <= far and (far < first or first.starts_with(sign)) }
-  } by {
-    nearer_key(far, first, sign)
   }
 }
 
@@ -187,7 +158,6 @@ pub proof fn only_one_is_stale(tree: Shape, leaf: PageId, erased: Key) {
     right_source(tree, right, link.signpost)
     only_cover(tree, leaf, left, erased)
     only_cover(tree, leaf, right, erased)
-    unfold comes_from(link.signpost, tree.notes, none)
   }
 }
 
@@ -197,12 +167,8 @@ pub proof fn nothing_is_stale(tree: Shape) {
   spec after = Shape { ..tree, erased: none }
   claim after.is_search_tree()
 
-  prove after.is_in_order()
-  prove after.is_rooted()
   prove after.is_linked()
   prove after.is_nested()
-  prove after.holds_notes()
-  prove after.has_derived_signposts()
 }
 
 // ## Replacing it
