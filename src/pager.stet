@@ -53,6 +53,8 @@ pub type Pager {
   claim every _, contents in @changed { contents.kind != :free or contents.body.is_empty() }
   // A page that's added at the end is never the label or the header.
   claim @header.page_count > header_id
+  // A commit may cut the file back to the saved count, so that has to stay the one that was read.
+  claim every method { @saved_header == old @saved_header }
 
 // A page as it will be once this change is committed.
 spec fn Pager.page(self, saved: Saved, id: PageId) -> Page? {
@@ -112,6 +114,10 @@ pub fn create(folder: Path, root: page.Body) {
 }
 
 pub fn Pager.new(take files: Storage) -> Pager {
+  claim if succeeds {
+    any read_header(_) returned found { result.header == found and result.saved_header == found }
+  }
+
   header = read_header(files)
   if header.page_count <= header_id { fail Damage { page: header_id, flaw: :malformed } }
   if files.size() < offset_of(header.page_count) {

@@ -184,8 +184,8 @@ pub spec fn empty(root: PageId) -> Shape {
   }
 }
 
-// Stands for a store's tree where no claim needs to name it.
-pub fn unknown() -> ProofOnly<Shape> { proof_only(empty(2)) }
+// Stands for a store's tree where no claim needs to name it. Any shape would do.
+pub fn unknown() -> ProofOnly<Shape> { proof_only(empty(page.no_page)) }
 
 // ## Paths
 

@@ -2,10 +2,12 @@
 //
 // Each signpost is always `signpost.between` the two live keys beside it. That's stricter than a
 // search needs, and it's why no branch remembers an erased key.
+//
+// The claims are in the terms of shape.stet. `stet doc src/tree.stet --code` leaves them out.
 import ./node { Branch, Entry, Link, Node, Step, Stored }
 import ./page { Damage, PageId }
 import ./pager { Pager }
-import ./shape { Cut, Place, Replacement, Shape }
+import ./shape { Cut, Replacement, Shape }
 import ./signpost
 import ./storage { Refusal }
 
@@ -117,8 +119,10 @@ fn Tree.commit(take self) {
     }
   }
 
-  claim before Pager.rewrite(_, id, _, bytes) {
-    if @is_intact { @shape.has(id) and bytes == @shape.at(id).node.bytes() }
+  claim before Pager.rewrite(_, id, kind, bytes) {
+    if @is_intact {
+      @shape.has(id) and kind == :node and bytes == @shape.at(id).node.bytes()
+    }
   }
 
   @check_finished()
@@ -169,6 +173,9 @@ fn Tree.load(edit self, id: PageId) {
   proved require if @is_intact { @matches_shape() and @shape.has(id) }
   claim if @is_intact { @matches_shape() }
   claim if succeeds { @loaded.has(id) }
+
+  // Only the disk can break the assumption, and not a slip such as reading another node.
+  claim before Pager.read(_, first, kind) { first == id and kind == :node }
   claim if succeeds and old @is_intact and @saved.has_node(id, node_in(@loaded, id)) { @is_intact }
 
   if @loaded.has(id) { return }
