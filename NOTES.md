@@ -29,5 +29,7 @@
 - The audit only reports, and repairs nothing. Any other file in the store's folder makes it
   unclean, and so does a phrase that's found anywhere, even in a live note. Case matters.
 - Words that a live note shares with an erased one stay, and so do signposts made from them.
+- In code, once a put or an erasure has failed, its tree refuses every later call and isn't
+  committed, even if the caller catches the failure.
 - `seed` always makes the same notes, and skips any whose key is in use.
 - A new store's folder and files can be read only by their owner.

@@ -68,29 +68,69 @@ sync, and that a power cut leaves each sector with its old bytes or its new ones
 
 ## What's proved, and what isn't
 
-**Proved**
-- Every page that the engine builds has only zeros in its gap, and one that the pager marks as free
-  holds no text.
-- A signpost that's made between two keys separates them, and is the shortest prefix of the later
-  one that does.
-- Removing a key from a leaf that's in order removes that entry and no other. Inserting in a leaf,
-  cutting a node in two and joining two nodes lose and repeat no entry or child.
-- A change writes nothing but zeros to the page file until its record has been written to the
-  journal and synced. It clears the journal only after the pages have been synced, and clearing
-  syncs the zeros before it cuts the file.
-- Opening a store applies a whole record before it clears it, and clears any record that it finds.
+The tree, the pages and the files are each proved on their own. No one proof runs from a command to
+the bytes on the disk, so that the three fit together is only tested. What's said below of a step's
+result is for a step that succeeds. That valid commands do succeed is only tested too.
+
+### Proved of the tree
+
+A tree is *sound* if its keys are in order, each node has the range of keys that the signposts above
+it give, no node below the root is empty, and every signpost comes from live keys (src/shape.stet).
+
+- A new store's tree is sound, and every put and erasure leaves the whole tree sound.
+- In a sound tree, every signpost is the shortest prefix that separates two live keys with no other
+  between them. Two keys have only one such signpost, so its length comes from them too.
+- After an erasure, no leaf has that key or its text, and any pages that the text had are freed.
+  Every other key keeps its text, or its link to the pages of a long one. The same goes for all the
+  keys of an `erase` command together.
+- A put gives its key the new text, frees the old text's pages and changes no other note's entry.
+  `get` finds each note that the tree has, and no other.
+- Each node that leaves the tree is freed, and no other node is. A commit writes each node that
+  changed. A node's bytes hold just its contents, and read back as that node.
 - "erased" and "stored" are printed only after the commit has succeeded, and an erasure isn't
-  committed if the tree reported one of its keys missing.
+  committed if one of its keys was missing.
 
-**Checked at run time:** each page's checksum, gap and kind, whenever it's read.
+The proofs about a store's tree assume that it was sound when it was opened, that each node which is
+read is that tree's, and that a new node isn't given the first page of a live one.
 
-**Only tested**
-- That the whole tree uses those parts rightly: it finds every note, frees every page that it
-  should, and replaces every signpost that an erasure affects. Random changes are compared with a
-  plain map, with an audit and a search of the raw files after each. Two stores whose erased notes
-  said different things, at the same length, have to end up the same byte for byte.
-- That a change is all or nothing, and that zeros cover the whole journal but no live page. The
-  tests simulate kills, power cuts, and full or failing disks, during recovery too, and kill the
-  real program.
-- That nodes and records read back as they were written, that the audit finds planted leftovers,
-  and that commands which run at the same time take turns.
+### Proved of the pages
+
+These assume that a page doesn't change in the file between two reads.
+
+- Every page that the engine builds has only zeros in its gap, and reads back as it was.
+- Freeing a chain blanks every one of its pages, and changes no other page.
+- A chain that's added or rewritten holds exactly its bytes, and takes only pages that were its own,
+  free or past the end. Pages that it no longer needs are blanked. Reading gives a chain's bytes.
+- A commit hands on every page that changed, as it now is, with the header and no other page.
+
+### Proved of the files
+
+- A change writes each of its pages whole, in its own place, and syncs them. Whatever fails, it
+  writes over no other page that the store had, and cuts none off.
+- It writes nothing but zeros to the page file until a record of exactly those pages has been
+  written to the journal and synced. That record reads back as the same pages.
+- If recovery finds a whole record, it writes and syncs all of its pages before it clears it. It
+  writes no other page, and none at all for a record that isn't whole. It clears whatever it finds.
+- The journal is cleared only after the pages have been synced. Every byte of it is zeroed and
+  synced before the file is cut.
+
+These are about the calls that the program makes. No proof says what a disk keeps in a power cut, or
+that a record which was only partly written fails its checksum.
+
+### Checked at run time
+
+- Each page's checksum, gap and kind, whenever it's read.
+- That no put or erasure has failed partway, before a tree is used again or committed.
+
+### Only tested
+
+- That no page belongs to two chains, or to none, and so that the raw files hold no leftover and a
+  long text outlasts other notes' changes. Random changes are compared with a plain map, with an
+  audit and a search of the raw files after each. That audit also checks that the saved tree is
+  sound. Two stores whose erased notes said different things, at the same length, have to end up
+  the same byte for byte.
+- That a change is all or nothing across a crash. The tests simulate kills, power cuts, and full or
+  failing disks, during recovery too, and kill the real program. After a power cut at any step of
+  an erasure in a deep tree, the page file has to be as it was or as it would have been.
+- That `list` prints every key, that the audit finds planted leftovers, and that commands which run
+  at the same time take turns.
