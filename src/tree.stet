@@ -157,7 +157,9 @@ fn read_text(pages: Pager, stored: Stored) -> List<u8> {
 spec fn is_stored(stored: Stored, text: [u8]) -> Bool {
   match stored {
     :in_leaf(held) => held == text
-    :chain(first) => Pager.add(kind: :text, bytes: text) returned first
+    :chain(first) => any Pager.add(_, kind, bytes) returned added {
+      kind == :text and bytes == text and added == first
+    }
   }
 }
 
@@ -295,8 +297,13 @@ pub fn Tree.put(edit self, key: [u8], text: [u8]) {
   (path, id) = @descend_to(key)
   _ = @remove_entry(id, key)
   stored = store_text(edit @pages, text)
+  spec added = stored
   @insert_entry(id, Entry { key, text: stored })
   @rebalance(path, id)
+
+  // Rebalancing has moved notes between leaves, and changed none.
+  prove if @is_intact { @shape.has_other_notes_of(old @shape, key) }
+  prove if @is_intact { @shape.notes.get(key) == added }
   @is_unfinished = false
 }
 
