@@ -1,3 +1,4 @@
+import file_details
 import system { FakeDisk }
 
 with Fs, Disk, FileInfo, FileControl = FakeDisk.new()
@@ -109,4 +110,12 @@ test "text in a journal that isn't a record is cleared, and changes no page" {
   expect not is_changed()
   Disk.restart(0)
   expect Fs.files[journal_path].is_empty() and Fs.files[pages_path] == before
+}
+
+test "a journal that's a link to the page file isn't cleared" {
+  create_sample()
+  before = io.read(pages_path)
+  file_details.make_symlink(pages_name, journal_path)
+  _ = open("s") catch _ {}
+  expect io.read(pages_path) == before
 }
