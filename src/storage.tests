@@ -119,3 +119,27 @@ test "a journal that's a link to the page file isn't cleared" {
   _ = open("s") catch _ {}
   expect io.read(pages_path) == before
 }
+
+// A tool that saves space may link any two files that have the same bytes.
+test "a store never changes a file that has another name, or is reached by a link" {
+  create_sample()
+  create("s/other", [page_of("else")])
+  Fs.files[journal_path] = journal.encode([page_of("new").image(1)])
+  Fs.files["s/other/notes.journal"] = []
+  Fs.files["s/diary"] = "dear diary".bytes
+
+  link: Path = each(pages_path, journal_path)
+  target = each("notes.pages", "other/notes.pages", "other/notes.journal", "diary")
+  target_path = system.any_path("s/{target}")
+  if io.is_same_file(link, target_path) { return }
+  io.remove(link)
+  if each(true, false) {
+    file_details.make_symlink(system.any_path(target), link)
+  } else {
+    file_details.make_hard_link(target_path, link)
+  }
+
+  before = copy Fs.files
+  expect not try_change()
+  expect Fs.files == before
+}
