@@ -25,6 +25,8 @@
 - Erasing a key that isn't there is an error, and stops the erasure of the other keys too.
 - Every command on an existing store, even `get` and `audit`, waits for its turn and first finishes
   any interrupted change, which it says on standard error. So each needs permission to write.
+- A store is refused if either of its files is a symbolic link or has a second name, as after
+  `cp -l`. A plain copy of a hard-linked store works, and the folder itself may be a link.
 - An erasure needs free room for its journal. On a full disk it's refused, and changes nothing.
 - The audit only reports, and repairs nothing. Any other file in the store's folder makes it
   unclean, and so does a phrase that's found anywhere, even in a live note. Case matters.

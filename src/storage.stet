@@ -7,6 +7,7 @@
 // 3. Write them over the old pages, in place. That's what destroys erased text.
 // 4. Write zeros over the journal, since it has copies of notes that may be erased one day.
 // 5. Cut the journal to nothing.
+import file_details
 import file_trees
 import io
 import ./journal
@@ -23,6 +24,7 @@ const max_zeros_per_write = 1 << 20
 pub table Refusal  | message: LogLine {
   not_a_store      | "there's no store in that folder"
   folder_not_empty | "a new store needs an empty folder"
+  hard_linked      | "a file of this store has another name, by a hard link"
   out_of_pages     | "the store has run out of page numbers"
   unfinished       | "an earlier part of this change failed"
 }
@@ -59,9 +61,10 @@ pub fn create(folder: Path, pages: [Page]) {
 pub fn open(folder: Path) -> Storage {
   claim if succeeds { Storage.recover returned _ }
 
-  pages = io.open_to_write(
-    "{folder}/{pages_name}",
-    create: false,
+  pages = open_own_file(
+    folder,
+    pages_name,
+    should_create: false,
   ) catch io.Error { reason: :missing, .. } {
     fail Refusal.not_a_store
   }
@@ -72,9 +75,17 @@ pub fn open(folder: Path) -> Storage {
   first_page = pages.read_exact(0, page_size) else fail Refusal.not_a_store
   if not first_page.contains(label.body) { fail Refusal.not_a_store }
 
-  storage = Storage { pages, journal: io.open_to_write("{folder}/{journal_name}") }
+  storage = Storage { pages, journal: open_own_file(folder, journal_name, should_create: true) }
   storage.recover()
   storage
+}
+
+// Through a link, clearing the journal could wipe some other file, and one store could finish
+// another's change. A Folder follows no symbolic link.
+fn open_own_file(folder: Path, name: Str, should_create: Bool) -> io.File {
+  file = io.Folder.open_to_edit(folder).open_to_write(name, should_create)
+  if file_details.metadata_of(file).links > 1 { fail Refusal.hard_linked }
+  file
 }
 
 // Whether this file was read, and held a whole record of these pages.

@@ -35,6 +35,19 @@ expect_exit 1 "$PROGRAM" erase estate bank/harbor
 
 expect_exit 0 "$PROGRAM" audit estate teapot harbor
 
+# The folder may be a link, but its files may not.
+ln -s estate shortcut
+expect_exit 0 "$PROGRAM" list shortcut
+for link in 'ln estate/notes.pages' 'ln -s notes.pages' 'ln -s missing' 'ln note'; do
+  rm estate/notes.journal
+  $link estate/notes.journal
+  expect_exit 2 "$PROGRAM" list estate
+  expect_text err link
+done
+rm estate/notes.journal
+expect_text note teapot
+expect_exit 0 "$PROGRAM" audit estate
+
 # Plants a leftover in the gap of the only leaf.
 printf teapot | dd of=estate/notes.pages bs=1 seek=10000 conv=notrunc 2> err
 expect_exit 1 "$PROGRAM" audit estate
