@@ -2,6 +2,7 @@
 import server/scenarios {
   CommandResult, check_all_or_nothing, check_concurrent, main_host, run_command,
 }
+import ./node
 
 // Runs a test's commands on a machine whose store, s, has two notes.
 fn with_store(scene: fn()) {
@@ -212,4 +213,31 @@ test "two commands at once act as if one ran after the other" (
       second_input: "two".repeat(2000),
     )
   )
+}
+
+test "the audit finds a phrase that isn't UTF-8, or that looks like an escape" with scenarios {
+  with_store(() => {
+    phrase: List<u8> = each(concat(["caf", [0xe9]]), concat(["caf\u{10fee9}"]))
+    expect run_command("put s letter", input: phrase).exit_code == 0
+    found = run_command("audit s {system.decode_file_name(phrase)}")
+    expect found.exit_code == 1
+    expect found.stdout.contains(`is in the file "notes.pages"`)
+    expect found.stdout.contains(`is in the live note "letter"`)
+
+    // Standard input has no escapes, and is refused unless it's UTF-8.
+    expect run_command("audit s --stdin", input: phrase).exit_code
+      == if phrase.utf8() is none { 2 } else { 1 }
+  })
+}
+
+test "a key that code stored can be erased, though it isn't UTF-8" with scenarios {
+  with_store(() => {
+    key = concat(["caf", [0xe9]])
+    leaf = node.Node.leaf([node.Entry { key, text: :in_leaf([]) }])
+    image = page.Page { kind: :node, body: leaf.encode() }.image(2)
+    main_host()
+      .edit_disk(disk => disk.files["s/notes.pages"][page.offset_of(2)..].copy_from(image.bytes))
+    expect run_command("erase s {system.decode_file_name(key)}")
+      == CommandResult { stdout: "erased 1 note\n" }
+  })
 }
