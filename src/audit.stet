@@ -36,7 +36,7 @@ type Walk {
 }
 
 // It also looks for each of `phrases`, in the raw files and in the live notes.
-pub fn run(folder: Path, phrases: [Text] = []) -> Report {
+pub fn run(folder: Path, phrases: [List<u8>] = []) -> Report {
   var phrase_search = Search(phrases)
   files = storage.open(folder)
   var report = Report {

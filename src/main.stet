@@ -58,7 +58,7 @@ fn is_printable_line(text: Str) -> Bool {
 
 type Phrase = Text where not it.is_empty(), "can't be empty"
 
-type NoSuchNote { key: Text }
+type NoSuchNote { key: List<u8> }
 
 spec fn is_committed() -> Bool {
   tree.Tree.commit returned _ and storage.Storage.commit never failed
@@ -93,7 +93,7 @@ fn put(folder: Path, key: Key) {
 
 fn get(folder: Path, key: Key) -> List<u8> {
   var notes = tree.open(folder)
-  notes.get(key) else fail NoSuchNote { key }
+  notes.get(key) else fail NoSuchNote { key: key.bytes }
 }
 
 // The keys are gathered first, so that the lock is free by the time that a pipe's reader needs it.
@@ -107,27 +107,27 @@ fn list(folder: Path) -> List<u8> {
   lines
 }
 
-fn Source.gather(self, operands: [Text]) -> List<Text> {
-  var lines = copy operands
+fn Source.gather(self, operands: [Text]) -> List<List<u8>> {
+  // An argument's bytes are escaped if they aren't UTF-8.
+  var lines = operands.map(operand => system.raw_name_bytes(operand))
   if @stdin {
     input = io.read_stdin().into_text() else fail cli.invalid("settled", "the input isn't UTF-8")
     for line in input.lines() {
-      if not line.is_empty() { lines.push(line) }
+      if not line.is_empty() { lines.push(line.bytes) }
     }
   }
 
   Set.of(lines).keys()
 }
 
-spec fn has_erased(before: Shape, after: Shape, keys: [Text]) -> Bool {
+spec fn has_erased(before: Shape, after: Shape, keys: [List<u8>]) -> Bool {
   every key: List<u8> {
-    after.notes.get(key)
-      == if keys.any(erased => erased.bytes == key) { none } else { before.notes.get(key) }
+    after.notes.get(key) == if keys.has(key) { none } else { before.notes.get(key) }
   }
 }
 
 // A mistyped key stops the whole erasure, so that nobody takes a note for gone when it isn't.
-fn erase(folder: Path, keys: [Text], saved: ProofOnly<Shape> = shape.unknown()) {
+fn erase(folder: Path, keys: [List<u8>], saved: ProofOnly<Shape> = shape.unknown()) {
   claim before Console.print(_) { is_committed() }
   claim before tree.Tree.commit(_) { not tree.Tree.erase returned false }
 
@@ -200,7 +200,8 @@ fn main() -> u8 {
   command = cli.read<Command>("settled") catch e { return cli.report(e) }
   run(command) catch failure {
     match failure {
-      NoSuchNote(missing) => io.report(1, "settled: there's no note with the key {missing.key}")
+      NoSuchNote(missing) =>
+        io.report(1, "settled: there's no note with the key {system.decode_file_name(missing.key)}")
       cli.Error(misuse) => cli.report(misuse)
       storage.Refusal(refusal) => io.report(2, "settled: {refusal}")
       search.TooMuchToFind(_) => io.report(2, "settled: that's too much text to search for at once")

@@ -4,20 +4,20 @@ import io
 import extra/multi_search
 
 pub type Place = file(name: Text, first_offset: Size) | live_note(key: List<u8>)
-pub data Sighting { phrase: Text, place: Place }
+pub data Sighting { phrase: List<u8>, place: Place }
 
 pub type TooMuchToFind {}
 
 pub type Search {
-  phrases: List<Text>,
+  phrases: List<List<u8>>,
   searcher: multi_search.Searcher,
   pub readonly sightings: List<Sighting> = [],
 }
 
-pub fn Search.new(phrases: [Text]) -> Search {
+pub fn Search.new(phrases: [List<u8>]) -> Search {
   require phrases.all(phrase => not phrase.is_empty())
 
-  needles = phrases.map(phrase => phrase.bytes)
+  needles = phrases.map(phrase => phrase[..])
   searcher = multi_search.compile(needles, :overlapping, ignore_case: false)
     else fail TooMuchToFind {}
   Search { phrases, searcher }
