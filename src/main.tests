@@ -241,3 +241,17 @@ test "a key that code stored can be erased, though it isn't UTF-8" with scenario
       == CommandResult { stdout: "erased 1 note\n" }
   })
 }
+
+const cleared_message =
+  "settled: cleared an incomplete journal, so check whether the last change was made\n"
+
+test "a command that clears an incomplete journal says so, once" with scenarios {
+  with_store(() => {
+    // Zeros are what an erasure leaves if it's killed just before it writes its record.
+    main_host().write_file("s/notes.journal", each("secret", "\u{0}".repeat(8208)))
+    command = each("audit s secret", "list s")
+    expect run_command(command).stderr == cleared_message
+    expect not has_on_disk("secret")
+    expect run_command(command).stderr == ""
+  })
+}
