@@ -103,6 +103,11 @@ fn Storage.recover(self) {
       or any io.File.read_all(_, _) returned found { found.is_empty() }
   }
 
+  // It's only silent if there was nothing to find.
+  claim if succeeds {
+    Log.line called or every io.File.read_all(_, _) returned found { found.is_empty() }
+  }
+
   // If the journal holds a change, all of its pages are written and synced before it's cleared.
   claim before Storage.clear_journal(_) {
     is_synced(@pages.name) and every images: List<Image> {
