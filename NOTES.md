@@ -24,11 +24,12 @@
   fewer than 2^32 pages (16 TB).
 - Erasing a key that isn't there is an error, and stops the erasure of the other keys too.
 - Every command on an existing store, even `get` and `audit`, waits for its turn and first finishes
-  any interrupted change, which it says on standard error. So each needs permission to write.
+  any interrupted change, or clears a journal that isn't whole. It says which on standard error.
+  So each needs permission to write, and the audit's verdict is on the files as they are after that.
 - A store is refused if either of its files is a symbolic link or has a second name, as after
   `cp -l`. A plain copy of a hard-linked store works, and the folder itself may be a link.
 - An erasure needs free room for its journal. On a full disk it's refused, and changes nothing.
-- The audit only reports, and repairs nothing. Any other file in the store's folder makes it
+- The audit repairs nothing that it reports. Any other file in the store's folder makes it
   unclean, and so does a phrase that's found anywhere, even in a live note. Case matters.
 - Words that a live note shares with an erased one stay, and so do signposts made from them.
 - In code, once a put or an erasure has failed, its tree refuses every later call and isn't

@@ -131,7 +131,11 @@ fn Storage.recover(self) {
   if record.is_empty() { return }
 
   // If the record isn't whole, either no page has been touched or they've all been synced.
-  images = journal.decode(record) else return @clear_journal()
+  images = journal.decode(record) else {
+    @clear_journal()
+    Log.line("settled: cleared an incomplete journal, so check whether the last change was made")
+    return
+  }
 
   // This writes the record again, since one that reads back may never have reached the disk.
   @apply(record, images)
