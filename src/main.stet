@@ -15,6 +15,20 @@ import ./tree
 // Every change to a store goes through its journal.
 claim never uses files except [files.read, storage.create, storage.open, storage.Storage.commit]
 
+// A store's files only change in place. They're never copied, renamed or unlocked early.
+claim never uses io.File.unlock
+
+claim never uses files except [
+  files.read,
+  storage.create,
+  io.Folder.open_to_edit,
+  io.Folder.open_to_write,
+  io.File.lock,
+  io.File.write_at,
+  io.File.resize,
+  io.File.sync,
+]
+
 claim never uses io.File.write_at except [
   storage.create,
   storage.Storage.apply,

@@ -60,6 +60,14 @@ pub fn create(folder: Path, pages: [Page]) {
 // Waits for its turn, and then finishes any change that was interrupted.
 pub fn open(folder: Path) -> Storage {
   claim if succeeds { Storage.recover returned _ }
+  claim before Storage.recover(opened) {
+    any io.File.lock(file, _, is_shared) returned _ {
+      file.name == opened.pages.name and not is_shared
+    }
+  }
+
+  claim never uses io.File.write_at except [Storage.recover]
+  claim never uses io.File.resize except [Storage.recover]
 
   pages = open_own_file(
     folder,
@@ -124,6 +132,7 @@ fn Storage.recover(self) {
     }
   }
 
+  claim never uses files except [files.read, Storage.apply, Storage.clear_journal]
   claim before io.File.resize(file, _) { file.name == @journal.name }
   claim before io.File.read_all(file, _) { file.name == @journal.name }
 
@@ -185,6 +194,16 @@ pub fn Storage.commit(self, images: [Image], old_count: PageId, new_count: PageI
   claim if succeeds { Storage.clear_journal returned _ }
   claim if succeeds { has_written(@pages.name, images) and is_synced(@pages.name) }
 
+  // Once a record may have been written, only `clear_journal` can zero it or cut it.
+  claim never uses files except [
+    Storage.reserve,
+    Storage.give_back,
+    Storage.apply,
+    Storage.clear_journal,
+  ]
+  claim before Storage.reserve(_, _, _, _) { not Storage.apply called }
+  claim before Storage.give_back(_, _) { not Storage.apply called }
+
   // Whatever fails, no other page that the store had is written over or cut off.
   claim before io.File.write_at(file, at, bytes) {
     if file.name == @pages.name {
@@ -198,12 +217,7 @@ pub fn Storage.commit(self, images: [Image], old_count: PageId, new_count: PageI
 
   record = journal.encode(images)
   @reserve(offset_of(old_count), offset_of(new_count), record.size) catch cause {
-    if cause.reason is :full {
-      // Only zeros were written, so their room can be given back as it is.
-      @journal.resize(0)
-      @pages.resize(offset_of(old_count))
-    }
-
+    if cause.reason is :full { @give_back(offset_of(old_count)) }
     fail cause
   }
 
@@ -214,6 +228,15 @@ pub fn Storage.commit(self, images: [Image], old_count: PageId, new_count: PageI
 // A full disk then stops a change before it counts. And if a later sync fails, writing the same
 // bytes again repairs it, which isn't so for blocks that a file has only just gained.
 fn Storage.reserve(self, old_size: Size, new_size: Size, record_size: Size) {
+  claim before io.File.write_at(_, _, bytes) { is_blank(bytes) }
+  claim if succeeds {
+    has_zeroed(@pages.name, old_size, new_size) and is_synced(@pages.name)
+  }
+
+  claim if succeeds {
+    has_zeroed(@journal.name, 0, record_size) and is_synced(@journal.name)
+  }
+
   // A change that stopped in this step may have left zeros, which can't be trusted to be on disk.
   if @pages.size() > old_size { @pages.resize(old_size) }
   if new_size > old_size {
@@ -223,6 +246,14 @@ fn Storage.reserve(self, old_size: Size, new_size: Size, record_size: Size) {
 
   write_zeros(@journal, 0, record_size)
   @journal.sync()
+}
+
+// `reserve` wrote only zeros, so their room can be given back as it is.
+fn Storage.give_back(self, old_size: Size) {
+  claim never uses files except [io.File.resize]
+
+  @journal.resize(0)
+  @pages.resize(old_size)
 }
 
 // Whether everything that's been written to this file so far has been synced.
@@ -247,6 +278,7 @@ spec fn has_written(name: Str, images: [Image]) -> Bool {
 
 fn Storage.apply(self, record: [u8], images: [Image]) {
   proved require journal.holds(record, images)
+  claim never uses files except [io.File.write_at, io.File.sync]
 
   // No page is touched until the record is safely in the journal.
   claim before io.File.write_at(file, _, _) {
