@@ -96,12 +96,23 @@ fn seed(folder: Path, count: u32) {
   Console.print("stored {stored.with_noun("note", "notes")}")
 }
 
-fn put(folder: Path, key: Key) {
+fn put(folder: Path, key: Key, saved: ProofOnly<Shape> = shape.unknown()) {
   claim before Console.print(_) { is_committed() }
+
+  // What's committed has the input under this key, and every other note as it was.
+  claim before tree.Tree.put(_, put_key, put_text) {
+    put_key == key.bytes and any io.read_stdin(_) returned input { put_text == input }
+  }
+
+  claim before tree.Tree.commit(notes) {
+    tree.Tree.put returned _
+      and not tree.Tree.erase called
+      and if notes.is_intact { notes.shape.has_other_notes_of(saved, key) }
+  }
 
   // This comes before the lock, so that a slow typist doesn't hold up other commands.
   text = io.read_stdin()
-  tree.change(folder, (edit notes) => notes.put(key, text))
+  tree.change(folder, (edit notes) => notes.put(key, text), saved)
   Console.print("stored 1 note")
 }
 
@@ -122,11 +133,27 @@ fn list(folder: Path) -> List<u8> {
 }
 
 fn Source.gather(self, operands: [Text]) -> List<List<u8>> {
+  // Nothing that was given is left out.
+  claim if succeeds {
+    every operand in operands { result.has(system.raw_name_bytes(operand)) }
+  }
+
+  claim if succeeds and @stdin {
+    any io.read_stdin(_) returned given {
+      given.utf8() is some(text)
+        and every line in text.lines() { line.is_empty() or result.has(line.bytes) }
+    }
+  }
+
   // An argument's bytes are escaped if they aren't UTF-8.
   var lines = operands.map(operand => system.raw_name_bytes(operand))
   if @stdin {
     input = io.read_stdin().into_text() else fail cli.invalid("settled", "the input isn't UTF-8")
-    for line in input.lines() {
+    for done, line in input.lines() {
+      invariant lines.size >= operands.size
+        and every at, operand in operands { lines[at] == system.raw_name_bytes(operand) }
+      invariant every seen in input.lines()[..done] { seen.is_empty() or lines.has(seen.bytes) }
+
       if not line.is_empty() { lines.push(line.bytes) }
     }
   }
@@ -192,6 +219,13 @@ fn print_audit(report: audit.Report) {
 fn print(bytes: [u8]) { io.with_stdout(add => add(bytes)) }
 
 fn run(command: Command) -> u8 {
+  // An audit that found anything never exits with 0.
+  claim if succeeds and result == 0 {
+    every audit.run(_, _) returned found {
+      found.damage.size + found.stray_files.size + found.sightings.size == 0
+    }
+  }
+
   match command {
     :init(store) => tree.create(store.path())
     :seed(store, count) => seed(store.path(), count)
