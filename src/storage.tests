@@ -1,4 +1,5 @@
 import file_details
+import random
 import system { FakeDisk }
 
 with Fs, Disk, FileInfo, FileControl = FakeDisk.new()
@@ -75,6 +76,35 @@ test "a change that's made again after a failed write or sync lasts" {
   if not is_changed() { change_sample() }
   Disk.restart(0)
   expect is_changed()
+}
+
+test "one power cut leaves all of a change or none, even if it garbles what was being written" {
+  create_sample()
+  Disk.garbles_torn_writes = true
+  Disk.power_loss_after = each(0..17)
+  is_confirmed = try_change()
+  Disk.restart(each(0..30))
+  expect is_changed() or not is_confirmed
+}
+
+test "any run of failed calls and power cuts leaves all of a change or none" (seed: u32) {
+  create_sample()
+  Disk.shows_freed_blocks = true
+  var rng = random.new(seed), is_confirmed = false
+  for _ in 0..5 {
+    is_cut = rng.below(4) == 0
+    if is_cut { Disk.power_loss_after = rng.below(30) } else { Fs.failing_calls = [rng.below(80)] }
+    is_old = (open("s").read(1) == page_of("old")) catch _ { false }
+    expect not (is_old and is_confirmed)
+    if is_old { is_confirmed = try_change() }
+    Fs.failing_calls = []
+    if is_cut { Disk.restart(rng.below(20)) } else if rng.below(2) == 0 { Disk.drop_cache() }
+  }
+
+  was_changed = is_changed()
+  expect was_changed or not is_confirmed
+  Disk.restart(0)
+  expect is_changed() == was_changed
 }
 
 test "a full disk refuses a change, and gets back the room that it had" {
