@@ -40,7 +40,8 @@ With `--stdin`, `erase` and `audit` also read keys or phrases from standard inpu
 
 The exit code is 1 for a missing note or an audit that isn't clean, 2 for a wrong command or a file
 that can't be used, and 3 for a damaged store. It's 4 if the disk failed in the middle of a change,
-which the next command may finish.
+which the next command may finish. If a change was made but its confirmation couldn't be printed,
+it's 101, or 141 for a closed pipe.
 
 ## How it works
 
@@ -64,7 +65,8 @@ Storing that million at once took 4 s and 700 MB.
 The promise is about the store's own files. Backups, snapshots, swap and your shell's history may
 have copies, and an SSD or a copy-on-write file system may keep blocks that were overwritten. Notes
 aren't encrypted, so keep the store on an encrypted disk. Recovery assumes that the disk honors a
-sync, and that a power cut leaves each sector with its old bytes or its new ones.
+sync, and that a power cut leaves each sector with its old bytes or its new ones. It also needs the
+journal, so copy or move a store's whole folder.
 
 ## What's proved, and what isn't
 
@@ -88,7 +90,8 @@ it give, no node below the root is empty, and every signpost comes from live key
 - Each node that leaves the tree is freed, and no other node is. A commit writes each node that
   changed. A node's bytes hold just its contents, and read back as that node.
 - "erased" and "stored" are printed only after the commit has succeeded, and an erasure isn't
-  committed if one of its keys was missing.
+  committed if one of its keys was missing. The `put` command commits its input under its key.
+- Gathering keys or phrases from the arguments and standard input leaves none out.
 
 The proofs about a store's tree assume that it was sound when it was opened, that each node which is
 read is that tree's, and that a new node isn't given the first page of a live one.
@@ -110,9 +113,14 @@ These assume that a page doesn't change in the file between two reads.
 - It writes nothing but zeros to the page file until a record of exactly those pages has been
   written to the journal and synced. That record reads back as the same pages.
 - If recovery finds a whole record, it writes and syncs all of its pages before it clears it. It
-  writes no other page, and none at all for a record that isn't whole. It clears whatever it finds.
-- The journal is cleared only after the pages have been synced. Every byte of it is zeroed and
-  synced before the file is cut.
+  writes no other page, and none at all for a record that isn't whole. It clears whatever it finds,
+  and is only silent if it found nothing.
+- A whole record is cleared only after its pages have been synced. Every byte of the journal is
+  zeroed and synced before the file is cut, unless a full disk stopped the change when it had
+  written only zeros.
+- A store is locked before it's recovered. Once it's made, its files are only changed in place, and
+  never renamed or removed.
+- An audit that found anything never exits with 0.
 
 These are about the calls that the program makes. No proof says what a disk keeps in a power cut, or
 that a record which was only partly written fails its checksum.
@@ -132,5 +140,6 @@ that a record which was only partly written fails its checksum.
 - That a change is all or nothing across a crash. The tests simulate kills, power cuts, and full or
   failing disks, during recovery too, and kill the real program. After a power cut at any step of
   an erasure in a deep tree, the page file has to be as it was or as it would have been.
-- That `list` prints every key, that the audit finds planted leftovers, and that commands which run
-  at the same time take turns.
+- That the audit finds planted leftovers and phrases. Nothing is proved of its search.
+- That `list` prints every key, that `seed` replaces no note, that a store whose files are links is
+  refused, and that commands which run at the same time take turns.

@@ -15,7 +15,7 @@ import ./tree
 // Every change to a store goes through its journal.
 claim never uses files except [files.read, storage.create, storage.open, storage.Storage.commit]
 
-// A store's files only change in place. They're never copied, renamed or unlocked early.
+// A store's files only change in place. They're never renamed, removed or unlocked early.
 claim never uses io.File.unlock
 
 claim never uses files except [

@@ -62,7 +62,7 @@ pub fn create(folder: Path) {
   pager.create(folder, Node.leaf([]).encode())
 }
 
-// Opens a store to read it.
+// Opens a store to read it. Nothing that's done to this tree is saved, so use `change` for that.
 //
 // No code can read `saved`, and the claims are proved for every value of it. So they hold for the
 // tree that's really in the store, and a caller only passes one to make claims of its own.
