@@ -255,3 +255,65 @@ test "a command that clears an incomplete journal says so, once" with scenarios 
     expect run_command(command).stderr == ""
   })
 }
+
+fn store_files() -> Map<Text, List<u8>> { main_host().edit_disk(disk => copy disk.files) }
+
+// Runs a test's commands on a store of 500 notes. An erasure of the 69 under forum/ has stopped
+// with two of its six pages written.
+fn with_half_changed_store(scene: fn()) {
+  scenarios.run(main, autostart: false, () => {
+    _ = run_command("init s")
+    _ = run_command("seed s 500")
+    (before, keys) = (store_files(), forum_keys())
+    var step = 0
+    while changed_page_count(before["s/notes.pages"], store_files()["s/notes.pages"]) < 2 {
+      for path, bytes in before { main_host().write_file(path, bytes) }
+      main_host().edit_disk(disk => { disk.failing_changes = [step] })
+      expect run_command("erase s --stdin", input: keys).exit_code != 0
+      step += 1
+    }
+
+    scene()
+  })
+}
+
+fn forum_keys() -> Text {
+  run_command("list s").stdout.lines().filter(key => key.starts_with("forum/")).join("\n")
+}
+
+// This leaves out the label.
+fn changed_page_count(before: [u8], after: [u8]) -> Int {
+  var count = 0
+  for at in page.page_size..before.size by page.page_size {
+    if before[at..at + page.page_size] != after[at..at + page.page_size] { count += 1 }
+  }
+
+  count
+}
+
+const stranded_message = "a change was interrupted, and its journal is missing or damaged"
+
+test "a half-changed store is refused until its journal is put back" with scenarios {
+  with_half_changed_store(() => {
+    record = store_files()["s/notes.journal"]
+    harm = each(0..3)
+    main_host().edit_disk(disk => match harm {
+      0 => { _ = disk.files.swap_remove("s/notes.journal") }
+      1 => disk.files["s/notes.journal"].clear()
+      else => { disk.files["s/notes.journal"][5000] ^= 1 }
+    })
+
+    stranded = store_files()
+    key = "mail/amberbox/maud165@mail.example"
+    for command in ["list s", "get s {key}", "put s {key}", "seed s 501", "erase s {key}"] {
+      expect run_command(command) == refusal(3, "the store is damaged: {stranded_message}")
+      expect store_files() == stranded
+    }
+
+    main_host().write_file("s/notes.journal", record)
+    expect run_command("audit s forum/") == CommandResult {
+      stdout: "431 notes, 19 signposts, 27 pages (3 free)\nclean\n",
+      stderr: "settled: finished a change that had been interrupted\n",
+    }
+  })
+}
