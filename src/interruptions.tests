@@ -1,0 +1,99 @@
+// Stops each kind of change at each of its steps, and then does harm to its journal.
+import io
+import system { FakeDisk }
+import ./audit
+import ./tree
+
+with Fs, Disk, FileInfo, FileControl = FakeDisk.new()
+
+const pages_path = "s/notes.pages"
+const journal_path = "s/notes.journal"
+
+type Change = erasure | replacement | growth
+
+// Each of these writes several leaves. None touches the first.
+fn Change.make(self) {
+  tree.change(
+    "s",
+    (edit notes) => for number in 16..24 {
+      match self {
+        :erasure => { expect notes.erase("key{number}") }
+        :replacement => notes.put("key{number}", "new".repeat(300))
+        :growth => notes.put("key{number}+", "more".repeat(number * 12))
+      }
+    },
+  )
+}
+
+fn create_sample() {
+  io.remove_tree("s")
+  tree.create("s")
+  tree.change("s", (edit notes) => for n in 10..26 { notes.put("key{n}", "old".repeat(300)) })
+}
+
+// The page file without a change and with it, and how many writes and syncs it takes.
+data Trial { before: List<u8>, after: List<u8>, steps: Int }
+
+// Leaves a new sample, which hasn't had the change.
+fn Change.try_out(self) -> Trial {
+  create_sample()
+  (before, start) = (io.read(pages_path), Disk.changes_tried)
+  @make()
+  trial = Trial { before, after: io.read(pages_path), steps: Disk.changes_tried - start }
+  create_sample()
+  trial
+}
+
+type Fault = failed_call | power_cut | garbling_power_cut
+
+fn Change.interrupt(self, step: Int, fault: Fault) {
+  Disk.garbles_torn_writes = fault == :garbling_power_cut
+  if fault == :failed_call { Fs.failing_changes = [step] } else { Disk.power_loss_after = step }
+  @make() catch _ {}
+  if fault != :failed_call { Disk.restart(each(0..4)) }
+}
+
+// A change that never began may have reserved room with zeros.
+fn has_pages(expected: [u8]) -> Bool {
+  io.read(pages_path).strip_prefix(expected) is some(rest) and rest.all(byte => byte == 0)
+}
+
+fn is_refused() -> Bool {
+  _ = tree.open("s") catch _ { return true }
+  false
+}
+
+// `record` is what the interrupted change left in the journal.
+fn expect_all_or_none_or_refusal(trial: Trial, record: [u8]) {
+  files = copy Fs.files
+  if is_refused() {
+    expect files.get(journal_path) != record
+    expect not audit.run("s").is_clean()
+    expect Fs.files == files
+
+    io.save(journal_path, record)
+    expect not is_refused() and has_pages(trial.after)
+  }
+
+  expect has_pages(trial.before) or has_pages(trial.after)
+  expect audit.run("s").is_clean()
+}
+
+type Harm = spared | deleted | emptied | cut_short | flipped_bit
+
+test "whatever becomes of the journal, a store has all of a change or none, or is refused" {
+  set_time_limit(120s)
+  change = each(Change.all)
+  trial = change.try_out()
+  change.interrupt(each(0..trial.steps), each(Fault.all))
+  record = io.read(journal_path)
+  match each(Harm.all) {
+    :spared => {}
+    :deleted => io.remove(journal_path)
+    :emptied => io.save(journal_path, "")
+    :cut_short => io.save(journal_path, record[..record.size / 2])
+    :flipped_bit => if not record.is_empty() { Fs.files[journal_path][record.size / 2] ^= 1 }
+  }
+
+  expect_all_or_none_or_refusal(trial, record)
+}
