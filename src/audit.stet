@@ -14,13 +14,14 @@ pub data Report {
   signposts: Size = 0,
   pages: Size = 0,
   free_pages: Size = 0,
+  is_stranded: Bool = false,
   damage: List<Damage> = [],
   stray_files: List<Text> = [],
   sightings: List<Sighting> = [],
 }
 
 pub fn Report.is_clean(self) -> Bool {
-  @damage.is_empty() and @stray_files.is_empty() and @sightings.is_empty()
+  not @is_stranded and @damage.is_empty() and @stray_files.is_empty() and @sightings.is_empty()
 }
 
 // Goes through the tree from its first key to its last.
@@ -38,8 +39,9 @@ type Walk {
 // It also looks for each of `phrases`, in the raw files and in the live notes.
 pub fn run(folder: Path, phrases: [List<u8>] = []) -> Report {
   var phrase_search = Search(phrases)
-  files = storage.open(folder)
+  files = storage.open_even_if_stranded(folder)
   var report = Report {
+    is_stranded: files.is_stranded(),
     stray_files: io.list_names(folder)
       .filter(name => name != storage.pages_name and name != storage.journal_name),
   }

@@ -2,6 +2,7 @@
 import io
 import system { FakeDisk }
 import ./audit
+import ./storage
 import ./tree
 
 with Fs, Disk, FileInfo, FileControl = FakeDisk.new()
@@ -53,13 +54,8 @@ fn Change.interrupt(self, step: Int, fault: Fault) {
   if fault != :failed_call { Disk.restart(each(0..4)) }
 }
 
-// A change that never began may have reserved room with zeros.
-fn has_pages(expected: [u8]) -> Bool {
-  io.read(pages_path).strip_prefix(expected) is some(rest) and rest.all(byte => byte == 0)
-}
-
 fn is_refused() -> Bool {
-  _ = tree.open("s") catch _ { return true }
+  _ = tree.open("s") catch storage.Stranded(_) { return true }
   false
 }
 
@@ -72,11 +68,19 @@ fn expect_all_or_none_or_refusal(trial: Trial, record: [u8]) {
     expect Fs.files == files
 
     io.save(journal_path, record)
-    expect not is_refused() and has_pages(trial.after)
+    expect not is_refused() and io.read(pages_path) == trial.after
   }
 
-  expect has_pages(trial.before) or has_pages(trial.after)
-  expect audit.run("s").is_clean()
+  (pages, report) = (io.read(pages_path), audit.run("s"))
+  expect pages == trial.after or pages.starts_with(trial.before)
+
+  // A change that never began may have reserved room. That's zeros, unless the disk garbled them.
+  if pages != trial.after and pages[trial.before.size..].any(byte => byte != 0) {
+    expect Disk.garbles_torn_writes
+    expect report.damage.map(damage => damage.flaw) == [:bytes_past_end]
+  } else {
+    expect report.is_clean()
+  }
 }
 
 type Harm = spared | deleted | emptied | cut_short | flipped_bit

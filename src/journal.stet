@@ -49,6 +49,9 @@ pub fn encode(images: [Image]) -> List<u8> {
   record
 }
 
+// This tells one whole record from another.
+pub fn checksum_of(record: [u8]) -> u64 { record.load_le64(record.size - checksum_size) }
+
 // Returns none unless the record is whole, as when it was only partly written or partly cleared.
 pub fn decode(record: [u8]) -> List<Image>? {
   claim if succeeds and result is some(found) { holds(record, found) }
@@ -58,7 +61,7 @@ pub fn decode(record: [u8]) -> List<Image>? {
 
   if record.size % entry_size != checksum_size { return none }
   entries = record[..record.size - checksum_size]
-  if record.load_le64(entries.size) != xxh.xxh64(entries) { return none }
+  if checksum_of(record) != xxh.xxh64(entries) { return none }
 
   var images = List<Image>()
   for index in 0..entries.size / entry_size {

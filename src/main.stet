@@ -13,7 +13,12 @@ import ./storage
 import ./tree
 
 // Every change to a store goes through its journal.
-claim never uses files except [files.read, storage.create, storage.open, storage.Storage.commit]
+claim never uses files except [
+  files.read,
+  storage.create,
+  storage.open_even_if_stranded,
+  storage.Storage.commit,
+]
 
 // A store's files only change in place. They're never renamed, removed or unlocked early.
 claim never uses io.File.unlock
@@ -29,11 +34,7 @@ claim never uses files except [
   io.File.sync,
 ]
 
-claim never uses io.File.write_at except [
-  storage.create,
-  storage.Storage.apply,
-  storage.write_zeros,
-]
+claim never uses io.File.write_at except [storage.create, storage.Writer.apply, storage.write_zeros]
 
 // Pages are only taken, changed and freed where the tree's claims account for them.
 claim never uses pager.Pager.add except [tree.Tree.add_node, tree.store_text]
@@ -199,6 +200,7 @@ fn print_audit(report: audit.Report) {
   signposts = report.signposts.with_noun("signpost", "signposts")
   pages = report.pages.with_noun("page", "pages")
   Console.print("{notes}, {signposts}, {pages} ({report.free_pages.with_commas()} free)")
+  if report.is_stranded { Console.print("{storage.Stranded {}}") }
   for damage in report.damage { Console.print("{damage}") }
   for name in report.stray_files {
     Console.print("{quoted(name)} isn't one of the store's files")
@@ -222,7 +224,8 @@ fn run(command: Command) -> u8 {
   // An audit that found anything never exits with 0.
   claim if succeeds and result == 0 {
     every audit.run(_, _) returned found {
-      found.damage.size + found.stray_files.size + found.sightings.size == 0
+      not found.is_stranded
+        and found.damage.size + found.stray_files.size + found.sightings.size == 0
     }
   }
 
@@ -255,6 +258,7 @@ fn main() -> u8 {
       search.TooMuchToFind(_) => io.report(2, "settled: that's too much text to search for at once")
       io.Error(cause) => io.report(2, "settled: {cause}")
       page.Damage(damage) => io.report(3, "settled: the store is damaged: {damage}")
+      storage.Stranded(cause) => io.report(3, "settled: the store is damaged: {cause}")
       storage.Unconfirmed(change) => io.report(4, "settled: {change}")
     }
   }

@@ -317,3 +317,44 @@ test "a half-changed store is refused until its journal is put back" with scenar
     }
   })
 }
+
+test "the audit of a stranded store says so, reports what it can and changes nothing"
+    with scenarios {
+  with_half_changed_store(() => {
+    main_host().write_file("s/notes.journal", "rubbish")
+    stranded = store_files()
+    found = run_command("audit s rubbish forum/")
+    lines = found.stdout.lines()
+    expect found.exit_code == 1 and found.stderr == ""
+    expect lines[0].contains("27 pages") and lines[1] == stranded_message
+    expect not found.stdout.contains("page 0 ")
+    expect found.stdout.contains(`"forum/" is in the file "notes.pages"`)
+    expect lines.has(`"rubbish" is in the file "notes.journal", first at byte 0`)
+    expect lines.last() == "not clean"
+    expect store_files() == stranded
+  })
+}
+
+test "a store that isn't stranded works with no journal, or with rubbish in it" with scenarios {
+  scenarios.run(main, autostart: false, () => {
+    expect run_command("init s") == CommandResult {}
+    expect run_command("seed s 500") == CommandResult { stdout: "stored 500 notes\n" }
+    main_host().edit_disk(disk => { _ = disk.files.swap_remove("s/notes.journal") })
+    keys = forum_keys()
+    main_host().write_file("s/notes.journal", "rubbish")
+    expect run_command("erase s --stdin", input: keys)
+      == CommandResult { stdout: "erased 69 notes\n", stderr: cleared_message }
+
+    main_host().write_file("s/notes.journal", "more rubbish")
+    expect run_command("get s mail/amberbox/maud165@mail.example") == CommandResult {
+      stdout: "Reference EST-165-7916. The password is in the sewing box. "
+        + "Cancel the monthly payment.\n",
+      stderr: cleared_message,
+    }
+
+    erased = run_command("get s forum/ambergate/maud175@mail.example")
+    expect erased.exit_code == 1 and erased.stdout == "" and erased.stderr.contains("no note")
+    expect run_command("audit s forum/ rubbish")
+      == CommandResult { stdout: "431 notes, 19 signposts, 27 pages (3 free)\nclean\n" }
+  })
+}

@@ -1,22 +1,25 @@
 // A store's two files, and the order in which they change. Nothing else writes to them.
 //
-// A change takes five steps, each of which is synced before the next begins:
+// A change takes seven steps, each of which is synced before the next begins:
 // 1. Reserve room in both files, with zeros.
 // 2. Write the new pages to the journal. From here on, the change is finished by whoever opens the
 //    store next.
-// 3. Write them over the old pages, in place. That's what destroys erased text.
-// 4. Write zeros over the journal, since it has copies of notes that may be erased one day.
-// 5. Cut the journal to nothing.
+// 3. Mark the page file. From here on, it's refused unless the journal has this very record.
+// 4. Write the new pages over the old ones, in place. That's what destroys erased text.
+// 5. Write zeros over the mark.
+// 6. Write zeros over the journal, since it has copies of notes that may be erased one day.
+// 7. Cut the journal to nothing.
 import file_details
 import file_trees
 import io
 import ./journal
+import ./mark { Mark }
 import ./page { Damage, Image, Page, PageId, offset_of, page_size }
 
 pub const pages_name = "notes.pages"
 pub const journal_name = "notes.journal"
 
-// Page 0 is written once, so it identifies a store even in the middle of a change.
+// But for the mark, page 0 is written once, so it identifies a store in the middle of a change too.
 const label = Page { kind: :label, body: "settled page tree, format 1".bytes }
 
 const max_zeros_per_write = 1 << 20
@@ -42,8 +45,21 @@ pub Unconfirmed is Shown {
   }
 }
 
-// Holds the store's lock until it's dropped.
-pub type Storage { pages: io.File, journal: io.File } where pages.name != journal.name
+// A change may be only partly in the page file, and the journal doesn't hold its whole record.
+pub data Stranded {}
+
+pub Stranded is Shown {
+  fn text(self) -> LogLine {
+    "a change was interrupted, and its journal is missing or damaged"
+  }
+}
+
+// Holds the store's lock until it's dropped. A stranded store has no journal here, so nothing can
+// write to it.
+pub type Storage { pages: io.File, journal: io.File? }
+  where if journal is some(file) { pages.name != file.name }
+
+type Writer { pages: read io.File, journal: read io.File } where pages.name != journal.name
 
 // Makes a store whose pages after the label are these.
 pub fn create(folder: Path, pages: [Page]) {
@@ -59,15 +75,24 @@ pub fn create(folder: Path, pages: [Page]) {
 
 // Waits for its turn, and then finishes any change that was interrupted.
 pub fn open(folder: Path) -> Storage {
-  claim if succeeds { Storage.recover returned _ }
-  claim before Storage.recover(opened) {
+  claim if succeeds { not result.is_stranded() and Writer.recover returned _ }
+
+  storage = open_even_if_stranded(folder)
+  if storage.is_stranded() { fail Stranded {} }
+  storage
+}
+
+// This is for the audit. A stranded store's pages may not fit together, and can't be changed.
+pub fn open_even_if_stranded(folder: Path) -> Storage {
+  claim if succeeds { result.is_stranded() or Writer.recover returned _ }
+  claim before Writer.recover(opened, _) {
     any io.File.lock(file, _, is_shared) returned _ {
       file.name == opened.pages.name and not is_shared
     }
   }
 
-  claim never uses io.File.write_at except [Storage.recover]
-  claim never uses io.File.resize except [Storage.recover]
+  claim never uses io.File.write_at except [Writer.recover]
+  claim never uses io.File.resize except [Writer.recover]
 
   pages = open_own_file(
     folder,
@@ -83,9 +108,23 @@ pub fn open(folder: Path) -> Storage {
   first_page = pages.read_exact(0, page_size) else fail Refusal.not_a_store
   if not first_page.contains(label.body) { fail Refusal.not_a_store }
 
-  storage = Storage { pages, journal: open_own_file(folder, journal_name, should_create: true) }
-  storage.recover()
-  storage
+  found_mark = mark.find(first_page)
+  journal_file = open_journal(folder, should_create: found_mark == :absent)
+    else return Storage { pages, journal: none }
+  Writer { pages, journal: journal_file }.recover(found_mark) catch Stranded(_) {
+    return Storage { pages, journal: none }
+  }
+
+  Storage { pages, journal: journal_file }
+}
+
+pub fn Storage.is_stranded(self) -> Bool { @journal is none }
+
+fn open_journal(folder: Path, should_create: Bool) -> io.File? {
+  open_own_file(folder, journal_name, should_create) catch io.Error(cause) {
+    if cause.reason is :missing and not should_create { return none }
+    fail cause
+  }
 }
 
 // Through a link, clearing the journal could wipe some other file, and one store could finish
@@ -103,11 +142,11 @@ spec fn has_found(name: Str, images: [Image]) -> Bool {
   }
 }
 
-fn Storage.recover(self) {
+fn Writer.recover(self, found_mark: Mark) {
   // A whole record is never thrown away unfinished, and no record is left lying in the journal.
-  claim before Storage.clear_journal(_) { journal.decode returned none or Storage.apply returned _ }
+  claim before Writer.clear_journal(_) { journal.decode returned none or Writer.apply returned _ }
   claim if succeeds {
-    Storage.clear_journal returned _
+    Writer.clear_journal returned _
       or any io.File.read_all(_, _) returned found { found.is_empty() }
   }
 
@@ -117,7 +156,7 @@ fn Storage.recover(self) {
   }
 
   // If the journal holds a change, all of its pages are written and synced before it's cleared.
-  claim before Storage.clear_journal(_) {
+  claim before Writer.clear_journal(_) {
     is_synced(@pages.name) and every images: List<Image> {
       if has_found(@journal.name, images) { has_written(@pages.name, images) }
     }
@@ -127,23 +166,28 @@ fn Storage.recover(self) {
   claim before io.File.write_at(file, at, bytes) {
     if file.name == @pages.name {
       any images: List<Image> {
-        has_found(@journal.name, images) and is_one_of(images, at, bytes)
+        has_found(@journal.name, images) and (is_one_of(images, at, bytes) or is_mark(at, bytes))
       }
     }
   }
 
-  claim never uses files except [files.read, Storage.apply, Storage.clear_journal]
+  claim never uses files except [files.read, Writer.apply, Writer.clear_journal]
   claim before io.File.resize(file, _) { file.name == @journal.name }
   claim before io.File.read_all(file, _) { file.name == @journal.name }
 
   record = @journal.read_all()
-  if record.is_empty() { return }
-
-  // If the record isn't whole, either no page has been touched or they've all been synced.
   images = journal.decode(record) else {
+    if found_mark != :absent { fail Stranded {} }
+    if record.is_empty() { return }
+
+    // With no mark, either no page has been touched or they've all been synced.
     @clear_journal()
     Log.line("settled: cleared an incomplete journal, so check whether the last change was made")
     return
+  }
+
+  if found_mark is :of_record(checksum) and checksum != journal.checksum_of(record) {
+    fail Stranded {}
   }
 
   // This writes the record again, since one that reads back may never have reached the disk.
@@ -176,8 +220,11 @@ pub fn Storage.read(self, id: PageId) -> Page {
   Image.checked(id, bytes).page()
 }
 
+// This leaves out the mark, which only a stranded store still has once it's open.
 pub fn Storage.has_intact_label(self) -> Bool {
-  @pages.read_exact(0, page_size) == label.image(0).bytes
+  var bytes = @pages.read_exact(0, page_size) else return false
+  bytes[mark.start..mark.start + mark.size].fill(0)
+  bytes == label.image(0).bytes
 }
 
 // Whether the page file has only zeros from this page to its end.
@@ -189,45 +236,48 @@ pub fn Storage.is_blank_from(self, id: PageId) -> Bool {
 
 // Writes all of these pages or none. The counts are of the store's pages, before and after.
 pub fn Storage.commit(self, images: [Image], old_count: PageId, new_count: PageId) {
-  claim before Storage.apply(_, _, _) { Storage.reserve returned _ }
-  claim before Storage.clear_journal(_) { Storage.apply returned _ }
-  claim if succeeds { Storage.clear_journal returned _ }
+  claim before Writer.apply(_, _, _) { Writer.reserve returned _ }
+  claim before Writer.clear_journal(_) { Writer.apply returned _ }
+  claim if succeeds { Writer.clear_journal returned _ }
   claim if succeeds { has_written(@pages.name, images) and is_synced(@pages.name) }
 
   // Once a record may have been written, only `clear_journal` can zero it or cut it.
   claim never uses files except [
-    Storage.reserve,
-    Storage.give_back,
-    Storage.apply,
-    Storage.clear_journal,
+    Writer.reserve,
+    Writer.give_back,
+    Writer.apply,
+    Writer.clear_journal,
   ]
-  claim before Storage.reserve(_, _, _, _) { not Storage.apply called }
-  claim before Storage.give_back(_, _) { not Storage.apply called }
+  claim before Writer.reserve(_, _, _, _) { not Writer.apply called }
+  claim before Writer.give_back(_, _) { not Writer.apply called }
 
   // Whatever fails, no other page that the store had is written over or cut off.
   claim before io.File.write_at(file, at, bytes) {
     if file.name == @pages.name {
-      is_one_of(images, at, bytes) or (at >= old_count * 4096 and is_blank(bytes))
+      is_one_of(images, at, bytes)
+        or is_mark(at, bytes)
+        or (at >= old_count * 4096 and is_blank(bytes))
     }
   }
 
   claim before io.File.resize(file, size) {
-    if file.name == @pages.name { size == old_count * 4096 and not Storage.apply called }
+    if file.name == @pages.name { size == old_count * 4096 and not Writer.apply called }
   }
 
+  writer = Writer { pages: @pages, journal: @journal else fail Stranded {} }
   record = journal.encode(images)
-  @reserve(offset_of(old_count), offset_of(new_count), record.size) catch cause {
-    if cause.reason is :full { @give_back(offset_of(old_count)) }
+  writer.reserve(offset_of(old_count), offset_of(new_count), record.size) catch cause {
+    if cause.reason is :full { writer.give_back(offset_of(old_count)) }
     fail cause
   }
 
-  @apply(record, images) catch cause { fail Unconfirmed { cause } }
-  @clear_journal() catch cause { fail Unconfirmed { cause } }
+  writer.apply(record, images) catch cause { fail Unconfirmed { cause } }
+  writer.clear_journal() catch cause { fail Unconfirmed { cause } }
 }
 
 // A full disk then stops a change before it counts. And if a later sync fails, writing the same
 // bytes again repairs it, which isn't so for blocks that a file has only just gained.
-fn Storage.reserve(self, old_size: Size, new_size: Size, record_size: Size) {
+fn Writer.reserve(self, old_size: Size, new_size: Size, record_size: Size) {
   claim before io.File.write_at(_, _, bytes) { is_blank(bytes) }
   claim if succeeds {
     has_zeroed(@pages.name, old_size, new_size) and is_synced(@pages.name)
@@ -249,7 +299,7 @@ fn Storage.reserve(self, old_size: Size, new_size: Size, record_size: Size) {
 }
 
 // `reserve` wrote only zeros, so their room can be given back as it is.
-fn Storage.give_back(self, old_size: Size) {
+fn Writer.give_back(self, old_size: Size) {
   claim never uses files except [io.File.resize]
 
   @journal.resize(0)
@@ -267,6 +317,8 @@ spec fn is_one_of(images: [Image], at: Int, bytes: [u8]) -> Bool {
   any image in images { at == image.id * 4096 and bytes == image.bytes }
 }
 
+spec fn is_mark(at: Int, bytes: [u8]) -> Bool { at == 3328 and bytes.size == 16 }
+
 // Whether each of these images has been written to its place in a file.
 spec fn has_written(name: Str, images: [Image]) -> Bool {
   every image in images {
@@ -276,7 +328,7 @@ spec fn has_written(name: Str, images: [Image]) -> Bool {
   }
 }
 
-fn Storage.apply(self, record: [u8], images: [Image]) {
+fn Writer.apply(self, record: [u8], images: [Image]) {
   proved require journal.holds(record, images)
   claim never uses files except [io.File.write_at, io.File.sync]
 
@@ -291,11 +343,11 @@ fn Storage.apply(self, record: [u8], images: [Image]) {
 
   claim if succeeds { is_synced(@pages.name) and io.File.write_at never failed }
 
-  // Each page is written whole, in its own place, and nothing else is written but the record.
+  // Each page is written whole, in its own place, and nothing else but the record and the mark.
   claim if succeeds { has_written(@pages.name, images) }
   claim before io.File.write_at(file, at, bytes) {
     if file.name == @pages.name {
-      is_one_of(images, at, bytes)
+      is_one_of(images, at, bytes) or is_mark(at, bytes)
     } else {
       file.name == @journal.name and at == 0 and bytes == record
     }
@@ -303,12 +355,19 @@ fn Storage.apply(self, record: [u8], images: [Image]) {
 
   @journal.write_at(0, record)
   @journal.sync()
+  @write_mark(mark.encode(journal.checksum_of(record)))
   for image in images { @pages.write_at(offset_of(image.id), image.bytes) }
+  @pages.sync()
+  @write_mark(mark.blank())
+}
+
+fn Writer.write_mark(self, bytes: [u8]) {
+  @pages.write_at(mark.start, bytes)
   @pages.sync()
 }
 
 // Only cutting the file would hand its blocks back to the file system with the text still in them.
-fn Storage.clear_journal(self) {
+fn Writer.clear_journal(self) {
   claim before io.File.resize(_, _) {
     is_synced(@journal.name) and any io.File.size(file) returned size {
       file.name == @journal.name and has_zeroed(@journal.name, 0, size)

@@ -36,6 +36,23 @@ fn try_change() -> Bool {
   true
 }
 
+// How many writes and syncs these take, so that the tests below can stop at each.
+const change_steps = 20
+const recovery_steps = 14
+
+test "the steps of a change and of its recovery are all counted" {
+  create_sample()
+  var start = Disk.changes_tried
+  Fs.failing_changes = [each(0..=change_steps)]
+  _ = try_change()
+  expect Disk.changes_tried - start <= change_steps
+
+  Fs.failing_changes = []
+  start = Disk.changes_tried
+  _ = open("s")
+  expect Disk.changes_tried - start <= recovery_steps
+}
+
 test "a change is made in place, and lasts" {
   create_sample()
   expect not is_changed()
@@ -48,10 +65,10 @@ test "a change is made in place, and lasts" {
 
 test "a power cut in a change, and another in its recovery, leave all of it or none" {
   create_sample()
-  Disk.power_loss_after = each(0..17)
+  Disk.power_loss_after = each(0..=change_steps)
   is_confirmed = try_change()
   Disk.restart(each(0..4))
-  Disk.power_loss_after = each(0..11)
+  Disk.power_loss_after = each(0..=recovery_steps)
   _ = open("s") catch _ {}
   Disk.restart(each(0..3))
   expect is_changed() or not is_confirmed
@@ -59,10 +76,10 @@ test "a power cut in a change, and another in its recovery, leave all of it or n
 
 test "a failed write or sync, and then a power cut in the recovery, leave all of it or none" {
   create_sample()
-  Fs.failing_changes = [each(0..17)]
+  Fs.failing_changes = [each(0..=change_steps)]
   is_confirmed = try_change()
   Fs.failing_changes = []
-  Disk.power_loss_after = each(0..11)
+  Disk.power_loss_after = each(0..=recovery_steps)
   _ = open("s") catch _ {}
   Disk.restart(each(0..4))
   expect is_changed() or not is_confirmed
@@ -70,7 +87,7 @@ test "a failed write or sync, and then a power cut in the recovery, leave all of
 
 test "a change that's made again after a failed write or sync lasts" {
   create_sample()
-  Fs.failing_changes = [each(0..17)]
+  Fs.failing_changes = [each(0..=change_steps)]
   _ = try_change()
   Fs.failing_changes = []
   if not is_changed() { change_sample() }
@@ -81,7 +98,7 @@ test "a change that's made again after a failed write or sync lasts" {
 test "one power cut leaves all of a change or none, even if it garbles what was being written" {
   create_sample()
   Disk.garbles_torn_writes = true
-  Disk.power_loss_after = each(0..17)
+  Disk.power_loss_after = each(0..=change_steps)
   is_confirmed = try_change()
   Disk.restart(each(0..30))
   expect is_changed() or not is_confirmed
@@ -171,5 +188,16 @@ test "a store never changes a file that has another name, or is reached by a lin
 
   before = copy Fs.files
   expect not try_change()
+  expect Fs.files == before
+}
+
+test "a stranded store can be read by the audit, but not changed" {
+  create_sample()
+  planted = each(mark.encode(7), List.filled(mark.size, u8(1)))
+  Fs.files[pages_path][mark.start..mark.start + mark.size].copy_from(planted)
+  before = copy Fs.files
+  expect open("s") fails Stranded {}
+  expect open_even_if_stranded("s").read(1) == page_of("old")
+  expect open_even_if_stranded("s").commit([page_of("new").image(1)], 3, 3) fails Stranded {}
   expect Fs.files == before
 }

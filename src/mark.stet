@@ -1,0 +1,49 @@
+// While a change's pages are being written, the page file has a mark that names the change:
+//
+//     the checksum of its record (8) | the same, with each bit flipped (8)
+//
+// So the page file can say by itself that it needs a journal, and which. At other times these bytes
+// are zeros, like the rest of the label's gap.
+import ./page { page_size }
+
+// This is in the label's page, in a 512-byte sector that holds nothing else.
+pub const start = 3328
+pub const size = 16
+
+// Only `absent` shows that the pages are whole, since an unreadable mark may once have been good.
+pub type Mark = absent | of_record(checksum: u64) | unreadable
+
+pub fn encode(checksum: u64) -> List<u8> {
+  claim result.size == 16 and decode(result) == :of_record(checksum)
+
+  var bytes = List<u8>()
+  bytes.put_le64(checksum)
+  bytes.put_le64(~checksum)
+  bytes
+}
+
+pub fn blank() -> List<u8> {
+  claim result.size == 16 and decode(result) == :absent
+
+  List.filled(size, u8(0))
+}
+
+pub fn decode(bytes: [u8]) -> Mark {
+  require bytes.size == size
+
+  (checksum, flipped) = (bytes.load_le64(0), bytes.load_le64(8))
+  if checksum == 0 and flipped == 0 { return :absent }
+  if flipped == ~checksum { :of_record(checksum) } else { :unreadable }
+}
+
+pub fn find(first_page: [u8]) -> Mark {
+  require first_page.size == page_size
+
+  decode(first_page[start..start + size])
+}
+
+test "a damaged mark isn't taken for another, or for none" (checksum: u64) {
+  var bytes = encode(checksum)
+  bytes[each(0..size)] ^= 0x40
+  expect decode(bytes) == :unreadable
+}
