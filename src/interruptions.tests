@@ -2,6 +2,7 @@
 import io
 import system { FakeDisk }
 import ./audit
+import ./journal
 import ./storage
 import ./tree
 
@@ -97,6 +98,60 @@ test "whatever becomes of the journal, a store has all of a change or none, or i
     :emptied => io.save(journal_path, "")
     :cut_short => io.save(journal_path, record[..record.size / 2])
     :flipped_bit => if not record.is_empty() { Fs.files[journal_path][record.size / 2] ^= 1 }
+  }
+
+  expect_all_or_none_or_refusal(trial, record)
+}
+
+fn put(key: Str, text: Str) { tree.change("s", (edit notes) => notes.put(key, text)) }
+
+// Makes a change, and returns its record.
+fn record_of<E>(work: fn() fails E) -> List<u8> {
+  start = Disk.write_at.calls.size
+  work()
+  written = Disk.write_at.calls[start..].map(call => copy call.args.data)
+  written.first_where(bytes => journal.decode(bytes) is not none) else panic("it wrote no record")
+}
+
+test "the record of an earlier change doesn't bring back part of an erasure" {
+  create_sample()
+  earlier = record_of(() => put("key16", "secret"))
+  Change.erasure.make()
+  erased = io.read(pages_path)
+  io.save(journal_path, earlier)
+  expect not is_refused() and io.read(pages_path) == erased
+  expect io.read(journal_path).is_empty()
+}
+
+type OtherChange = earlier | in_another_store | in_a_copy
+
+fn OtherChange.record(self) -> List<u8> {
+  match self {
+    :earlier => record_of(create_sample)
+    :in_another_store => {
+      tree.create("s")
+      record_of(() => put("key16", "other"))
+    }
+    :in_a_copy => {
+      create_sample()
+      record_of(() => put("key10", "own".repeat(300)))
+    }
+  }
+}
+
+test "the whole record of some other change never leaves part of an interrupted one" {
+  set_time_limit(120s)
+  other = each(OtherChange.all)
+  other_record = other.record()
+  change = each(Change.all)
+  trial = change.try_out()
+  change.interrupt(each(0..trial.steps), each(Fault.all))
+  record = io.read(journal_path)
+  io.save(journal_path, other_record)
+
+  if other == :in_a_copy and not is_refused() {
+    // This record fits the store, so it may be made too, and is undone here.
+    put("key10", "old".repeat(300))
   }
 
   expect_all_or_none_or_refusal(trial, record)
