@@ -1,13 +1,16 @@
 import ./page { Page, PageId }
 
-test "a record reads back as it was written" (pages: List<(PageId, Page)>) {
-  images = decode(encode(pages.map(((id, contents)) => contents.image(id)))) else panic("not whole")
-  expect images.map(image => (image.id, image.page())) == pages
+test "a record reads back as it was written" (pages: List<(PageId, Page, u64)>) {
+  replaced = pages.map(entry => entry.2)
+  record = encode(pages.map(((id, contents, _)) => contents.image(id)), replaced)
+  images = decode(record) else panic("not whole")
+  expect images.map(image => (image.id, image.page())) == pages.map(entry => (entry.0, entry.1))
+  expect replaced_checksums(record) == replaced
 }
 
 fn sample_record() -> List<u8> {
   full = Page { kind: :text, body: "x".repeat(page.max_body_size).bytes }
-  encode([full.image(3), full.image(4)])
+  encode([full.image(3), full.image(4)], [5, 6])
 }
 
 test "a record that's cut short anywhere isn't whole" {
@@ -23,5 +26,6 @@ test "a record with any sector missing or cleared isn't whole" {
 }
 
 test "zeros aren't a record" {
-  expect decode(List.filled(each(0..3) * entry_size + checksum_size, u8(0))) is none
+  count = each(0..3)
+  expect decode(List.filled(each(count * 4100 + 8, count * 4108 + 9), u8(0))) is none
 }

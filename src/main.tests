@@ -358,3 +358,17 @@ test "a store that isn't stranded works with no journal, or with rubbish in it" 
       == CommandResult { stdout: "431 notes, 19 signposts, 27 pages (3 free)\nclean\n" }
   })
 }
+
+test "another store's journal is cleared, and changes no note" with scenarios {
+  with_half_changed_store(() => {
+    _ = run_command("init other")
+    _ = run_command("put other will")
+    main_host().write_file("other/notes.journal", store_files()["s/notes.journal"])
+    expect run_command("list other") == CommandResult {
+      stdout: "will\n",
+      stderr: "settled: cleared a journal whose change doesn't fit this store\n",
+    }
+
+    expect run_command("audit other maud").exit_code == 0
+  })
+}

@@ -12,6 +12,7 @@
 import file_details
 import file_trees
 import io
+import xxh
 import ./journal
 import ./mark { Mark }
 import ./page { Damage, Image, Page, PageId, offset_of, page_size }
@@ -23,6 +24,7 @@ pub const journal_name = "notes.journal"
 const label = Page { kind: :label, body: "settled page tree, format 1".bytes }
 
 const max_zeros_per_write = 1 << 20
+const blank_page_checksum = xxh.xxh64(List.filled(page_size, u8(0)))
 
 pub table Refusal  | message: LogLine {
   not_a_store      | "there's no store in that folder"
@@ -143,8 +145,11 @@ spec fn has_found(name: Str, images: [Image]) -> Bool {
 }
 
 fn Writer.recover(self, found_mark: Mark) {
-  // A whole record is never thrown away unfinished, and no record is left lying in the journal.
-  claim before Writer.clear_journal(_) { journal.decode returned none or Writer.apply returned _ }
+  // A record that fits is never thrown away unfinished, and none is left lying in the journal.
+  claim before Writer.clear_journal(_) {
+    journal.decode returned none or fits returned false or Writer.apply returned _
+  }
+
   claim if succeeds {
     Writer.clear_journal returned _
       or any io.File.read_all(_, _) returned found { found.is_empty() }
@@ -158,7 +163,9 @@ fn Writer.recover(self, found_mark: Mark) {
   // If the journal holds a change, all of its pages are written and synced before it's cleared.
   claim before Writer.clear_journal(_) {
     is_synced(@pages.name) and every images: List<Image> {
-      if has_found(@journal.name, images) { has_written(@pages.name, images) }
+      if has_found(@journal.name, images) and not fits returned false {
+        has_written(@pages.name, images)
+      }
     }
   }
 
@@ -186,14 +193,36 @@ fn Writer.recover(self, found_mark: Mark) {
     return
   }
 
-  if found_mark is :of_record(checksum) and checksum != journal.checksum_of(record) {
-    fail Stranded {}
+  if found_mark is :of_record(checksum) {
+    if checksum != journal.checksum_of(record) { fail Stranded {} }
+  } else if not fits(@pages, record, images) {
+    if found_mark != :absent { fail Stranded {} }
+    @clear_journal()
+    Log.line("settled: cleared a journal whose change doesn't fit this store")
+    return
   }
 
   // This writes the record again, since one that reads back may never have reached the disk.
   @apply(record, images)
   @clear_journal()
   Log.line("settled: finished a change that had been interrupted")
+}
+
+// Whether each of a record's pages is as its change found it, or as it leaves it. A record in
+// format 1 doesn't say, and has to be trusted.
+fn fits(pages: io.File, record: [u8], images: [Image]) -> Bool {
+  replaced = journal.replaced_checksums(record) else return true
+  for index, image in images {
+    found = checksum_at(pages, image.id)
+    if found != replaced[index] and found != xxh.xxh64(image.bytes) { return false }
+  }
+
+  true
+}
+
+// A page past the end counts as the zeros that will reserve it.
+fn checksum_at(pages: io.File, id: PageId) -> u64 {
+  xxh.xxh64(pages.read_exact(offset_of(id), page_size) else return blank_page_checksum)
 }
 
 pub fn Storage.size(self) -> Size { @pages.size() }
@@ -243,6 +272,7 @@ pub fn Storage.commit(self, images: [Image], old_count: PageId, new_count: PageI
 
   // Once a record may have been written, only `clear_journal` can zero it or cut it.
   claim never uses files except [
+    files.read,
     Writer.reserve,
     Writer.give_back,
     Writer.apply,
@@ -265,7 +295,13 @@ pub fn Storage.commit(self, images: [Image], old_count: PageId, new_count: PageI
   }
 
   writer = Writer { pages: @pages, journal: @journal else fail Stranded {} }
-  record = journal.encode(images)
+  replaced = images.map(image => if image.id < old_count {
+    checksum_at(@pages, image.id)
+  } else {
+    blank_page_checksum
+  })
+
+  record = journal.encode(images, replaced)
   writer.reserve(offset_of(old_count), offset_of(new_count), record.size) catch cause {
     if cause.reason is :full { writer.give_back(offset_of(old_count)) }
     fail cause

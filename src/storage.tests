@@ -124,6 +124,53 @@ test "any run of failed calls and power cuts leaves all of a change or none" (se
   expect is_changed() == was_changed
 }
 
+// The sample's change, as the program wrote it before there were marks.
+fn format_1_record() -> List<u8> {
+  entries = concat([
+    [1, 0, 0, 0],
+    page_of("new").image(1).bytes,
+    [3, 0, 0, 0],
+    page_of("more").image(3).bytes,
+  ])
+
+  concat([entries, xxh.xxh64(entries).le_bytes()])
+}
+
+fn interrupt_in_format_1(first_page: Page) {
+  create("s", [first_page, page_of("same")])
+  io.save(pages_path, io.read(pages_path) + List.filled(page_size, u8(0)))
+  io.save(journal_path, format_1_record())
+}
+
+test "a change that was interrupted in format 1 is finished, even after another power cut" {
+  interrupt_in_format_1(page_of(each("old", "new")))
+  Disk.power_loss_after = each(0..=recovery_steps)
+  _ = open("s") catch _ {}
+  Disk.restart(each(0..4))
+  expect is_changed()
+}
+
+test "finishing a change in format 1 marks the store too" {
+  interrupt_in_format_1(page_of("old"))
+  Disk.power_loss_after = each(0..=recovery_steps)
+  _ = open("s") catch _ {}
+  Disk.restart(each(0..4))
+  io.remove(journal_path)
+  _ = is_changed() catch Stranded(_) {}
+}
+
+test "a record is finished if only some of its pages were written, whatever became of the mark" {
+  create("s", [page_of("new"), page_of("same")])
+  rest_of_mark = u8(each(0, 1))
+  Fs.files[pages_path][mark.start] = rest_of_mark
+  Fs.files[journal_path] = journal.encode(
+    [page_of("new").image(1), page_of("more").image(3)],
+    [xxh.xxh64(page_of("old").image(1).bytes), blank_page_checksum],
+  )
+
+  expect is_changed()
+}
+
 test "a full disk refuses a change, and gets back the room that it had" {
   create_sample()
   before = copy Fs.files[pages_path]
@@ -171,7 +218,7 @@ test "a journal that's a link to the page file isn't cleared" {
 test "a store never changes a file that has another name, or is reached by a link" {
   create_sample()
   create("s/other", [page_of("else")])
-  Fs.files[journal_path] = journal.encode([page_of("new").image(1)])
+  Fs.files[journal_path] = format_1_record()
   Fs.files["s/other/notes.journal"] = []
   Fs.files["s/diary"] = "dear diary".bytes
 
