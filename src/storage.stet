@@ -16,6 +16,7 @@ import xxh
 import ./journal
 import ./mark { Mark }
 import ./page { Damage, Image, Page, PageId, offset_of, page_size }
+import ./recovery { Progress, Step }
 
 pub const pages_name = "notes.pages"
 pub const journal_name = "notes.journal"
@@ -147,7 +148,7 @@ spec fn has_found(name: Str, images: [Image]) -> Bool {
 fn Writer.recover(self, found_mark: Mark) {
   // A record that fits is never thrown away unfinished, and none is left lying in the journal.
   claim before Writer.clear_journal(_) {
-    journal.decode returned none or fits returned false or Writer.apply returned _
+    journal.decode returned none or recovery.first_step returned none or Writer.apply returned _
   }
 
   claim if succeeds {
@@ -163,7 +164,7 @@ fn Writer.recover(self, found_mark: Mark) {
   // If the journal holds a change, all of its pages are written and synced before it's cleared.
   claim before Writer.clear_journal(_) {
     is_synced(@pages.name) and every images: List<Image> {
-      if has_found(@journal.name, images) and not fits returned false {
+      if has_found(@journal.name, images) and not recovery.first_step returned none {
         has_written(@pages.name, images)
       }
     }
@@ -178,7 +179,7 @@ fn Writer.recover(self, found_mark: Mark) {
     }
   }
 
-  claim never uses files except [files.read, Writer.apply, Writer.clear_journal]
+  claim never uses files except [files.read, io.File.sync, Writer.apply, Writer.clear_journal]
   claim before io.File.resize(file, _) { file.name == @journal.name }
   claim before io.File.read_all(file, _) { file.name == @journal.name }
 
@@ -193,31 +194,36 @@ fn Writer.recover(self, found_mark: Mark) {
     return
   }
 
-  if found_mark is :of_record(checksum) {
-    if checksum != journal.checksum_of(record) { fail Stranded {} }
-  } else if not fits(@pages, record, images) {
+  progress = progress_of(@pages, record, images)
+  step = recovery.first_step(found_mark, journal.checksum_of(record), progress) else {
     if found_mark != :absent { fail Stranded {} }
     @clear_journal()
     Log.line("settled: cleared a journal whose change doesn't fit this store")
     return
   }
 
-  // This writes the record again, since one that reads back may never have reached the disk.
-  @apply(record, images)
+  // A command that was killed may have left writes, and one power cut mustn't tear two steps.
+  @pages.sync()
+  @apply(record, images, step)
   @clear_journal()
   Log.line("settled: finished a change that had been interrupted")
 }
 
-// Whether each of a record's pages is as its change found it, or as it leaves it. A record in
-// format 1 doesn't say, and has to be trusted.
-fn fits(pages: io.File, record: [u8], images: [Image]) -> Bool {
-  replaced = journal.replaced_checksums(record) else return true
+fn progress_of(pages: io.File, record: [u8], images: [Image]) -> Progress {
+  // A record in format 1 doesn't say what it replaces, so it's trusted, and all of it is written.
+  replaced = journal.replaced_checksums(record) else return Progress { has_old: true }
+  var progress = Progress {}
   for index, image in images {
     found = checksum_at(pages, image.id)
-    if found != replaced[index] and found != xxh.xxh64(image.bytes) { return false }
+    match (found == replaced[index], found == xxh.xxh64(image.bytes)) {
+      (true, true) => {}
+      (true, false) => progress.has_old = true
+      (false, true) => progress.has_new = true
+      (false, false) => progress.has_other = true
+    }
   }
 
-  true
+  progress
 }
 
 // A page past the end counts as the zeros that will reserve it.
@@ -265,7 +271,7 @@ pub fn Storage.is_blank_from(self, id: PageId) -> Bool {
 
 // Writes all of these pages or none. The counts are of the store's pages, before and after.
 pub fn Storage.commit(self, images: [Image], old_count: PageId, new_count: PageId) {
-  claim before Writer.apply(_, _, _) { Writer.reserve returned _ }
+  claim before Writer.apply(_, _, _, _) { Writer.reserve returned _ }
   claim before Writer.clear_journal(_) { Writer.apply returned _ }
   claim if succeeds { Writer.clear_journal returned _ }
   claim if succeeds { has_written(@pages.name, images) and is_synced(@pages.name) }
@@ -307,7 +313,7 @@ pub fn Storage.commit(self, images: [Image], old_count: PageId, new_count: PageI
     fail cause
   }
 
-  writer.apply(record, images) catch cause { fail Unconfirmed { cause } }
+  writer.apply(record, images, :write_record) catch cause { fail Unconfirmed { cause } }
   writer.clear_journal() catch cause { fail Unconfirmed { cause } }
 }
 
@@ -364,7 +370,7 @@ spec fn has_written(name: Str, images: [Image]) -> Bool {
   }
 }
 
-fn Writer.apply(self, record: [u8], images: [Image]) {
+fn Writer.apply(self, record: [u8], images: [Image], first_step: Step) {
   proved require journal.holds(record, images)
   claim never uses files except [io.File.write_at, io.File.sync]
 
@@ -389,11 +395,17 @@ fn Writer.apply(self, record: [u8], images: [Image]) {
     }
   }
 
-  @journal.write_at(0, record)
-  @journal.sync()
-  @write_mark(mark.encode(journal.checksum_of(record)))
-  for image in images { @pages.write_at(offset_of(image.id), image.bytes) }
-  @pages.sync()
+  if first_step == :write_record { @journal.write_at(0, record) }
+  @journal.sync()  // A journal that's been put back needs this too.
+  if first_step is :write_record | :write_mark {
+    @write_mark(mark.encode(journal.checksum_of(record)))
+  }
+
+  if first_step != :remove_mark {
+    for image in images { @pages.write_at(offset_of(image.id), image.bytes) }
+    @pages.sync()
+  }
+
   @write_mark(mark.blank())
 }
 

@@ -38,7 +38,7 @@ fn try_change() -> Bool {
 
 // How many writes and syncs these take, so that the tests below can stop at each.
 const change_steps = 20
-const recovery_steps = 14
+const recovery_steps = 15
 
 test "the steps of a change and of its recovery are all counted" {
   create_sample()
@@ -104,13 +104,46 @@ test "one power cut leaves all of a change or none, even if it garbles what was 
   expect is_changed() or not is_confirmed
 }
 
+test "a power cut that garbles a recovery strands no store, if it's the first power cut" {
+  create_sample()
+  step = each(0..=change_steps)
+  if each(true, false) { Fs.failing_changes = [step] } else { Disk.power_loss_after = step }
+  is_confirmed = try_change()
+
+  // With no restart, the disk keeps what wasn't synced, as it does after a kill.
+  Fs.failing_changes = []
+  Disk.garbles_torn_writes = true
+  Disk.power_loss_after = each(0..=recovery_steps)
+  _ = open("s") catch _ {}
+  Disk.restart(each(0..12))
+  expect is_changed() or not is_confirmed
+}
+
+test "after two faults, a store has all of a change or none, or is refused" {
+  set_time_limit(120s)
+  create_sample()
+  Disk.garbles_torn_writes = true
+  (step, is_cut, seed) = (each(0..=change_steps), each(true, false), each(0..12))
+  if is_cut { Disk.power_loss_after = step } else { Fs.failing_changes = [step] }
+  is_confirmed = try_change()
+  Fs.failing_changes = []
+  if is_cut { Disk.restart(seed) }
+
+  Disk.power_loss_after = each(0..=recovery_steps)
+  _ = open("s") catch _ {}
+  Disk.restart(seed + 1)
+  if each(true, false) { io.remove(journal_path) }
+  was_changed = is_changed() catch Stranded(_) { false }
+  expect was_changed or not is_confirmed
+}
+
 test "any run of failed calls and power cuts leaves all of a change or none" (seed: u32) {
   create_sample()
   Disk.shows_freed_blocks = true
   var rng = random.new(seed), is_confirmed = false
   for _ in 0..5 {
     is_cut = rng.below(4) == 0
-    if is_cut { Disk.power_loss_after = rng.below(30) } else { Fs.failing_calls = [rng.below(80)] }
+    if is_cut { Disk.power_loss_after = rng.below(40) } else { Fs.failing_calls = [rng.below(110)] }
     is_old = (open("s").read(1) == page_of("old")) catch _ { false }
     expect not (is_old and is_confirmed)
     if is_old { is_confirmed = try_change() }
