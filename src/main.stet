@@ -34,7 +34,12 @@ claim never uses files except [
   io.File.sync,
 ]
 
-claim never uses io.File.write_at except [storage.create, storage.Writer.apply, storage.write_zeros]
+claim never uses io.File.write_at except [
+  storage.create,
+  storage.Writer.apply,
+  storage.Writer.restore_label,
+  storage.write_zeros,
+]
 
 // Pages are only taken, changed and freed where the tree's claims account for them.
 claim never uses pager.Pager.add except [tree.Tree.add_node, tree.store_text]

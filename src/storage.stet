@@ -23,6 +23,7 @@ pub const journal_name = "notes.journal"
 
 // But for the mark, page 0 is written once, so it identifies a store in the middle of a change too.
 const label = Page { kind: :label, body: "settled page tree, format 1".bytes }
+const label_bytes: List<u8> = label.image(0).bytes
 
 const max_zeros_per_write = 1 << 20
 const blank_page_checksum = xxh.xxh64(List.filled(page_size, u8(0)))
@@ -71,7 +72,7 @@ pub fn create(folder: Path, pages: [Page]) {
     fail Refusal.folder_not_empty
   }
 
-  var contents = copy label.image(0).bytes
+  var contents = copy label_bytes
   for index, each_page in pages { contents.extend(each_page.image(u32(index + 1)).bytes) }
   io.save_new("{folder}/{pages_name}", contents)
 }
@@ -109,9 +110,11 @@ pub fn open_even_if_stranded(folder: Path) -> Storage {
 
   // Recovery clears the journal, so first be sure that these files are ours.
   first_page = pages.read_exact(0, page_size) else fail Refusal.not_a_store
-  if not first_page.contains(label.body) { fail Refusal.not_a_store }
-
   found_mark = mark.find(first_page)
+  is_ours =
+    first_page.contains(label.body) or found_mark is :of_record(_) or has_own_record(folder, pages)
+  if not is_ours { fail Refusal.not_a_store }
+
   journal_file = open_journal(folder, should_create: found_mark == :absent)
     else return Storage { pages, journal: none }
   Writer { pages, journal: journal_file }.recover(found_mark) catch Stranded(_) {
@@ -122,6 +125,15 @@ pub fn open_even_if_stranded(folder: Path) -> Storage {
 }
 
 pub fn Storage.is_stranded(self) -> Bool { @journal is none }
+
+// On a disk with 4 KB sectors, a power cut that garbles the mark takes the label with it. The
+// record's checksums then show whose page file this is.
+fn has_own_record(folder: Path, pages: io.File) -> Bool {
+  record = (open_journal(folder, should_create: false) else return false).read_all()
+  images = journal.decode(record) else return false
+  journal.replaced_checksums(record) is not none
+    and not progress_of(pages, record, images).has_other
+}
 
 fn open_journal(folder: Path, should_create: Bool) -> io.File? {
   open_own_file(folder, journal_name, should_create) catch io.Error(cause) {
@@ -174,12 +186,19 @@ fn Writer.recover(self, found_mark: Mark) {
   claim before io.File.write_at(file, at, bytes) {
     if file.name == @pages.name {
       any images: List<Image> {
-        has_found(@journal.name, images) and (is_one_of(images, at, bytes) or is_mark(at, bytes))
+        has_found(@journal.name, images)
+          and (is_one_of(images, at, bytes) or is_mark(at, bytes) or is_label(at, bytes))
       }
     }
   }
 
-  claim never uses files except [files.read, io.File.sync, Writer.apply, Writer.clear_journal]
+  claim never uses files except [
+    files.read,
+    io.File.sync,
+    Writer.apply,
+    Writer.restore_label,
+    Writer.clear_journal,
+  ]
   claim before io.File.resize(file, _) { file.name == @journal.name }
   claim before io.File.read_all(file, _) { file.name == @journal.name }
 
@@ -205,6 +224,7 @@ fn Writer.recover(self, found_mark: Mark) {
   // A command that was killed may have left writes, and one power cut mustn't tear two steps.
   @pages.sync()
   @apply(record, images, step)
+  if not is_label_intact(@pages) { @restore_label() }
   @clear_journal()
   Log.line("settled: finished a change that had been interrupted")
 }
@@ -255,11 +275,13 @@ pub fn Storage.read(self, id: PageId) -> Page {
   Image.checked(id, bytes).page()
 }
 
+pub fn Storage.has_intact_label(self) -> Bool { is_label_intact(@pages) }
+
 // This leaves out the mark, which only a stranded store still has once it's open.
-pub fn Storage.has_intact_label(self) -> Bool {
-  var bytes = @pages.read_exact(0, page_size) else return false
+fn is_label_intact(pages: io.File) -> Bool {
+  var bytes = pages.read_exact(0, page_size) else return false
   bytes[mark.start..mark.start + mark.size].fill(0)
-  bytes == label.image(0).bytes
+  bytes == label_bytes
 }
 
 // Whether the page file has only zeros from this page to its end.
@@ -361,6 +383,8 @@ spec fn is_one_of(images: [Image], at: Int, bytes: [u8]) -> Bool {
 
 spec fn is_mark(at: Int, bytes: [u8]) -> Bool { at == 3328 and bytes.size == 16 }
 
+spec fn is_label(at: Int, bytes: [u8]) -> Bool { at == 0 and bytes == label_bytes }
+
 // Whether each of these images has been written to its place in a file.
 spec fn has_written(name: Str, images: [Image]) -> Bool {
   every image in images {
@@ -411,6 +435,11 @@ fn Writer.apply(self, record: [u8], images: [Image], first_step: Step) {
 
 fn Writer.write_mark(self, bytes: [u8]) {
   @pages.write_at(mark.start, bytes)
+  @pages.sync()
+}
+
+fn Writer.restore_label(self) {
+  @pages.write_at(0, label_bytes)
   @pages.sync()
 }
 

@@ -119,6 +119,22 @@ test "a power cut that garbles a recovery strands no store, if it's the first po
   expect is_changed() or not is_confirmed
 }
 
+// The fake disk only garbles the bytes that were being written, and a real one has larger sectors.
+test "a power cut that garbles the mark's whole sector loses nothing" {
+  create_sample()
+  Disk.power_loss_after = each(0..change_steps)
+  _ = try_change()
+  if Disk.write_at.calls.last()?.args.at != mark.start { return }
+
+  Disk.restart(0)
+  ((start, end), garbage) = (each((3072, 3584), (0, 4096)), u8(each(0, 0xa5)))
+  Fs.files[pages_path][start..end].fill(garbage)
+  Disk.power_loss_after = each(0..=recovery_steps)
+  _ = open("s") catch _ {}
+  Disk.restart(each(0..4))
+  expect is_changed() and Fs.files[pages_path].starts_with(label_bytes)
+}
+
 test "after two faults, a store has all of a change or none, or is refused" {
   set_time_limit(120s)
   create_sample()
@@ -223,7 +239,8 @@ test "zeros cover just the range that's asked for" {
 test "files that aren't a store's are left alone" {
   expect open("s") fails Refusal.not_a_store
   Fs.files[pages_path] = "a letter".repeat(each(1, 1000)).bytes
-  Fs.files[journal_path] = "dear diary".bytes
+  record = journal.encode([page_of("new").image(1)], [7])
+  Fs.files[journal_path] = each(copy "dear diary".bytes, format_1_record(), record)
   before = copy Fs.files
   expect open("s") fails Refusal.not_a_store
   expect create_sample() fails Refusal.folder_not_empty
