@@ -61,6 +61,19 @@ test "replacing a note leaves none of its old text" {
   expect stored_notes() == Map.of_pairs([("bank", new_text)])
 }
 
+test "a change to a tree from open is refused, or else saved" {
+  notes = create_with(5, padding: 0)
+  should_erase = each(true, false)
+  {
+    var tree = open("s")
+    if should_erase { _ = tree.erase("key0001") } else { tree.put("key0001", "new") }
+  } catch _ {
+    return
+  }
+
+  expect stored_notes() != notes
+}
+
 type GaveUp {}
 
 test "a change that fails writes nothing" {
