@@ -41,6 +41,9 @@ claim never uses io.File.write_at except [
   storage.write_zeros,
 ]
 
+// A tree is either only read, or committed when its work succeeds.
+claim never uses tree.open_tree except [tree.open, tree.change]
+
 // Pages are only taken, changed and freed where the tree's claims account for them.
 claim never uses pager.Pager.add except [tree.Tree.add_node, tree.store_text]
 claim never uses pager.Pager.rewrite except [tree.Tree.commit]

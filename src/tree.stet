@@ -17,7 +17,7 @@ const max_text_in_leaf = 1000
 // Each branch has two children or more, so a deeper tree would need more pages than there can be.
 pub const max_levels = 32
 
-// It holds the store's lock until it's dropped.
+// Only `change` hands one out, so a put or an erasure can't be left unsaved by mistake.
 pub type Tree {
   pages: Pager,
   loaded: Map<PageId, Node> = Map(),
@@ -62,11 +62,25 @@ pub fn create(folder: Path) {
   pager.create(folder, Node.leaf([]).encode())
 }
 
-// Opens a store to read it. Nothing that's done to this tree is saved, so use `change` for that.
-//
+// A store that's open to be read. It holds the store's lock until it's dropped.
+pub type Reader { tree: Tree }
+
+// To store or erase a note, use `change`.
+pub fn open(folder: Path) -> Reader { Reader { tree: open_tree(folder) } }
+
+pub fn Reader.get(edit self, key: [u8]) -> List<u8>? {
+  claim if succeeds {
+    any Tree.get(_, asked) returned text { asked == key and result == text }
+  }
+
+  @tree.get(key)
+}
+
+pub fn Reader.each_key<E>(self, visit: fn([u8]) fails E) { @tree.each_key(visit) }
+
 // No code can read `saved`, and the claims are proved for every value of it. So they hold for the
 // tree that's really in the store, and a caller only passes one to make claims of its own.
-pub fn open(folder: Path, saved: ProofOnly<Shape> = shape.unknown()) -> Tree {
+fn open_tree(folder: Path, saved: ProofOnly<Shape> = shape.unknown()) -> Tree {
   claim if succeeds {
     identical(result.saved, saved)
       and identical(result.shape, saved)
@@ -90,7 +104,7 @@ pub fn change<E>(
   work: fn(edit Tree) fails E,
   saved: ProofOnly<Shape> = shape.unknown(),
 ) {
-  var tree = open(folder, saved)
+  var tree = open_tree(folder, saved)
   work(edit tree)
   tree.commit()
 }

@@ -19,7 +19,7 @@ fn stored_notes() -> Notes {
 }
 
 fn level_count() -> Int {
-  var tree = open("s")
+  var tree = open_tree("s")
   tree.descend_to("").0.size + 1
 }
 
@@ -61,19 +61,6 @@ test "replacing a note leaves none of its old text" {
   expect stored_notes() == Map.of_pairs([("bank", new_text)])
 }
 
-test "a change to a tree from open is refused, or else saved" {
-  notes = create_with(5, padding: 0)
-  should_erase = each(true, false)
-  {
-    var tree = open("s")
-    if should_erase { _ = tree.erase("key0001") } else { tree.put("key0001", "new") }
-  } catch _ {
-    return
-  }
-
-  expect stored_notes() != notes
-}
-
 type GaveUp {}
 
 test "a change that fails writes nothing" {
@@ -105,7 +92,7 @@ test "a change that failed partway is never committed, even if its caller carrie
 
 test "a branch that leads back to itself is damage" {
   _ = create_with(20, padding: 600)
-  var tree = open("s")
+  var tree = open_tree("s")
   root = tree.pages.header.root
   tree.load(root)
   tree.branch(root).first = root
@@ -118,7 +105,7 @@ fn erase_notes(keys: [Text]) {
 }
 
 fn root_signposts() -> List<Text> {
-  tree = open("s")
+  tree = open_tree("s")
   :branch(branch) = read_node(tree.pages, tree.pages.header.root) else return []
   branch.links.map(link => link.signpost.utf8_lossy())
 }
