@@ -21,7 +21,7 @@ import ./recovery { Progress, Step }
 pub const pages_name = "notes.pages"
 pub const journal_name = "notes.journal"
 
-// But for the mark, page 0 is written once, so it identifies a store in the middle of a change too.
+// A change only writes its mark in page 0, so the label identifies a store at any time.
 const label = Page { kind: :label, body: "settled page tree, format 1".bytes }
 const label_bytes: List<u8> = label.image(0).bytes
 
@@ -95,6 +95,16 @@ pub fn open_even_if_stranded(folder: Path) -> Storage {
     }
   }
 
+  // Recovery goes by the mark that's in the page file.
+  claim before Writer.recover(opened, given) {
+    any io.File.read_exact(file, at, _) returned some(bytes) {
+      file.name == opened.pages.name
+        and at == 0
+        and bytes.size == 4096
+        and given == mark.decode(bytes[3328..3344])
+    }
+  }
+
   claim never uses io.File.write_at except [Writer.recover]
   claim never uses io.File.resize except [Writer.recover]
 
@@ -157,6 +167,16 @@ spec fn has_found(name: Str, images: [Image]) -> Bool {
   }
 }
 
+// Whether this file was read, and held a whole record: the one that the mark names, if it names
+// one.
+spec fn has_found_record_for(name: Str, found_mark: Mark) -> Bool {
+  any io.File.read_all(file, _) returned record {
+    file.name == name
+      and (any images: List<Image> { journal.holds(record, images) })
+      and if found_mark is :of_record(named) { named == xxh.xxh64(record[..record.size - 8]) }
+  }
+}
+
 fn Writer.recover(self, found_mark: Mark) {
   // A record that fits is never thrown away unfinished, and none is left lying in the journal.
   claim before Writer.clear_journal(_) {
@@ -173,16 +193,44 @@ fn Writer.recover(self, found_mark: Mark) {
     Log.line called or every io.File.read_all(_, _) returned found { found.is_empty() }
   }
 
-  // If the journal holds a change, all of its pages are written and synced before it's cleared.
+  // If the journal holds a change that has pages left to write, all of its pages are written and
+  // synced before it's cleared.
   claim before Writer.clear_journal(_) {
     is_synced(@pages.name) and every images: List<Image> {
-      if has_found(@journal.name, images) and not recovery.first_step returned none {
+      if has_found(@journal.name, images) {
         has_written(@pages.name, images)
+          or recovery.first_step returned none
+          or recovery.first_step returned some(:remove_mark)
       }
     }
   }
 
-  // No other page is touched, and none at all if the record isn't whole.
+  // A marked store keeps its journal until the mark is safely gone.
+  claim before Writer.clear_journal(_) {
+    found_mark == :absent or has_set_mark(@pages.name, :absent)
+  }
+
+  // A marked store is only opened, or written to, with the whole record that its mark names.
+  claim if succeeds {
+    found_mark == :absent or has_found_record_for(@journal.name, found_mark)
+  }
+
+  claim before io.File.write_at(_, _, _) {
+    found_mark == :absent or has_found_record_for(@journal.name, found_mark)
+  }
+
+  // Only a marked store is called stranded, and it's left as it is.
+  claim if fails Stranded(_) {
+    found_mark != :absent and io.File.write_at never called and io.File.resize never called
+  }
+
+  // The record is only taken as written if there's a mark, and the mark only if it's a good one.
+  claim before Writer.apply(_, _, _, step) {
+    (step != :write_mark or found_mark != :absent)
+      and (step != :write_pages or found_mark is :of_record(_))
+  }
+
+  // No other page is touched but the label's, and none at all if the record isn't whole.
   claim before io.File.write_at(file, at, bytes) {
     if file.name == @pages.name {
       any images: List<Image> {
@@ -298,6 +346,10 @@ pub fn Storage.commit(self, images: [Image], old_count: PageId, new_count: PageI
   claim if succeeds { Writer.clear_journal returned _ }
   claim if succeeds { has_written(@pages.name, images) and is_synced(@pages.name) }
 
+  // It skips no step, and leaves no mark.
+  claim before Writer.apply(_, _, _, step) { step == :write_record }
+  claim before Writer.clear_journal(_) { has_set_mark(@pages.name, :absent) }
+
   // Once a record may have been written, only `clear_journal` can zero it or cut it.
   claim never uses files except [
     files.read,
@@ -309,7 +361,7 @@ pub fn Storage.commit(self, images: [Image], old_count: PageId, new_count: PageI
   claim before Writer.reserve(_, _, _, _) { not Writer.apply called }
   claim before Writer.give_back(_, _) { not Writer.apply called }
 
-  // Whatever fails, no other page that the store had is written over or cut off.
+  // Whatever fails, no other page that the store had is written over or cut off, but for the mark.
   claim before io.File.write_at(file, at, bytes) {
     if file.name == @pages.name {
       is_one_of(images, at, bytes)
@@ -383,6 +435,20 @@ spec fn is_one_of(images: [Image], at: Int, bytes: [u8]) -> Bool {
 
 spec fn is_mark(at: Int, bytes: [u8]) -> Bool { at == 3328 and bytes.size == 16 }
 
+// Whether this mark has been written to a file, and then synced and not written over.
+spec fn has_set_mark(name: Str, expected: Mark) -> Bool {
+  (any io.File.write_at(file, at, bytes) returned _ { file.name == name and is_mark(at, bytes) })
+    and after io.File.write_at(file, at, bytes) returned _ {
+      file.name != name
+        or not is_mark(at, bytes)
+        or (mark.decode(bytes) == expected
+          and any io.File.sync(synced) returned _ { synced.name == name })
+        or any io.File.write_at(later, place, written) returned _ {
+          later.name == name and is_mark(place, written)
+        }
+    }
+}
+
 spec fn is_label(at: Int, bytes: [u8]) -> Bool { at == 0 and bytes == label_bytes }
 
 // Whether each of these images has been written to its place in a file.
@@ -401,16 +467,36 @@ fn Writer.apply(self, record: [u8], images: [Image], first_step: Step) {
   // No page is touched until the record is safely in the journal.
   claim before io.File.write_at(file, _, _) {
     if file.name == @pages.name {
-      is_synced(@journal.name) and any io.File.write_at(written, at, bytes) returned _ {
-        written.name == @journal.name and at == 0 and bytes == record
-      }
+      is_synced(@journal.name)
+        and (first_step != :write_record or any io.File.write_at(written, at, bytes) returned _ {
+          written.name == @journal.name and at == 0 and bytes == record
+        })
     }
   }
 
+  // No page is touched until this record's mark has been synced, or once it's being removed.
+  claim before io.File.write_at(file, at, bytes) {
+    if file.name == @pages.name and not is_mark(at, bytes) {
+      (first_step == :write_pages
+          or has_set_mark(@pages.name, :of_record(journal.checksum_of(record))))
+        and not any io.File.write_at(_, place, written) returned _ {
+          is_mark(place, written) and mark.decode(written) == :absent
+        }
+    }
+  }
+
+  // The mark is only removed once every page has been written and synced.
+  claim before io.File.write_at(_, at, bytes) {
+    if is_mark(at, bytes) and mark.decode(bytes) != :of_record(journal.checksum_of(record)) {
+      is_synced(@pages.name) and (first_step == :remove_mark or has_written(@pages.name, images))
+    }
+  }
+
+  claim if succeeds { has_set_mark(@pages.name, :absent) }
   claim if succeeds { is_synced(@pages.name) and io.File.write_at never failed }
 
   // Each page is written whole, in its own place, and nothing else but the record and the mark.
-  claim if succeeds { has_written(@pages.name, images) }
+  claim if succeeds and first_step != :remove_mark { has_written(@pages.name, images) }
   claim before io.File.write_at(file, at, bytes) {
     if file.name == @pages.name {
       is_one_of(images, at, bytes) or is_mark(at, bytes)
