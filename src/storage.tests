@@ -220,6 +220,31 @@ test "a record is finished if only some of its pages were written, whatever beca
   expect is_changed()
 }
 
+test "after any run of faults, a store without its journal is whole or is refused" (seed: u32) {
+  create_sample()
+  var rng = random.new(seed)
+  for round in 0..rng.between(1, 5) {
+    (step, is_failure) = (rng.below(recovery_steps), rng.below(2) == 0)
+    if is_failure { Fs.failing_changes = [step] } else { Disk.power_loss_after = step }
+    if round == 0 {
+      _ = try_change()
+    } else {
+      _ = open("s") catch _ {}
+    }
+
+    Fs.failing_changes = []
+    Disk.power_loss_after = -1
+    if rng.below(3) == 0 { Disk.restart(rng.below(20)) }
+    if rng.below(3) == 0 { Disk.drop_cache() }
+  }
+
+  io.rename(journal_path, "elsewhere")
+  _ = is_changed() catch Stranded(_) {
+    io.rename_new("elsewhere", journal_path)
+    expect is_changed()
+  }
+}
+
 test "a full disk refuses a change, and gets back the room that it had" {
   create_sample()
   before = copy Fs.files[pages_path]
