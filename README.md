@@ -43,6 +43,22 @@ that can't be used, and 3 for a damaged store. It's 4 if the disk failed in the 
 which the next command may finish. If a change was made but its confirmation couldn't be printed,
 it's 101, or 141 for a closed pipe.
 
+## If a store is refused
+
+    settled: the store is damaged: a change was interrupted, and its journal is missing or damaged
+
+The store is *stranded*. A change stopped while it was being written to `notes.pages`, and the rest
+of it was in `notes.journal`, which has since been deleted, damaged, replaced or left behind. Notes
+could seem to be missing, and erased ones may still be in the file. So `get`, `list`, `put`, `seed`
+and `erase` exit with 3, and nothing changes either file.
+
+- **If you can find that journal,** in the trash or on the computer that stopped, put it back beside
+  `notes.pages`. The next command finishes the change. Another change's journal won't do. Any copy
+  that you leave elsewhere has notes in it.
+- **If you can't,** this program can't repair the store. Go back to a backup of the whole folder,
+  and repeat the erasures made since. Assume that the stranded files still hold what you were
+  erasing. `audit` still searches them, and never calls them clean.
+
 ## How it works
 
 A store is a B+ tree of 4 KB pages in `notes.pages`, and a journal in `notes.journal`.
@@ -54,7 +70,13 @@ A store is a B+ tree of 4 KB pages in `notes.pages`, and a journal in `notes.jou
 | Free pages | A page is blanked in the same change that frees it. | pager |
 | The journal | It holds only new pages, so an erasure makes no copy of its note. Once the pages are synced, it's zeroed, synced, and only then cut. | journal, storage |
 
-To use the engine from code, start with `change` and `open` in src/tree.stet.
+While a change's pages are being written, the page file has a mark with the checksum of that change's
+record, which is how a stranded store is noticed (src/mark.stet). The record has checksums of the
+pages that it replaces, so that it isn't applied to others (src/recovery.stet). The mark and the
+record are both zeroed before the change is confirmed.
+
+To use the engine from code, start in src/tree.stet: `change` stores and erases notes, and `open`
+only reads them. Both fail with `storage.Stranded` on a stranded store.
 
 On a store of a million notes (330 MB), getting or erasing one took under 10 ms and an audit 0.2 s.
 A change is held in memory, and needs two or three times the size of the pages that it writes.
@@ -109,18 +131,22 @@ These assume that a page doesn't change in the file between two reads.
 ### Proved of the files
 
 - A change writes each of its pages whole, in its own place, and syncs them. Whatever fails, it
-  writes over no other page that the store had, and cuts none off.
+  writes over no other page that the store had, apart from the mark's 16 bytes, and cuts none off.
 - It writes nothing but zeros to the page file until a record of exactly those pages has been
   written to the journal and synced. That record reads back as the same pages.
-- If recovery finds a whole record, it writes and syncs all of its pages before it clears it. It
-  writes no other page, and none at all for a record that isn't whole. It clears whatever it finds,
-  and is only silent if it found nothing.
-- A whole record is cleared only after its pages have been synced. Every byte of the journal is
-  zeroed and synced before the file is cut, unless a full disk stopped the change when it had
-  written only zeros.
+- It writes none of those pages until a mark that names that record has been synced. It only
+  removes the mark once they're all synced, and has synced that before it clears the journal.
+- A marked store is only recovered if the journal has a whole record, and if the mark can be read,
+  the one that it names. Recovery only calls a marked store stranded, and then writes nothing.
+- If recovery finds a whole record, it writes and syncs all of its pages before it clears it, unless
+  no mark names it and the pages were found to be written already, or not to fit. Comparing them is
+  only tested. It writes no other page but the label's, and none at all for a record that isn't
+  whole. It clears whatever it finds, and is only silent if it found nothing.
+- Every byte of the journal is zeroed and synced before the file is cut, unless a full disk stopped
+  the change when it had written only zeros.
 - A store is locked before it's recovered. Once it's made, its files are only changed in place, and
   never renamed or removed.
-- An audit that found anything never exits with 0.
+- An audit that found anything, or found the store stranded, never exits with 0.
 
 These are about the calls that the program makes. No proof says what a disk keeps in a power cut, or
 that a record which was only partly written fails its checksum.
@@ -140,6 +166,11 @@ that a record which was only partly written fails its checksum.
 - That a change is all or nothing across a crash. The tests simulate kills, power cuts, and full or
   failing disks, during recovery too, and kill the real program. After a power cut at any step of
   an erasure in a deep tree, the page file has to be as it was or as it would have been.
+- That each command refuses a stranded store and leaves it as it is, that the audit reports it, and
+  that faults alone don't strand one. Three kinds of change are stopped at every step, and the
+  journal is then deleted, damaged or swapped for another change's. The page file has to be as it
+  was or as it would have been, or else be refused until the right journal is back.
+- That a record in the older format is finished, and that a garbled label is restored.
 - That the audit finds planted leftovers and phrases. Nothing is proved of its search.
 - That `list` prints every key, that `seed` replaces no note, that a store whose files are links is
   refused, and that commands which run at the same time take turns.
