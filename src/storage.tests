@@ -238,7 +238,8 @@ test "after any run of faults, a store without its journal is whole or is refuse
     if rng.below(3) == 0 { Disk.drop_cache() }
   }
 
-  io.rename(journal_path, "elsewhere")
+  // The first fault may have come before the journal was made.
+  if io.exists(journal_path) { io.rename(journal_path, "elsewhere") }
   _ = is_changed() catch Stranded(_) {
     io.rename_new("elsewhere", journal_path)
     expect is_changed()
