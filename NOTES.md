@@ -1,12 +1,13 @@
 # Notes
 
 ## Open questions
-- **Should a store that isn't stranded finish the whole record of some other change?** Taken to be
-  no, since that could lose notes and undo part of an erasure. It's only finished if each of its
-  pages is as its change found it or left it, and is otherwise cleared. Two kinds of stray record
-  can't be told from the store's own, and are finished: one in format 1, and one whose pages happen
-  to fit, such as the put of a note that's since been erased. Catching the second would take an
-  identity and a count of changes in the page file, which would show how often it was changed.
+- **Is a short note doubtful if it runs past its leaf's first page, in a stranded store?** Taken to
+  be yes, though the ticket doesn't list it. Such a leaf can be part old and part new and still read
+  as whole, which would break rule 11. It takes keys of hundreds of bytes to make one.
+- **Is a store stranded if its whole first page is lost?** The ticket's first case says no, so it's
+  only taken to be if its journal has something in it that can't be finished. But the mark is in
+  that page. If a store loses both it and its journal in the middle of a change, nothing shows that,
+  and `salvage` can't keep rules 11 and 12.
 
 ## Rules that must always hold
 1. Once I'm told that a note is erased, no copy of its key or its text is left in the store's files:
@@ -19,18 +20,31 @@
 6. The audit never calls a store clean if its files hold a byte that it can't account for.
 7. Whatever becomes of the journal, a command finds all of an interrupted change, finds none of it,
    or refuses the store.
-8. The audit never calls a stranded store clean, and no command changes a byte of one.
+8. The audit never calls a stranded store clean, and only a wipe changes a byte of one.
 9. Once an erasure is confirmed, nothing in the store's files was made from the erased key or text,
    not even a checksum.
 10. While the journal is left alone, kills, power cuts and full or failing disks never strand a
     store. On a disk that garbles writes, a second power cut during recovery may.
+11. Unless it's called doubtful, a salvaged note has exactly a text that I stored under that key.
+    Nothing whose erasure or replacement was confirmed comes back.
+12. If `salvage` exits with 0, NEW has every note.
+13. An interrupted salvage leaves NEW with all of the readable notes or none, and no copy outside
+    NEW's two files. In STORE, it only deals with the journal as other commands do.
+14. Once I'm told "wiped", the store's files hold nothing of any note. A wipe gives no room back
+    until what it held has been overwritten and synced.
+15. If a wipe is killed or loses power, the next command finishes it, or finds that it never began.
+    No command, even `salvage`, finds a store half wiped.
 
 ## Other rules
 - An erasure that's killed before its record is whole never began, and has to be run again.
 - Blank free room isn't a leftover. The page file doesn't shrink.
 - A store counts as stranded from just before a change's first page is written until just after its
   last is synced, and whenever the mark's 16 bytes are damaged, unless the journal has the record.
-- A stranded store with no journal isn't given an empty one.
+- A stranded store with no journal isn't given an empty one, except by `wipe`.
+- A store that isn't stranded only finishes a whole record if each of its pages is as its change
+  found it or left it, and otherwise clears it. Two kinds of stray record can't be told from the
+  store's own, and are finished: one in format 1, and one whose pages happen to fit, such as the put
+  of a note that's since been erased.
 - Stores from before there were marks still open, and their records, in format 1, are finished.
   Such a record doesn't show how far its change got, so recovery may write it or its mark again, and
   a garbling power cut then counts as a second one. A store already half changed isn't detected.
@@ -41,7 +55,7 @@
 - Every command on an existing store, even `get` and `audit`, waits for its turn and first finishes
   any interrupted change, or clears a journal that isn't whole or doesn't fit, unless the store is
   stranded. It says which on standard error. So each needs permission to write, and the audit's
-  verdict is on the files as they are after that.
+  verdict is on the files as they are after that. `wipe` destroys such a change without finishing it.
 - A store is refused if either of its files is a symbolic link or has a second name, as after
   `cp -l`. A plain copy of a hard-linked store works, and the folder itself may be a link.
 - An erasure needs free room for its journal. On a full disk it's refused, and changes nothing.
@@ -51,10 +65,18 @@
 - In code, once a put or an erasure has failed, its tree refuses every later call and isn't
   committed, even if the caller catches the failure.
 - In code, only `change` can store or erase a note. Trying either after `open` doesn't compile.
-- Code may store any bytes as a key, and `list` prints them as they are. So a key with a line break
-  or a byte-order mark in it mustn't be piped to `erase`, which would take it for another.
+- Code may store any bytes as a key, and `list` and `salvage` print them as they are. So a key with
+  a line break or a byte-order mark mustn't be piped to `erase`, which would take it for another.
 - `seed` always makes the same notes, and skips any whose key is in use.
 - A new store's files, and any folder that `init` makes, can be read only by their owner. `init`
   leaves an existing folder's permissions alone.
 - A page file whose label is damaged is reported as no store at all, and is left as it is, unless
   its mark or its journal shows an interrupted change. Finishing that change restores the label.
+  `salvage` and `wipe` accept it if any page is undamaged, and otherwise refuse it.
+- A wipe that has begun is finished even if the journal is lost. A wipe's journal never wipes a
+  healthy store that has notes.
+- As NEW, a store is healthy if it audits clean and has no change waiting to be finished. An
+  incomplete journal there is cleared, and an interrupted wipe is finished.
+- `salvage` calls a key doubtful if it's found with different texts, even if the store isn't
+  stranded. A text that can't be read doesn't count as a different one.
+- If the disk fails a read, `salvage` stops with exit 2, and doesn't call that page damaged.
