@@ -12,12 +12,13 @@ import ./shape { Shape }
 import ./storage
 import ./tree
 
-// Every change to a store goes through its journal.
+// Every change to a store, other than a wipe, goes through its journal.
 claim never uses files except [
   files.read,
   storage.create,
   storage.open_even_if_stranded,
   storage.Storage.commit,
+  storage.wipe,
 ]
 
 // A store's files only change in place. They're never renamed, removed or unlocked early.
@@ -38,6 +39,7 @@ claim never uses io.File.write_at except [
   storage.create,
   storage.Writer.apply,
   storage.Writer.restore_label,
+  storage.Writer.wipe,
   storage.write_zeros,
 ]
 
@@ -63,6 +65,11 @@ type Command =
   | list(store: cli.File)  // print the keys, in order
   | erase(store: cli.File, keys: List<Text>, Source)  // erase all of these notes, or none
   | audit(store: cli.File, phrases: List<Phrase>, Source)  // search the raw files for leftovers
+  | wipe(store: cli.File, Consent)  // erase everything, even in a damaged store
+
+data Consent {
+  yes: Bool,  // confirm that every note is to be erased
+}
 
 data Source {
   stdin: Bool,  // read more from standard input, one to a line, out of the shell's history
@@ -201,6 +208,15 @@ fn erase(folder: Path, keys: [List<u8>], saved: ProofOnly<Shape> = shape.unknown
   Console.print("erased {keys.size.with_noun("note", "notes")}")
 }
 
+fn wipe(folder: Path, consent: Consent) {
+  if not consent.yes {
+    fail cli.invalid("settled", "wipe erases every note, so it needs --yes")
+  }
+
+  storage.wipe(folder)
+  Console.print("wiped")
+}
+
 fn quoted(bytes: [u8]) -> Text { "\"{printf.replace_control_chars(bytes.utf8_lossy())}\"" }
 
 fn print_audit(report: audit.Report) {
@@ -249,6 +265,7 @@ fn run(command: Command) -> u8 {
       print_audit(report)
       if not report.is_clean() { return 1 }
     }
+    :wipe(store, consent) => wipe(store.path(), consent)
   }
 
   0

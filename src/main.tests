@@ -198,6 +198,7 @@ table Concurrent | arguments: Str {
   list           | "list s"
   audit          | "audit s teapot"
   erase          | "erase s bank/harbor"
+  wipe           | "wipe s --yes"
 }
 
 test "two commands at once act as if one ran after the other" (
@@ -370,5 +371,38 @@ test "another store's journal is cleared, and changes no note" with scenarios {
     }
 
     expect run_command("audit other maud").exit_code == 0
+  })
+}
+
+test "a wipe needs --yes, and a store" with scenarios {
+  with_store(() => {
+    letter = "A letter to the bank, from a word processor.\n".repeat(300)
+    main_host().write_file("letters/notes.pages", letter)
+    before = store_files()
+    unsure = run_command("wipe s")
+    expect unsure.exit_code == 2 and unsure.stdout == "" and unsure.stderr.contains("--yes")
+    expect run_command("wipe letters --yes") == refusal(2, "there's no store in that folder")
+    expect store_files() == before
+
+    expect run_command("wipe s --yes") == CommandResult { stdout: "wiped\n" }
+    expect not has_on_disk("harbor") and not has_on_disk("teapot")
+  })
+}
+
+test "whatever fails, a store is wiped or it isn't" with scenarios {
+  with_store(() => {
+    store_note("dating/rose", "secret".repeat(1000))
+    check_all_or_nothing("wipe s --yes", reads: reads + ["audit s"])
+  })
+}
+
+test "a wipe that the disk cuts short says so, and the next command finishes it" with scenarios {
+  with_store(() => {
+    main_host().edit_disk(disk => { disk.failing_changes = [14] })
+    wipe = run_command("wipe s --yes")
+    expect wipe.exit_code == 4 and wipe.stdout == ""
+    expect run_command("list s")
+      == CommandResult { stderr: "settled: finished a wipe that had been interrupted\n" }
+    expect not has_on_disk("teapot")
   })
 }

@@ -10,6 +10,13 @@ import ./page { page_size }
 pub const start = 3328
 pub const size = 16
 
+// A wipe's mark is made of bytes that neither damage nor another kind of file is likely to have. It
+// goes in a sector of its own first, so that garbling it can't harm the mark of a change.
+pub const wipe_start = 2816
+
+pub const of_wipe: List<u8> =
+  concat(["wipe", [0xc1, 0x5e, 0x09, 0xf7, 0x83, 0x2a, 0xd4, 0x6b, 0x1c, 0xb8, 0xe0, 0x95]])
+
 // Only `absent` shows that the pages are whole, since an unreadable mark may once have been good.
 pub type Mark = absent | of_record(checksum: u64) | unreadable
 

@@ -17,6 +17,9 @@ import ./journal
 import ./mark { Mark }
 import ./page { Damage, Image, Page, PageId, offset_of, page_size }
 import ./recovery { Progress, Step }
+import ./tree
+
+part wipe
 
 pub const pages_name = "notes.pages"
 pub const journal_name = "notes.journal"
@@ -72,9 +75,13 @@ pub fn create(folder: Path, pages: [Page]) {
     fail Refusal.folder_not_empty
   }
 
+  io.save_new("{folder}/{pages_name}", page_file_of(pages))
+}
+
+fn page_file_of(pages: [Page]) -> List<u8> {
   var contents = copy label_bytes
   for index, each_page in pages { contents.extend(each_page.image(u32(index + 1)).bytes) }
-  io.save_new("{folder}/{pages_name}", contents)
+  contents
 }
 
 // Waits for its turn, and then finishes any change that was interrupted.
@@ -105,18 +112,11 @@ pub fn open_even_if_stranded(folder: Path) -> Storage {
     }
   }
 
-  claim never uses io.File.write_at except [Writer.recover]
-  claim never uses io.File.resize except [Writer.recover]
+  claim never uses io.File.write_at except [Writer.recover, finish_any_wipe]
+  claim never uses io.File.resize except [Writer.recover, finish_any_wipe]
 
-  pages = open_own_file(
-    folder,
-    pages_name,
-    should_create: false,
-  ) catch io.Error { reason: :missing, .. } {
-    fail Refusal.not_a_store
-  }
-
-  pages.lock()
+  pages = lock_pages(folder)
+  finish_any_wipe(folder, pages)
 
   // Recovery clears the journal, so first be sure that these files are ours.
   first_page = pages.read_exact(0, page_size) else fail Refusal.not_a_store
@@ -135,6 +135,35 @@ pub fn open_even_if_stranded(folder: Path) -> Storage {
 }
 
 pub fn Storage.is_stranded(self) -> Bool { @journal is none }
+
+fn lock_pages(folder: Path) -> io.File {
+  pages = open_own_file(
+    folder,
+    pages_name,
+    should_create: false,
+  ) catch io.Error { reason: :missing, .. } {
+    fail Refusal.not_a_store
+  }
+
+  pages.lock()
+  pages
+}
+
+// A page's checksum depends on its place, so one is enough to show that this is a page file.
+fn has_undamaged_page(pages: io.File) -> Bool {
+  if is_label_intact(pages) { return true }
+  for id in 1..whole_page_count(pages) {
+    _ = read_page(pages, id) catch Damage(_) { continue }
+    return true
+  }
+
+  false
+}
+
+// This leaves out any that no page number could reach.
+fn whole_page_count(pages: io.File) -> PageId {
+  u32(min(pages.size() / page_size, Int(u32.max_value())))
+}
 
 // On a disk with 4 KB sectors, a power cut that garbles the mark takes the label with it. The
 // record's checksums then show whose page file this is.
@@ -319,7 +348,11 @@ pub fn Storage.read(self, id: PageId) -> Page {
     }
   }
 
-  bytes = @pages.read_exact(offset_of(id), page_size) else fail Damage { page: id, flaw: :missing }
+  read_page(@pages, id)
+}
+
+fn read_page(pages: io.File, id: PageId) -> Page {
+  bytes = pages.read_exact(offset_of(id), page_size) else fail Damage { page: id, flaw: :missing }
   Image.checked(id, bytes).page()
 }
 
@@ -529,7 +562,6 @@ fn Writer.restore_label(self) {
   @pages.sync()
 }
 
-// Only cutting the file would hand its blocks back to the file system with the text still in them.
 fn Writer.clear_journal(self) {
   claim before io.File.resize(_, _) {
     is_synced(@journal.name) and any io.File.size(file) returned size {
@@ -543,10 +575,15 @@ fn Writer.clear_journal(self) {
     any io.File.resize(file, size) returned _ { file.name == @journal.name and size == 0 }
   }
 
-  write_zeros(@journal, 0, @journal.size())
-  @journal.sync()
-  @journal.resize(0)
-  @journal.sync()
+  zero_and_cut(@journal, 0)
+}
+
+// Only cutting a file would hand its blocks back to the file system with the text still in them.
+fn zero_and_cut(file: io.File, new_size: Size) {
+  write_zeros(file, new_size, file.size())
+  file.sync()
+  file.resize(new_size)
+  file.sync()
 }
 
 spec fn is_blank(bytes: [u8]) -> Bool {

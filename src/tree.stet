@@ -62,6 +62,9 @@ pub fn create(folder: Path) {
   pager.create(folder, Node.leaf([]).encode())
 }
 
+// What `create` writes after the label.
+pub fn new_pages() -> List<page.Page> { pager.new_pages(Node.leaf([]).encode()) }
+
 // A store that's open to be read. It holds the store's lock until it's dropped.
 pub type Reader { tree: Tree }
 

@@ -1,0 +1,119 @@
+// A wipe turns any store into a new one. It doesn't depend on what the pages or the journal hold.
+//
+// Each of its steps is synced before the next begins:
+// 1. Write a wipe's record to the journal, unless an interrupted change may need the journal.
+// 2. Put a wipe's mark in the page file. From here on, the wipe is finished by whoever opens the
+//    store next, with or without a journal.
+// 3. Put the same mark in the place of a change's, to show that the first has reached the disk.
+// 4. Write a new store's pages.
+// 5. Write zeros over the rest of the page file, and then cut it off.
+// 6. Write the record again, in place of whatever the journal had.
+// 7. Write the label's page with both marks, in case it was damaged.
+// 8. Write it without them.
+// 9. Clear the journal.
+//
+// The record only matters if step 2, 7 or 8 is torn, and leaves neither a mark nor a good label.
+part of storage
+
+const new_store_bytes: List<u8> = page_file_of(tree.new_pages())
+
+// A wipe's record is this tag, and a checksum of each of the two pages after the label.
+const wipe_tag = "wipe"
+const wipe_record_size = wipe_tag.size + 16
+
+// Waits for its turn, and erases everything, even in a damaged or stranded store.
+pub fn wipe(folder: Path) {
+  pages = lock_pages(folder)
+  if not is_being_wiped(folder, pages) and not has_undamaged_page(pages) {
+    fail Refusal.not_a_store
+  }
+
+  journal_file = open_own_file(folder, journal_name, should_create: true)
+  Writer { pages, journal: journal_file }.wipe() catch cause {
+    if cause.reason is :full and not is_being_wiped(folder, pages) { fail cause }
+    fail Unconfirmed { cause }
+  }
+}
+
+fn finish_any_wipe(folder: Path, pages: io.File) {
+  if not is_being_wiped(folder, pages) { return }
+
+  journal_file = open_own_file(folder, journal_name, should_create: true)
+  Writer { pages, journal: journal_file }.wipe()
+  Log.line("settled: finished a wipe that had been interrupted")
+}
+
+fn is_being_wiped(folder: Path, pages: io.File) -> Bool {
+  if has_wipe_mark(pages, mark.wipe_start) or has_wipe_mark(pages, mark.start) { return true }
+
+  first_page = pages.read_exact(0, page_size) else return false
+  if mark.find(first_page) is :of_record(_) { return false }
+  journal_file = open_journal(folder, should_create: false) else return false
+  record = read_wipe_record(journal_file) else return false
+
+  // A record could have strayed from a copy of this store, so by itself it never erases a note.
+  is_emptied =
+    pages.read_exact(page_size, new_store_bytes.size - page_size) == new_store_bytes[page_size..]
+  is_emptied or (first_page != label_bytes and record == wipe_record_for(pages))
+}
+
+fn wipe_record_for(pages: io.File) -> List<u8> {
+  concat([wipe_tag, checksum_at(pages, 1).le_bytes(), checksum_at(pages, 2).le_bytes()])
+}
+
+fn read_wipe_record(journal_file: io.File) -> List<u8>? {
+  if journal_file.size() != wipe_record_size { return none }
+  record = try journal_file.read_exact(0, wipe_record_size)
+  if record.starts_with(wipe_tag) { record } else { none }
+}
+
+fn has_wipe_mark(pages: io.File, at: Size) -> Bool {
+  pages.read_exact(at, mark.size) == mark.of_wipe
+}
+
+fn Writer.wipe(self) {
+  // A command that was killed may have left writes, and one power cut mustn't tear two steps.
+  @pages.sync()
+  @journal.sync()
+  if not has_wipe_mark(@pages, mark.start) {
+    if @is_journal_unused() { @write_wipe_record() }
+    @pages.write_at(mark.wipe_start, mark.of_wipe)
+    @pages.sync()
+    @write_mark(mark.of_wipe)
+  }
+
+  // A file this short may have gained its blocks in a wipe whose sync failed. They can't be trusted
+  // to be on disk, however often they're written again.
+  if @pages.size() <= new_store_bytes.size { zero_and_cut(@pages, page_size) }
+  @pages.write_at(page_size, new_store_bytes[page_size..])
+  @pages.sync()
+
+  zero_and_cut(@pages, new_store_bytes.size)
+  @write_wipe_record()
+  @pages.write_at(0, marked_label())
+  @pages.sync()
+  @restore_label()
+  @clear_journal()
+}
+
+fn marked_label() -> List<u8> {
+  var bytes = copy label_bytes
+  for at in [mark.wipe_start, mark.start] { bytes[at..at + mark.size].copy_from(mark.of_wipe) }
+  bytes
+}
+
+// A change's record has at least one page.
+fn Writer.is_journal_unused(self) -> Bool {
+  @pages.read_exact(mark.start, mark.size) == mark.blank() and @journal.size() < page_size
+}
+
+fn Writer.write_wipe_record(self) {
+  if read_wipe_record(@journal) is none {
+    if @journal.size() > 0 { @clear_journal() }
+    write_zeros(@journal, 0, wipe_record_size)
+    @journal.sync()
+  }
+
+  @journal.write_at(0, wipe_record_for(@pages))
+  @journal.sync()
+}
