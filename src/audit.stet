@@ -41,7 +41,7 @@ pub fn run(folder: Path, phrases: [List<u8>] = []) -> Report {
   var phrase_search = Search(phrases)
   files = storage.open_even_if_stranded(folder)
   var report = Report {
-    is_stranded: files.is_stranded(),
+    is_stranded: files.is_stranded,
     stray_files: io.list_names(folder)
       .filter(name => name != storage.pages_name and name != storage.journal_name),
   }

@@ -49,6 +49,12 @@ pub fn find(first_page: [u8]) -> Mark {
   decode(first_page[start..start + size])
 }
 
+// Whether the rest of the mark's sector is blank. If it isn't, the mark's bytes may be rubbish too.
+pub fn stands_alone(first_page: [u8]) -> Bool {
+  first_page[start - 256..start].all(byte => byte == 0)
+    and first_page[start + size..start + 256].all(byte => byte == 0)
+}
+
 test "a damaged mark isn't taken for another, or for none" (checksum: u64) {
   var bytes = encode(checksum)
   bytes[each(0..size)] ^= 0x40

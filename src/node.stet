@@ -239,6 +239,17 @@ fn Entry.size(self) -> Int {
   size_with_prefix(@key) + 1 + text_size
 }
 
+// How many of a leaf's entries lie wholly in its first `size` bytes.
+pub fn count_within(entries: [Entry], size: Size) -> Int {
+  var end = 1
+  for count, entry in entries {
+    end += entry.size()
+    if end > size { return count }
+  }
+
+  entries.size
+}
+
 fn Link.size(self) -> Int { size_with_prefix(@signpost) + 4 }
 
 fn Node.size(self) -> Int {

@@ -30,7 +30,7 @@ fn Header.page(self) -> Page {
   Page { kind: :header, body }
 }
 
-fn read_header(files: Storage) -> Header {
+pub fn read_header(files: Storage) -> Header {
   claim if succeeds {
     any Storage.read(_, id) returned found { id == header_id and result.is_in(found) }
   }

@@ -61,10 +61,10 @@ pub Stranded is Shown {
   }
 }
 
-// Holds the store's lock until it's dropped. A stranded store has no journal here, so nothing can
-// write to it.
-pub type Storage { pages: io.File, journal: io.File? }
-  where if journal is some(file) { pages.name != file.name }
+// Holds the store's lock until it's dropped. A store that hasn't been recovered, such as a stranded
+// one, has no journal here, so nothing can write to it.
+pub type Storage { pages: io.File, journal: io.File?, pub readonly is_stranded: Bool }
+  where if journal is some(file) { pages.name != file.name and not is_stranded }
 
 type Writer { pages: read io.File, journal: read io.File } where pages.name != journal.name
 
@@ -86,16 +86,20 @@ fn page_file_of(pages: [Page]) -> List<u8> {
 
 // Waits for its turn, and then finishes any change that was interrupted.
 pub fn open(folder: Path) -> Storage {
-  claim if succeeds { not result.is_stranded() and Writer.recover returned _ }
+  claim if succeeds { not result.is_stranded and Writer.recover returned _ }
 
   storage = open_even_if_stranded(folder)
-  if storage.is_stranded() { fail Stranded {} }
+  if storage.is_stranded { fail Stranded {} }
   storage
 }
 
-// This is for the audit. A stranded store's pages may not fit together, and can't be changed.
-pub fn open_even_if_stranded(folder: Path) -> Storage {
-  claim if succeeds { result.is_stranded() or Writer.recover returned _ }
+// What has to be left of a page file for it to be taken as a store's.
+pub type KnownBy = label | any_page
+
+// This is for an audit or a salvage. A stranded store's pages may not fit together.
+pub fn open_even_if_stranded(folder: Path, known_by: KnownBy = :label) -> Storage {
+  claim if succeeds and known_by == :label { result.is_stranded or Writer.recover returned _ }
+  claim if succeeds { result.journal is none or Writer.recover returned _ }
   claim before Writer.recover(opened, _) {
     any io.File.lock(file, _, is_shared) returned _ {
       file.name == opened.pages.name and not is_shared
@@ -121,20 +125,25 @@ pub fn open_even_if_stranded(folder: Path) -> Storage {
   // Recovery clears the journal, so first be sure that these files are ours.
   first_page = pages.read_exact(0, page_size) else fail Refusal.not_a_store
   found_mark = mark.find(first_page)
-  is_ours =
+  is_labeled =
     first_page.contains(label.body) or found_mark is :of_record(_) or has_own_record(folder, pages)
-  if not is_ours { fail Refusal.not_a_store }
-
-  journal_file = open_journal(folder, should_create: found_mark == :absent)
-    else return Storage { pages, journal: none }
-  Writer { pages, journal: journal_file }.recover(found_mark) catch Stranded(_) {
-    return Storage { pages, journal: none }
+  is_ours = match known_by {
+    :label => is_labeled
+    :any_page => has_undamaged_page(pages)
   }
 
-  Storage { pages, journal: journal_file }
-}
+  if not is_ours { fail Refusal.not_a_store }
 
-pub fn Storage.is_stranded(self) -> Bool { @journal is none }
+  // If the whole page is rubbish, only a journal can show that a change was interrupted.
+  is_marked = found_mark != :absent and (is_labeled or mark.stands_alone(first_page))
+  journal_file = open_journal(folder, should_create: is_labeled and not is_marked)
+    else return Storage { pages, journal: none, is_stranded: is_marked }
+  Writer { pages, journal: journal_file }.recover(found_mark) catch Stranded(_) {
+    return Storage { pages, journal: none, is_stranded: is_marked or journal_file.size() > 0 }
+  }
+
+  Storage { pages, journal: journal_file, is_stranded: false }
+}
 
 fn lock_pages(folder: Path) -> io.File {
   pages = open_own_file(
@@ -329,6 +338,8 @@ fn checksum_at(pages: io.File, id: PageId) -> u64 {
 }
 
 pub fn Storage.size(self) -> Size { @pages.size() }
+
+pub fn Storage.page_count(self) -> PageId { whole_page_count(@pages) }
 
 // What the page file holds. A proof can't see the disk, so a claim about it is made for every
 // `Saved` that the reads agree with.
