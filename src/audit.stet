@@ -38,8 +38,18 @@ type Walk {
 
 // It also looks for each of `phrases`, in the raw files and in the live notes.
 pub fn run(folder: Path, phrases: [List<u8>] = []) -> Report {
-  var phrase_search = Search(phrases)
-  files = storage.open_even_if_stranded(folder)
+  phrase_search = Search(phrases)
+  examine(folder, storage.open_even_if_stranded(folder), phrase_search)
+}
+
+// Unlike `run`, this doesn't finish a change or clear a journal.
+pub fn is_healthy_and_empty(folder: Path) -> Bool {
+  files = storage.open_if_at_rest(folder) catch storage.Refusal(:not_a_store) { none }
+  report = examine(folder, files else return false, Search([]))
+  report.is_clean() and report.notes == 0
+}
+
+fn examine(folder: Path, take files: storage.Storage, take phrase_search: Search) -> Report {
   var report = Report {
     is_stranded: files.is_stranded,
     stray_files: io.list_names(folder)

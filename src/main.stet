@@ -6,6 +6,7 @@ import system
 import ./audit
 import ./page
 import ./pager
+import ./salvage
 import ./samples
 import ./search
 import ./shape { Shape }
@@ -17,6 +18,8 @@ claim never uses files except [
   files.read,
   storage.create,
   storage.open_even_if_stranded,
+  storage.open_if_at_rest,
+  storage.stays_locked,
   storage.Storage.commit,
   storage.wipe,
 ]
@@ -65,6 +68,7 @@ type Command =
   | list(store: cli.File)  // print the keys, in order
   | erase(store: cli.File, keys: List<Text>, Source)  // erase all of these notes, or none
   | audit(store: cli.File, phrases: List<Phrase>, Source)  // search the raw files for leftovers
+  | salvage(store: cli.File, new: cli.File)  // copy every readable note into a new store
   | wipe(store: cli.File, Consent)  // erase everything, even in a damaged store
 
 data Consent {
@@ -242,6 +246,15 @@ fn print_audit(report: audit.Report) {
   Console.print(if report.is_clean() { "clean" } else { "not clean" })
 }
 
+fn print_salvage(report: salvage.Report) {
+  io.with_stdout(add => {
+    add("salvaged {report.copied.with_noun("note", "notes")}\n")
+    for (trouble, key) in report.troubles { add(concat([trouble.name, ": ", key, "\n"])) }
+    if report.may_miss_notes { add("other notes may be missing\n") }
+    if report.is_stranded { add("a change was interrupted, so make it again\n") }
+  })
+}
+
 fn print(bytes: [u8]) { io.with_stdout(add => add(bytes)) }
 
 fn run(command: Command) -> u8 {
@@ -264,6 +277,11 @@ fn run(command: Command) -> u8 {
       report = audit.run(store.path(), source.gather(phrases))
       print_audit(report)
       if not report.is_clean() { return 1 }
+    }
+    :salvage(store, target) => {
+      report = salvage.run(store.path(), target.path())
+      print_salvage(report)
+      if not report.is_complete() { return 1 }
     }
     :wipe(store, consent) => wipe(store.path(), consent)
   }

@@ -2,6 +2,7 @@
 import server/scenarios {
   CommandResult, check_all_or_nothing, check_concurrent, main_host, run_command,
 }
+import ./mark
 import ./node
 
 // Runs a test's commands on a machine whose store, s, has two notes.
@@ -404,5 +405,162 @@ test "a wipe that the disk cuts short says so, and the next command finishes it"
     expect run_command("list s")
       == CommandResult { stderr: "settled: finished a wipe that had been interrupted\n" }
     expect not has_on_disk("teapot")
+  })
+}
+
+test "a store with only one leaf left is salvaged, and then wiped" with scenarios {
+  scenarios.run(main, autostart: false, () => {
+    leaf = node.Node.leaf([
+      node.Entry { key: "bank/harbor".bytes, text: :in_leaf("The PIN is in the teapot.\n".bytes) },
+      node.Entry { key: "mail/postbox".bytes, text: :in_leaf("Case number 107.\n".bytes) },
+      node.Entry { key: "pension/oakfield".bytes, text: :chain(3) },
+    ])
+
+    image = page.Page { kind: :node, body: leaf.encode() }.image(2)
+    main_host().write_file("s/notes.pages", concat(["x".repeat(8192), image.bytes]))
+    expect run_command("salvage s new") == CommandResult {
+      exit_code: 1,
+      stdout: "salvaged 2 notes\nlost: pension/oakfield\nother notes may be missing\n",
+    }
+
+    expect run_command("get new bank/harbor")
+      == CommandResult { stdout: "The PIN is in the teapot.\n" }
+    expect run_command("salvage s new") == refusal(2, in_use_message)
+    expect run_command("wipe new").exit_code == 2
+    expect run_command("salvage new third") == CommandResult { stdout: "salvaged 2 notes\n" }
+    expect run_command("wipe s --yes") == CommandResult { stdout: "wiped\n" }
+    expect run_command("audit s teapot oakfield")
+      == CommandResult { stdout: "0 notes, 0 signposts, 3 pages (0 free)\nclean\n" }
+  })
+}
+
+const in_use_message = "a salvage needs a new or empty folder, or a healthy store with no notes"
+
+test "a stranded store is salvaged with its doubts, and is left as it was" with scenarios {
+  with_store(() => {
+    for key in ["will", "diary", "deeds"] { store_note(key, "long".repeat(300)) }
+    main_host().edit_disk(disk => {
+      disk.files["s/notes.pages"][mark.start] = 1
+      disk.files["s/notes.pages"][page.offset_of(4) + 10] ^= 1
+    })
+
+    before = store_files()
+    found = run_command("salvage s new")
+    expect found.exit_code == 1
+      and found.stdout.lines() == [
+        "salvaged 4 notes",
+        "doubtful: deeds",
+        "lost: diary",
+        "doubtful: will",
+        "other notes may be missing",
+        "a change was interrupted, so make it again",
+      ]
+
+    expect before.all((path, bytes) => store_files()[path] == bytes)
+    expect run_command("get new will").stdout == "long".repeat(300)
+    expect run_command("audit new").exit_code == 0
+  })
+}
+
+test "a salvage first finishes an interrupted erasure" with scenarios {
+  with_half_changed_store(() => {
+    expect run_command("salvage s new") == CommandResult {
+      stdout: "salvaged 431 notes\n",
+      stderr: "settled: finished a change that had been interrupted\n",
+    }
+
+    expect run_command("audit new forum/").exit_code == 0
+  })
+}
+
+test "a salvage that's refused changes nothing, not even a journal" with scenarios {
+  with_store(() => {
+    for store in ["used", "pending", "damaged", "stranded", "cluttered"] {
+      _ = run_command("init {store}")
+    }
+
+    _ = run_command("put used will")
+    main_host().edit_disk(disk => { disk.failing_changes = [6] })
+    expect run_command("put pending will").exit_code == 4
+    for path in [
+      "s/notes.journal",
+      "used/notes.journal",
+      "cluttered/letter",
+      "letters/notes.pages",
+      "folder/letter",
+      "partial/.partial-tree-of-site",
+      "file",
+    ] {
+      main_host().write_file(path, "rubbish")
+    }
+
+    main_host().edit_disk(disk => {
+      disk.files["damaged/notes.pages"][100] = 1
+      disk.files["stranded/notes.pages"][mark.start] = 1
+    })
+
+    before = store_files()
+    for target in "used pending damaged stranded cluttered letters folder partial .".words() {
+      expect run_command("salvage s {target}") == refusal(2, in_use_message)
+    }
+
+    for target in ["s", "./s/", "s/inner", "s/a/b", "used/../s/inner"] {
+      expect run_command("salvage s {target}")
+        == refusal(2, "a salvage needs a folder outside the old store")
+    }
+
+    expect run_command("salvage s file").exit_code == 2
+    expect run_command("salvage letters new") == refusal(2, "there's no store in that folder")
+    expect store_files() == before and not main_host().edit_disk(disk => disk.is_folder("new"))
+  })
+}
+
+test "a store whose notes have all been erased can take a salvage" with scenarios {
+  with_store(() => {
+    _ = run_command("init new")
+    _ = run_command("put new will", input: "long".repeat(3000))
+    _ = run_command("erase new will")
+    _ = run_command("erase s mail/fern")
+    expect run_command("salvage s new") == CommandResult { stdout: "salvaged 1 note\n" }
+    expect run_command("audit new").exit_code == 0
+  })
+}
+
+test "whatever fails, a salvage copies every note or can be run again" with scenarios {
+  with_store(() => {
+    store_note("will", "long".repeat(2000))
+    first = simulate(() => run_command("salvage s new"))
+    main_host().power_loss()
+    main_host().start()
+    for path, bytes in store_files() {
+      if bytes.contains("teapot") {
+        expect path is "s/notes.pages" | "new/notes.pages" | "new/notes.journal"
+      }
+    }
+
+    second = run_command("salvage s new")
+    if second != refusal(2, in_use_message) {
+      expect first.stdout == "" and second.stdout == "salvaged 3 notes\n"
+    }
+
+    expect run_command("list new").stdout == "bank/harbor\nmail/fern\nwill\n"
+    expect run_command("get new will").stdout == "long".repeat(2000)
+    expect run_command("audit new").exit_code == 0
+  })
+}
+
+test "a salvage takes turns with commands on either store" with scenarios {
+  with_store(() => {
+    _ = run_command("init new")
+    other = each("wipe s --yes", "erase s bank/harbor", "put new will", "salvage s new")
+    check_concurrent("salvage s new", other, reads: ["list s", "list new"])
+  })
+}
+
+test "two salvages in opposite directions don't wait for each other forever" with scenarios {
+  scenarios.run(main, autostart: false, () => {
+    _ = run_command("init a")
+    _ = run_command("init b")
+    check_concurrent("salvage a b", "salvage b a", reads: ["audit a", "audit b"])
   })
 }

@@ -37,6 +37,8 @@ pub table Refusal  | message: LogLine {
   hard_linked      | "a file of this store has another name, by a hard link"
   out_of_pages     | "the store has run out of page numbers"
   unfinished       | "an earlier part of this change failed"
+  target_in_store  | "a salvage needs a folder outside the old store"
+  target_in_use    | "a salvage needs a new or empty folder, or a healthy store with no notes"
 }
 
 pub Refusal is Shown {
@@ -145,7 +147,36 @@ pub fn open_even_if_stranded(folder: Path, known_by: KnownBy = :label) -> Storag
   Storage { pages, journal: journal_file, is_stranded: false }
 }
 
-fn lock_pages(folder: Path) -> io.File {
+// Opens a store to be read, and leaves its journal as it is, unless there's a wipe to finish.
+// Returns none if it has a mark or a whole record, since its pages may be about to change.
+pub fn open_if_at_rest(folder: Path) -> Storage? {
+  pages = lock_pages(folder)
+  finish_any_wipe(folder, pages)
+  if has_mark(pages) { return none }
+  if open_journal(folder, should_create: false) is some(journal_file)
+      and journal.decode(journal_file.read_all()) is not none {
+    return none
+  }
+
+  Storage { pages, journal: none, is_stranded: false }
+}
+
+fn has_mark(pages: io.File) -> Bool { pages.read_exact(mark.start, mark.size) != mark.blank() }
+
+// Whether there's a store here, and other commands keep it locked for this long.
+pub fn stays_locked(folder: Path, wait: Duration) -> Bool {
+  _ = lock_pages(folder, wait) catch failure {
+    match failure {
+      Refusal(:not_a_store) => return false
+      io.Error { reason: :busy, .. } => return true
+      else => fail failure
+    }
+  }
+
+  false
+}
+
+fn lock_pages(folder: Path, wait: Duration = forever) -> io.File {
   pages = open_own_file(
     folder,
     pages_name,
@@ -154,7 +185,7 @@ fn lock_pages(folder: Path) -> io.File {
     fail Refusal.not_a_store
   }
 
-  pages.lock()
+  pages.lock(wait)
   pages
 }
 

@@ -103,9 +103,7 @@ fn marked_label() -> List<u8> {
 }
 
 // A change's record has at least one page.
-fn Writer.is_journal_unused(self) -> Bool {
-  @pages.read_exact(mark.start, mark.size) == mark.blank() and @journal.size() < page_size
-}
+fn Writer.is_journal_unused(self) -> Bool { not has_mark(@pages) and @journal.size() < page_size }
 
 fn Writer.write_wipe_record(self) {
   if read_wipe_record(@journal) is none {
