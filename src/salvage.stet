@@ -1,4 +1,5 @@
 // Copies the notes that can still be read into a new store, in one change.
+import file_details
 import file_trees
 import io
 import ./audit
@@ -67,6 +68,10 @@ fn open_source(store: Path, target: Path) -> Storage {
 
 // Making a store replaces an unfinished page file, and any other file would fail its audit.
 fn is_vacant(folder: Path) -> Bool {
-  names = io.list_names(folder) catch io.Error { reason: :missing, .. } { return true }
+  names = io.list_names(folder) catch io.Error { reason: :missing, .. } {
+    // This could be a link to a missing folder, even one inside the store.
+    return file_details.metadata(folder, follow: false) is none
+  }
+
   names.all(name => file_trees.is_unfinished(name) and name.contains(pages_name))
 }
