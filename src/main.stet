@@ -46,6 +46,9 @@ claim never uses io.File.write_at except [
   storage.write_zeros,
 ]
 
+// Only the command that asks for --yes begins a wipe.
+claim never uses storage.wipe except [wipe]
+
 // A tree is either only read, or committed when its work succeeds.
 claim never uses tree.open_tree except [tree.open, tree.change]
 
@@ -213,6 +216,9 @@ fn erase(folder: Path, keys: [List<u8>], saved: ProofOnly<Shape> = shape.unknown
 }
 
 fn wipe(folder: Path, consent: Consent) {
+  claim before storage.wipe(_) { consent.yes }
+  claim before Console.print(_) { storage.wipe returned _ }
+
   if not consent.yes {
     fail cli.invalid("settled", "wipe erases every note, so it needs --yes")
   }
@@ -263,6 +269,13 @@ fn run(command: Command) -> u8 {
     every audit.run(_, _) returned found {
       not found.is_stranded
         and found.damage.size + found.stray_files.size + found.sightings.size == 0
+    }
+  }
+
+  // Nor does a salvage that couldn't read the whole tree, or had trouble with a note.
+  claim if succeeds and result == 0 {
+    every salvage.run(_, _) returned found {
+      not found.is_stranded and not found.may_miss_notes and found.troubles.size == 0
     }
   }
 

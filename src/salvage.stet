@@ -5,16 +5,16 @@ import io
 import ./audit
 import ./node { Key }
 import ./storage { Refusal, Storage, pages_name }
-import ./survey
-import ./tree
+import ./survey { Finding, Survey }
+import ./tree { Tree }
 
 pub type Trouble = doubtful | lost
 
 pub data Report {
   copied: Size = 0,
   troubles: List<(Trouble, Key)> = [],  // These are in key order.
-  may_miss_notes: Bool,
-  is_stranded: Bool,
+  may_miss_notes: Bool = false,
+  is_stranded: Bool = false,
 }
 
 pub fn Report.is_complete(self) -> Bool {
@@ -22,28 +22,63 @@ pub fn Report.is_complete(self) -> Bool {
 }
 
 pub fn run(store: Path, target: Path) -> Report {
+  claim Tree.commit.calls.size <= 1
+  claim if succeeds { Tree.commit returned _ and Storage.commit never failed }
+  claim if succeeds and not result.may_miss_notes {
+    any survey.run(_) returned found { found.is_whole }
+  }
+
+  claim if succeeds {
+    any copy_notes(_, _) returned copied { result.troubles == copied.troubles }
+  }
+
   // The store stays locked until the copy is confirmed, so that a wipe can't come in between.
   files = open_source(store, target)
-  var found = survey.run(files)
-  var report = Report { may_miss_notes: not found.is_whole, is_stranded: files.is_stranded }
   if is_vacant(target) { tree.create(target) }
+  var report = Report {}
   tree.change(target, (edit notes) => {
     // Another command may have had its turn since the target was checked.
     notes.each_key(_ => { fail Refusal.target_in_use })
-    for key in found.notes.keys().sorted() {
-      finding = found.notes.swap_remove(key) else panic("the key is one of the map's")
-      if finding is :certain(text) | :doubtful(text) {
-        notes.put(key, text)
-        report.copied += 1
-      }
-
-      match finding {
-        :certain(_) => {}
-        :doubtful(_) => report.troubles.push((:doubtful, key))
-        :lost => report.troubles.push((:lost, key))
-      }
-    }
+    report = copy_notes(survey.run(files), edit notes)
   })
+
+  Report { ..report, is_stranded: files.is_stranded }
+}
+
+spec fn Report.has_dealt_with(self, key: Key, finding: Finding) -> Bool {
+  (if finding is :doubtful(_) { @troubles.has((:doubtful, key)) }) and match finding.text() {
+    none => @troubles.has((:lost, key))
+    some(found) => any Tree.put(_, put_key, text) returned _ { put_key == key and text == found }
+  }
+}
+
+fn copy_notes(found: Survey, edit notes: Tree) -> Report {
+  // Each text that was found is put under its key, and nothing else is. Each doubt is reported.
+  claim before Tree.put(_, key, text) {
+    found.notes.get(key) is some(finding) and finding.text() == text
+  }
+
+  claim if succeeds {
+    every key, finding in found.notes { result.has_dealt_with(key, finding) }
+  }
+
+  var report = Report { may_miss_notes: not found.is_whole }
+  keys = found.notes.keys().sorted()
+  for done, key in keys {
+    invariant every seen in keys[..done] { report.has_dealt_with(seen, found.notes[seen]) }
+
+    finding = found.notes[key]
+    if finding is :certain(text) | :doubtful(text) {
+      notes.put(key, text)
+      report.copied += 1
+    }
+
+    match finding {
+      :certain(_) => {}
+      :doubtful(_) => report.troubles.push((:doubtful, key))
+      :lost => report.troubles.push((:lost, key))
+    }
+  }
 
   report
 }

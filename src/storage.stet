@@ -102,11 +102,9 @@ pub type KnownBy = label | any_page
 pub fn open_even_if_stranded(folder: Path, known_by: KnownBy = :label) -> Storage {
   claim if succeeds and known_by == :label { result.is_stranded or Writer.recover returned _ }
   claim if succeeds { result.journal is none or Writer.recover returned _ }
-  claim before Writer.recover(opened, _) {
-    any io.File.lock(file, _, is_shared) returned _ {
-      file.name == opened.pages.name and not is_shared
-    }
-  }
+  claim before Writer.recover(opened, _) { has_locked(opened.pages.name) }
+  claim before Writer.wipe(opened) { has_locked(opened.pages.name) }
+  claim if succeeds { finish_any_wipe returned _ }
 
   // Recovery goes by the mark that's in the page file.
   claim before Writer.recover(opened, given) {
@@ -150,6 +148,11 @@ pub fn open_even_if_stranded(folder: Path, known_by: KnownBy = :label) -> Storag
 // Opens a store to be read, and leaves its journal as it is, unless there's a wipe to finish.
 // Returns none if it has a mark or a whole record, since its pages may be about to change.
 pub fn open_if_at_rest(folder: Path) -> Storage? {
+  claim before Writer.wipe(opened) { has_locked(opened.pages.name) }
+  claim if succeeds { finish_any_wipe returned _ }
+  claim never uses io.File.write_at except [finish_any_wipe]
+  claim never uses io.File.resize except [finish_any_wipe]
+
   pages = lock_pages(folder)
   finish_any_wipe(folder, pages)
   if has_mark(pages) { return none }
@@ -165,6 +168,9 @@ fn has_mark(pages: io.File) -> Bool { pages.read_exact(mark.start, mark.size) !=
 
 // Whether there's a store here, and other commands keep it locked for this long.
 pub fn stays_locked(folder: Path, wait: Duration) -> Bool {
+  claim never uses io.File.write_at
+  claim never uses io.File.resize
+
   _ = lock_pages(folder, wait) catch failure {
     match failure {
       Refusal(:not_a_store) => return false
@@ -174,6 +180,10 @@ pub fn stays_locked(folder: Path, wait: Duration) -> Bool {
   }
 
   false
+}
+
+spec fn has_locked(name: Str) -> Bool {
+  any io.File.lock(file, _, is_shared) returned _ { file.name == name and not is_shared }
 }
 
 fn lock_pages(folder: Path, wait: Duration = forever) -> io.File {
@@ -622,6 +632,12 @@ fn Writer.clear_journal(self) {
 
 // Only cutting a file would hand its blocks back to the file system with the text still in them.
 fn zero_and_cut(file: io.File, new_size: Size) {
+  claim before io.File.resize(cut, size) {
+    cut.name == file.name and is_synced(file.name) and any io.File.size(measured) returned end {
+      measured.name == file.name and has_zeroed(file.name, size, end)
+    }
+  }
+
   write_zeros(file, new_size, file.size())
   file.sync()
   file.resize(new_size)

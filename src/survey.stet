@@ -6,6 +6,10 @@ import ./storage { Storage }
 
 pub type Finding = lost | certain(List<u8>) | doubtful(List<u8>)
 
+pub spec fn Finding.text(self) -> List<u8>? {
+  if self is :certain(text) | :doubtful(text) { text } else { none }
+}
+
 pub data Survey {
   notes: Map<Key, Finding>,
   // The header, the branches and the leaves were all read, and the store isn't stranded.
@@ -13,6 +17,9 @@ pub data Survey {
 }
 
 pub fn run(files: Storage) -> Survey {
+  claim never uses files except [files.read]
+  claim if succeeds and files.is_stranded { not result.is_whole }
+
   // A stranded store's header and branches may be from before its change or from after it.
   header = if files.is_stranded { none } else { read_header(files) }
   var leaves = Set<PageId>()
@@ -34,6 +41,10 @@ pub fn run(files: Storage) -> Survey {
 
 // In a stranded store, bytes that come from several pages may be part old and part new.
 fn read_text(files: Storage, stored: Stored, is_on_first_page: Bool) -> Finding {
+  claim if succeeds and files.is_stranded and result is :certain(text) {
+    is_on_first_page and stored == :in_leaf(text)
+  }
+
   match stored {
     :in_leaf(text) => if files.is_stranded and not is_on_first_page {
       :doubtful(text)
@@ -49,6 +60,17 @@ fn read_text(files: Storage, stored: Stored, is_on_first_page: Bool) -> Finding 
 
 // What's known of a key that's been found twice.
 fn merge(first: Finding, second: Finding) -> Finding {
+  // Its text is one that was found, and sorts first. It's only certain if nothing casts doubt on
+  // it.
+  claim result.text() == first.text() or result.text() == second.text()
+  claim every given in [first, second] {
+    if given.text() is some(text) { result.text() is some(kept) and kept <= text }
+  }
+
+  claim if result is :certain(_) {
+    every given in [first, second] { given == :lost or given == result }
+  }
+
   match (first, second) {
     (:lost, _) => second
     (_, :lost) => first

@@ -23,6 +23,12 @@ const wipe_record_size = wipe_tag.size + 16
 
 // Waits for its turn, and erases everything, even in a damaged or stranded store.
 pub fn wipe(folder: Path) {
+  claim if succeeds { Writer.wipe returned _ }
+  claim before Writer.wipe(opened) { has_locked(opened.pages.name) }
+  claim before Writer.wipe(_) {
+    is_being_wiped returned true or has_undamaged_page returned true
+  }
+
   pages = lock_pages(folder)
   if not is_being_wiped(folder, pages) and not has_undamaged_page(pages) {
     fail Refusal.not_a_store
@@ -36,6 +42,9 @@ pub fn wipe(folder: Path) {
 }
 
 fn finish_any_wipe(folder: Path, pages: io.File) {
+  claim before Writer.wipe(_) { is_being_wiped returned true }
+  claim if succeeds { is_being_wiped returned false or Writer.wipe returned _ }
+
   if not is_being_wiped(folder, pages) { return }
 
   journal_file = open_own_file(folder, journal_name, should_create: true)
@@ -71,7 +80,38 @@ fn has_wipe_mark(pages: io.File, at: Size) -> Bool {
   pages.read_exact(at, mark.size) == mark.of_wipe
 }
 
+spec fn is_wipe_mark(at: Int, bytes: [u8]) -> Bool {
+  (at == 2816 or at == 3328) and bytes == mark.of_wipe
+}
+
 fn Writer.wipe(self) {
+  claim never uses io.File.resize except [zero_and_cut]
+
+  // Nothing in the page file is destroyed until it has a wipe's mark.
+  claim before io.File.write_at(file, at, bytes) {
+    if file.name == @pages.name and not is_wipe_mark(at, bytes) {
+      has_wipe_mark returned true
+        or any Writer.write_mark(_, written) returned _ { written == mark.of_wipe }
+    }
+  }
+
+  // The marks stay until a new store's pages have been synced, and the rest has been cut off.
+  claim before Writer.restore_label(_) {
+    is_synced(@pages.name)
+      and (any io.File.write_at(file, at, bytes) returned _ {
+        file.name == @pages.name and at == 4096 and bytes == new_store_bytes[4096..]
+      })
+      and any io.File.resize(file, size) returned _ { file.name == @pages.name and size == 12288 }
+  }
+
+  claim if succeeds {
+    Writer.restore_label returned _ and is_synced(@pages.name) and is_synced(@journal.name)
+  }
+
+  claim if succeeds {
+    after Writer.write_wipe_record(_) returned _ { Writer.clear_journal returned _ }
+  }
+
   // A command that was killed may have left writes, and one power cut mustn't tear two steps.
   @pages.sync()
   @journal.sync()
