@@ -564,3 +564,16 @@ test "two salvages in opposite directions don't wait for each other forever" wit
     check_concurrent("salvage a b", "salvage b a", reads: ["audit a", "audit b"])
   })
 }
+
+test "a salvage finishes an interrupted wipe of either store" with scenarios {
+  with_store(() => {
+    _ = run_command("init new")
+    (wiped, count) = each(("s", 0), ("new", 2))
+    main_host().edit_disk(disk => { disk.failing_changes = [14] })
+    expect run_command("wipe {wiped} --yes").exit_code == 4
+    expect run_command("salvage s new") == CommandResult {
+      stdout: "salvaged {count} notes\n",
+      stderr: "settled: finished a wipe that had been interrupted\n",
+    }
+  })
+}

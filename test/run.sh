@@ -38,11 +38,14 @@ expect_exit 0 "$PROGRAM" audit estate teapot harbor
 # The folder may be a link, but its files may not.
 ln -s estate shortcut
 expect_exit 0 "$PROGRAM" list shortcut
+expect_exit 0 "$PROGRAM" init other
 for link in 'ln estate/notes.pages' 'ln -s notes.pages' 'ln -s missing' 'ln note'; do
   rm estate/notes.journal
   $link estate/notes.journal
-  expect_exit 2 "$PROGRAM" list estate
-  expect_text err link
+  for command in 'list estate' 'salvage estate new' 'salvage other estate' 'wipe estate --yes'; do
+    expect_exit 2 "$PROGRAM" $command
+    expect_text err link
+  done
 done
 rm estate/notes.journal
 expect_text note teapot
