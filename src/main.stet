@@ -253,12 +253,10 @@ fn print_audit(report: audit.Report) {
 }
 
 fn print_salvage(report: salvage.Report) {
-  io.with_stdout(add => {
-    add("salvaged {report.copied.with_noun("note", "notes")}\n")
-    for (trouble, key) in report.troubles { add(concat([trouble.name, ": ", key, "\n"])) }
-    if report.may_miss_notes { add("other notes may be missing\n") }
-    if report.is_stranded { add("a change was interrupted, so make it again\n") }
-  })
+  Console.print("salvaged {report.copied.with_noun("note", "notes")}")
+  for (trouble, key) in report.troubles { Stdout.write(concat([trouble.name, ": ", key, "\n"])) }
+  if report.may_miss_notes { Console.print("other notes may be missing") }
+  if report.is_stranded { Console.print("a change was interrupted, so make it again") }
 }
 
 fn print(bytes: [u8]) { io.with_stdout(add => add(bytes)) }

@@ -51,6 +51,9 @@ rm estate/notes.journal
 expect_text note teapot
 expect_exit 0 "$PROGRAM" audit estate
 
+# A salvage that was made, but couldn't say so, doesn't look like a refusal.
+expect_exit 101 sh -c '"$PROGRAM" salvage estate other > /dev/full'
+
 # Plants a leftover in the gap of the only leaf.
 printf teapot | dd of=estate/notes.pages bs=1 seek=10000 conv=notrunc 2> err
 expect_exit 1 "$PROGRAM" audit estate
