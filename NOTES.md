@@ -55,9 +55,12 @@
 - Every command on an existing store, even `get` and `audit`, waits for its turn and first finishes
   any interrupted change, or clears a journal that isn't whole or doesn't fit, unless the store is
   stranded. It says which on standard error. So each needs permission to write, and the audit's
-  verdict is on the files as they are after that. `wipe` destroys such a change without finishing it.
+  verdict is on the files as they are after that. `wipe` destroys such a change without finishing
+  it.
 - A store is refused if either of its files is a symbolic link or has a second name, as after
   `cp -l`. A plain copy of a hard-linked store works, and the folder itself may be a link.
+  But a command is refused if its second operand, even a key, names a folder that the link leads out
+  of, since the program's limits can't tell a key from NEW.
 - An erasure needs free room for its journal. On a full disk it's refused, and changes nothing.
 - The audit repairs nothing that it reports. Any other file in the store's folder makes it
   unclean, and so does a phrase that's found anywhere, even in a live note. Case matters.
@@ -74,9 +77,12 @@
   its mark or its journal shows an interrupted change. Finishing that change restores the label.
   `salvage` and `wipe` accept it if any page is undamaged, and otherwise refuse it.
 - A wipe that has begun is finished even if the journal is lost. A wipe's journal never wipes a
-  healthy store that has notes.
+  healthy store that has notes. A wipe needs one free block, and may be refused on a full disk.
+- A power cut that garbles a wipe's first mark, while the journal has a page or more of rubbish,
+  leaves every note, and a label that the audit reports until the wipe is made again.
 - As NEW, a store is healthy if it audits clean and has no change waiting to be finished. An
-  incomplete journal there is cleared, and an interrupted wipe is finished.
+  incomplete journal there is cleared, and an interrupted wipe is finished. If a power cut garbled
+  the room that a salvage was reserving, NEW isn't clean, and has to be wiped before another try.
 - `salvage` calls a key doubtful if it's found with different texts, even if the store isn't
   stranded. A text that can't be read doesn't count as a different one.
 - If the disk fails a read, `salvage` stops with exit 2, and doesn't call that page damaged.

@@ -35,29 +35,82 @@ the account is settled.
 | `list STORE` | Prints the keys, in order. |
 | `erase STORE KEY...` | Erases all of these notes, or none. Its "erased" is the confirmation. |
 | `audit STORE [PHRASE...]` | Accounts for every byte in the folder, and searches it for each phrase. |
+| `salvage STORE NEW` | Copies every readable note into a new store, even from a damaged one. |
+| `wipe STORE --yes` | Erases everything, readable or not. Its "wiped" is the confirmation. |
 
 With `--stdin`, `erase` and `audit` also read keys or phrases from standard input, one to a line.
 
-The exit code is 1 for a missing note or an audit that isn't clean, 2 for a wrong command or a file
-that can't be used, and 3 for a damaged store. It's 4 if the disk failed in the middle of a change,
-which the next command may finish. If a change was made but its confirmation couldn't be printed,
-it's 101, or 141 for a closed pipe.
+The exit code is 1 for a missing note, an audit that isn't clean or a salvage with warnings, 2 for a
+wrong command or a file that can't be used, and 3 for a damaged store. It's 4 if the disk failed in
+the middle of a change, which the next command may finish. If a change was made but its confirmation
+couldn't be printed, it's 101, or 141 for a closed pipe.
 
 ## If a store is refused
+
+If you're told that a page is damaged, or that there's no store where you know there's one, go on to
+"Getting your notes out". But one refusal may have a simpler cure:
 
     settled: the store is damaged: a change was interrupted, and its journal is missing or damaged
 
 The store is *stranded*. A change stopped while it was being written to `notes.pages`, and the rest
 of it was in `notes.journal`, which has since been deleted, damaged, replaced or left behind. Notes
 could seem to be missing, and erased ones may still be in the file. So `get`, `list`, `put`, `seed`
-and `erase` exit with 3, and nothing changes either file.
+and `erase` exit with 3, and only `wipe` changes either file.
 
 - **If you can find that journal,** in the trash or on the computer that stopped, put it back beside
   `notes.pages`. The next command finishes the change. Another change's journal won't do. Any copy
   that you leave elsewhere has notes in it.
-- **If you can't,** this program can't repair the store. Go back to a backup of the whole folder,
-  and repeat the erasures made since. Assume that the stranded files still hold what you were
-  erasing. `audit` still searches them, and never calls them clean.
+- **If you can't,** salvage the store. Until it's wiped, assume that its files still hold what you
+  were erasing. `audit` still searches them, and never calls them clean.
+
+### Getting your notes out
+
+**1. Salvage** into a new or empty folder outside the old store, or a healthy store with no notes.
+
+    $ tmp/settled salvage tmp/estate tmp/rescued
+    salvaged 442 notes
+    doubtful: pension/oakfield
+    lost: will
+    other notes may be missing
+    a change was interrupted, so make it again
+
+If it prints only the first line, it exits with 0, and the new store has every note. If it's
+interrupted, the new store has all of the readable notes or none. If none, run it again. If all, a
+salvage into yet another folder will show you the warnings, but remember to wipe that copy.
+
+**2. Check** the new store with `list`, `get` and `audit`, and deal with each warning.
+
+| Warning | What to do |
+|-|-|
+| `doubtful: KEY` | Read the note. It may be an older text, a mix of two, or part of another note, even one that you were erasing. Put it right or erase it. |
+| `lost: KEY` | Its text couldn't be read, so it wasn't copied. Write it again. |
+| `other notes may be missing` | Look through `list` for keys that should be there. |
+| `a change was interrupted, so make it again` | Repeat your last `put`, `seed` or `erase` on the new store, leaving out keys that are already gone. |
+
+Parts of a lost or missing note may still be legible in the old `notes.pages`, so look for them now.
+
+**3. Wipe** the old store. This can't be undone.
+
+    $ tmp/settled wipe tmp/estate --yes
+    wiped
+
+That leaves an empty store, and doesn't touch other files in the folder. If it's interrupted, the
+next command finishes it or finds that it never began, so run it until it says "wiped".
+
+### What a salvage can't tell
+
+A note is readable if its leaf and its text's pages are undamaged. If the header, the branches and
+the leaves can all be read, and the store isn't stranded, only that tree's notes count. Otherwise
+**whatever reads as a whole leaf counts, unless an undamaged page shows that it's something else.**
+So a salvage can yield a note that you never stored, or one that you erased, in these cases:
+
+- A leaf with very long keys goes on over several pages. If one of them is lost or has changed, and
+  the bytes after it happen to be laid out like a leaf, they're taken for one.
+- An old page that a faulty disk or a partial restore has put back still matches its checksum, so it
+  counts as undamaged. It can also hide newer notes without a warning.
+
+And a stranded store that has lost its whole first page as well as its journal no longer shows that
+it's stranded, so it may be salvaged without the warnings that it should have.
 
 ## How it works
 
@@ -70,17 +123,21 @@ A store is a B+ tree of 4 KB pages in `notes.pages`, and a journal in `notes.jou
 | Free pages | A page is blanked in the same change that frees it. | pager |
 | The journal | It holds only new pages, so an erasure makes no copy of its note. Once the pages are synced, it's zeroed, synced, and only then cut. | journal, storage |
 
-While a change's pages are being written, the page file has a mark with the checksum of that change's
-record, which is how a stranded store is noticed (src/mark.stet). The record has checksums of the
-pages that it replaces, so that it isn't applied to others (src/recovery.stet). The mark and the
-record are both zeroed before the change is confirmed.
+While a change's pages are being written, the page file has a mark with the checksum of that
+change's record, which is how a stranded store is noticed (src/mark.stet). The record has checksums
+of the pages that it replaces, so that it isn't applied to others (src/recovery.stet). The mark and
+the record are both zeroed before the change is confirmed.
+
+A wipe has marks of its own, which tell the next command to finish it even without the journal. It
+overwrites both files and syncs them before it cuts them (src/wipe.stet).
 
 To use the engine from code, start in src/tree.stet: `change` stores and erases notes, and `open`
 only reads them. Both fail with `storage.Stranded` on a stranded store.
 
 On a store of a million notes (330 MB), getting or erasing one took under 10 ms and an audit 0.2 s.
 A change is held in memory, and needs two or three times the size of the pages that it writes.
-Storing that million at once took 4 s and 700 MB.
+Storing that million at once took 4 s and 700 MB. A salvage is one such change, and took the same. A
+wipe took under a second and 10 MB. At any size, it needs one free block on the disk.
 
 ## What it can't reach
 
@@ -136,8 +193,9 @@ These assume that a page doesn't change in the file between two reads.
   written to the journal and synced. That record reads back as the same pages.
 - It writes none of those pages until a mark that names that record has been synced. It only
   removes the mark once they're all synced, and has synced that before it clears the journal.
-- A marked store is only recovered if the journal has a whole record, and if the mark can be read,
-  the one that it names. Recovery only calls a marked store stranded, and then writes nothing.
+- Unless it's being wiped, a marked store is only recovered if the journal has a whole record, and
+  if the mark can be read, the one that it names. Recovery only calls a marked store stranded, and
+  then writes nothing.
 - If recovery finds a whole record, it writes and syncs all of its pages before it clears it, unless
   no mark names it and the pages were found to be written already, or not to fit. Comparing them is
   only tested. It writes no other page but the label's, and none at all for a record that isn't
@@ -150,6 +208,19 @@ These assume that a page doesn't change in the file between two reads.
 
 These are about the calls that the program makes. No proof says what a disk keeps in a power cut, or
 that a record which was only partly written fails its checksum.
+
+### Proved of a salvage and a wipe
+
+- A salvage puts each text that it found under its key, and no other, in one commit. Its report has
+  each doubtful or lost key, and it doesn't exit with 0 if there's one, or if it found the tree
+  incomplete. Looking for notes writes nothing. Finding them and printing the report are only
+  tested.
+- Of two texts for one key, it keeps the one that sorts first, and has doubts unless they're equal.
+- The `wipe` command does nothing without `--yes`, and only says "wiped" once every step has
+  succeeded and been synced. The store is locked first.
+- A wipe cuts no byte off either file until it has been zeroed and synced.
+- It overwrites nothing else in the page file until it has written or found its mark, and doesn't
+  write the plain label until a new store's pages are synced and the rest is cut off.
 
 ### Checked at run time
 
@@ -171,6 +242,13 @@ that a record which was only partly written fails its checksum.
   journal is then deleted, damaged or swapped for another change's. The page file has to be as it
   was or as it would have been, or else be refused until the right journal is back.
 - That a record in the older format is finished, and that a garbled label is restored.
+- That a salvage finds just the readable notes, in random stores with random pages damaged or cut
+  off. With a random part of a change written, a note that isn't doubtful has to have its old text
+  or its new one. Also that a refused salvage changes nothing, and an interrupted one is all or
+  nothing.
+- That a wipe leaves a new store's bytes, and that it's finished just if it had begun. Wipes of
+  healthy, damaged, interrupted and stranded stores are stopped at every step, and again as they're
+  finished.
 - That the audit finds planted leftovers and phrases. Nothing is proved of its search.
 - That `list` prints every key, that `seed` replaces no note, that a store whose files are links is
   refused, and that commands which run at the same time take turns.
