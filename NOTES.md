@@ -1,13 +1,11 @@
 # Notes
 
 ## Open questions
-- **Is a short note doubtful if it runs past its leaf's first page, in a stranded store?** Taken to
-  be yes, though the ticket doesn't list it. Such a leaf can be part old and part new and still read
-  as whole, which would break rule 11. It takes keys of hundreds of bytes to make one.
-- **Is a store stranded if its whole first page is lost?** The ticket's first case says no, so it's
-  only taken to be if its journal has something in it that can't be finished. But the mark is in
-  that page. If a store loses both it and its journal in the middle of a change, nothing shows that,
-  and `salvage` can't keep rules 11 and 12.
+- **Where is my place once the note that `next` showed last is erased?** The ticket has it stay at
+  that key, but rules 1 and 9 let nothing of the key be kept, and they win. So it moves back to the
+  nearest key that's left, or to the start if there's none, and the round goes on with the same note
+  as it would have. It only shows if I then store a note in that gap, at or before the erased key.
+  That note comes up in this round, where the ticket has it wait for the next.
 
 ## Rules that must always hold
 1. Once I'm told that a note is erased, no copy of its key or its text is left in the store's files:
@@ -34,6 +32,10 @@
     until what it held has been overwritten and synced.
 15. If a wipe is killed or loses power, the next command finishes it, or finds that it never began.
     No command, even `salvage`, finds a store half wiped.
+16. Unless `next` is interrupted, a round shows each note that's there throughout it exactly once,
+    in order. If it's interrupted, my place is where it was, or one step on.
+17. `next` never changes or loses a note, and a store that audits clean still does afterwards.
+18. A key or a phrase is never taken for a path, and gives no access to one.
 
 ## Other rules
 - An erasure that's killed before its record is whole never began, and has to be run again.
@@ -58,9 +60,8 @@
   verdict is on the files as they are after that. `wipe` destroys such a change without finishing
   it.
 - A store is refused if either of its files is a symbolic link or has a second name, as after
-  `cp -l`. A plain copy of a hard-linked store works, and the folder itself may be a link.
-  But a command is refused if its second operand, even a key, names a folder that the link leads out
-  of, since the program's limits can't tell a key from NEW.
+  `cp -l`. A plain copy of a hard-linked store works, and the folder itself may be a link,
+  whatever the key or phrase.
 - An erasure needs free room for its journal. On a full disk it's refused, and changes nothing.
 - The audit repairs nothing that it reports. Any other file in the store's folder makes it
   unclean, and so does a phrase that's found anywhere, even in a live note. Case matters.
@@ -86,3 +87,15 @@
 - `salvage` calls a key doubtful if it's found with different texts, even if the store isn't
   stranded. A text that can't be read doesn't count as a different one.
 - If the disk fails a read, `salvage` stops with exit 2, and doesn't call that page damaged.
+- In a stranded store, `salvage` calls even a short note doubtful if it runs past its leaf's first
+  page, since such a leaf can be part old and part new and still read as whole.
+- A store whose whole first page is lost only counts as stranded if its journal has something in it
+  that can't be finished. If it lost both in the middle of a change, nothing shows that, and rules
+  11 and 12 don't cover it.
+- Storing, replacing, reading or listing notes doesn't move my place, and nor does erasing any note
+  but the one that it's at. A note stored ahead of it comes up in this round, and one behind it
+  waits for the next.
+- An older store, a new one, a wiped one and the one that a salvage fills all begin a new round.
+- `next` saves my place before it prints, as a change like any other. So it needs room for its
+  journal, and if its output is lost, my place has still moved. If it can't read the note, it exits
+  with 3 and my place stays.
