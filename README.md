@@ -35,7 +35,7 @@ the account is settled.
 | `list STORE` | Prints the keys, in order. |
 | `erase STORE KEY...` | Erases all of these notes, or none. Its "erased" is the confirmation. |
 | `audit STORE [PHRASE...]` | Accounts for every byte in the folder, and searches it for each phrase. |
-| `salvage STORE NEW` | Copies every readable note into a new store, even from a damaged one. |
+| `salvage STORE --into NEW` | Copies every readable note into a new store, even from a damaged one. |
 | `wipe STORE --yes` | Erases everything, readable or not. Its "wiped" is the confirmation. |
 
 With `--stdin`, `erase` and `audit` also read keys or phrases from standard input, one to a line.
@@ -67,7 +67,7 @@ and `erase` exit with 3, and only `wipe` changes either file.
 
 **1. Salvage** into a new or empty folder outside the old store, or a healthy store with no notes.
 
-    $ tmp/settled salvage tmp/estate tmp/rescued
+    $ tmp/settled salvage tmp/estate --into tmp/rescued
     salvaged 442 notes
     doubtful: pension/oakfield
     lost: will

@@ -71,8 +71,12 @@ type Command =
   | list(store: cli.File)  // print the keys, in order
   | erase(store: cli.File, keys: List<Text>, Source)  // erase all of these notes, or none
   | audit(store: cli.File, phrases: List<Phrase>, Source)  // search the raw files for leftovers
-  | salvage(store: cli.File, new: cli.File)  // copy every readable note into a new store
+  | salvage(store: cli.File, Target)  // copy every readable note into a new store
   | wipe(store: cli.File, Consent)  // erase everything, even in a damaged store
+
+data Target {
+  into: cli.File,  // a new or empty folder, or a healthy store with no notes
+}
 
 data Consent {
   yes: Bool,  // confirm that every note is to be erased
@@ -83,6 +87,9 @@ data Source {
 }
 
 Command is cli.Cli
+
+// This is an option, so that the limits in package.stet can tell it from a key or a phrase.
+Target is cli.Cli { into as "--into NEW" }
 
 // Keys are printed one to a line, and have to read back the same. A byte-order mark wouldn't, so
 // erasing a key that began with one could erase another note.
@@ -290,7 +297,7 @@ fn run(command: Command) -> u8 {
       if not report.is_clean() { return 1 }
     }
     :salvage(store, target) => {
-      report = salvage.run(store.path(), target.path())
+      report = salvage.run(store.path(), target.into.path())
       print_salvage(report)
       if not report.is_complete() { return 1 }
     }

@@ -418,19 +418,27 @@ test "a store with only one leaf left is salvaged, and then wiped" with scenario
 
     image = page.Page { kind: :node, body: leaf.encode() }.image(2)
     main_host().write_file("s/notes.pages", concat(["x".repeat(8192), image.bytes]))
-    expect run_command("salvage s new") == CommandResult {
+    expect run_command("salvage s --into new") == CommandResult {
       exit_code: 1,
       stdout: "salvaged 2 notes\nlost: pension/oakfield\nother notes may be missing\n",
     }
 
     expect run_command("get new bank/harbor")
       == CommandResult { stdout: "The PIN is in the teapot.\n" }
-    expect run_command("salvage s new") == refusal(2, in_use_message)
+    expect run_command("salvage s --into new") == refusal(2, in_use_message)
     expect run_command("wipe new").exit_code == 2
-    expect run_command("salvage new third") == CommandResult { stdout: "salvaged 2 notes\n" }
+    expect run_command("salvage new --into third") == CommandResult { stdout: "salvaged 2 notes\n" }
     expect run_command("wipe s --yes") == CommandResult { stdout: "wiped\n" }
     expect run_command("audit s teapot oakfield")
       == CommandResult { stdout: "0 notes, 0 signposts, 3 pages (0 free)\nclean\n" }
+  })
+}
+
+test "a salvage without --into is a wrong command" with scenarios {
+  with_store(() => {
+    before = store_files()
+    found = run_command(each("salvage s new", "salvage s", "salvage s new --into other"))
+    expect found.exit_code == 2 and found.stdout == "" and store_files() == before
   })
 }
 
@@ -445,7 +453,7 @@ test "a stranded store is salvaged with its doubts, and is left as it was" with 
     })
 
     before = store_files()
-    found = run_command("salvage s new")
+    found = run_command("salvage s --into new")
     expect found.exit_code == 1
       and found.stdout.lines() == [
         "salvaged 4 notes",
@@ -464,7 +472,7 @@ test "a stranded store is salvaged with its doubts, and is left as it was" with 
 
 test "a salvage first finishes an interrupted erasure" with scenarios {
   with_half_changed_store(() => {
-    expect run_command("salvage s new") == CommandResult {
+    expect run_command("salvage s --into new") == CommandResult {
       stdout: "salvaged 431 notes\n",
       stderr: "settled: finished a change that had been interrupted\n",
     }
@@ -501,16 +509,17 @@ test "a salvage that's refused changes nothing, not even a journal" with scenari
 
     before = store_files()
     for target in "used pending damaged stranded cluttered letters folder partial .".words() {
-      expect run_command("salvage s {target}") == refusal(2, in_use_message)
+      expect run_command("salvage s --into {target}") == refusal(2, in_use_message)
     }
 
     for target in ["s", "./s/", "s/inner", "s/a/b", "used/../s/inner"] {
-      expect run_command("salvage s {target}")
+      expect run_command("salvage s --into {target}")
         == refusal(2, "a salvage needs a folder outside the old store")
     }
 
-    expect run_command("salvage s file").exit_code == 2
-    expect run_command("salvage letters new") == refusal(2, "there's no store in that folder")
+    expect run_command("salvage s --into file").exit_code == 2
+    expect run_command("salvage letters --into new")
+      == refusal(2, "there's no store in that folder")
     expect store_files() == before and not main_host().edit_disk(disk => disk.is_folder("new"))
   })
 }
@@ -521,7 +530,7 @@ test "a store whose notes have all been erased can take a salvage" with scenario
     _ = run_command("put new will", input: "long".repeat(3000))
     _ = run_command("erase new will")
     _ = run_command("erase s mail/fern")
-    expect run_command("salvage s new") == CommandResult { stdout: "salvaged 1 note\n" }
+    expect run_command("salvage s --into new") == CommandResult { stdout: "salvaged 1 note\n" }
     expect run_command("audit new").exit_code == 0
   })
 }
@@ -529,7 +538,7 @@ test "a store whose notes have all been erased can take a salvage" with scenario
 test "whatever fails, a salvage copies every note or can be run again" with scenarios {
   with_store(() => {
     store_note("will", "long".repeat(2000))
-    first = simulate(() => run_command("salvage s new"))
+    first = simulate(() => run_command("salvage s --into new"))
     main_host().power_loss()
     main_host().start()
     for path, bytes in store_files() {
@@ -538,7 +547,7 @@ test "whatever fails, a salvage copies every note or can be run again" with scen
       }
     }
 
-    second = run_command("salvage s new")
+    second = run_command("salvage s --into new")
     if second != refusal(2, in_use_message) {
       expect first.stdout == "" and second.stdout == "salvaged 3 notes\n"
     }
@@ -552,8 +561,8 @@ test "whatever fails, a salvage copies every note or can be run again" with scen
 test "a salvage takes turns with commands on either store" with scenarios {
   with_store(() => {
     _ = run_command("init new")
-    other = each("wipe s --yes", "erase s bank/harbor", "put new will", "salvage s new")
-    check_concurrent("salvage s new", other, reads: ["list s", "list new"])
+    other = each("wipe s --yes", "erase s bank/harbor", "put new will", "salvage s --into new")
+    check_concurrent("salvage s --into new", other, reads: ["list s", "list new"])
   })
 }
 
@@ -561,7 +570,7 @@ test "two salvages in opposite directions don't wait for each other forever" wit
   scenarios.run(main, autostart: false, () => {
     _ = run_command("init a")
     _ = run_command("init b")
-    check_concurrent("salvage a b", "salvage b a", reads: ["audit a", "audit b"])
+    check_concurrent("salvage a --into b", "salvage b --into a", reads: ["audit a", "audit b"])
   })
 }
 
@@ -571,7 +580,7 @@ test "a salvage finishes an interrupted wipe of either store" with scenarios {
     (wiped, count) = each(("s", 0), ("new", 2))
     main_host().edit_disk(disk => { disk.failing_changes = [14] })
     expect run_command("wipe {wiped} --yes").exit_code == 4
-    expect run_command("salvage s new") == CommandResult {
+    expect run_command("salvage s --into new") == CommandResult {
       stdout: "salvaged {count} notes\n",
       stderr: "settled: finished a wipe that had been interrupted\n",
     }

@@ -42,7 +42,8 @@ expect_exit 0 "$PROGRAM" init other
 for link in 'ln estate/notes.pages' 'ln -s notes.pages' 'ln -s missing' 'ln note'; do
   rm estate/notes.journal
   $link estate/notes.journal
-  for command in 'list estate' 'salvage estate new' 'salvage other estate' 'wipe estate --yes'; do
+  for command in 'list estate' 'salvage estate --into new' 'salvage other --into estate' \
+    'wipe estate --yes'; do
     expect_exit 2 "$PROGRAM" $command
     expect_text err link
   done
@@ -51,8 +52,24 @@ rm estate/notes.journal
 expect_text note teapot
 expect_exit 0 "$PROGRAM" audit estate
 
+# No key or phrase is taken for a path, even if it names a folder that the store's link leads out of.
+mkdir bank
+ln -s ../estate bank/store
+for key in bank . "$PWD/bank" --into=bank; do
+  expect_exit 0 "$PROGRAM" put bank/store -- "$key" < note
+  expect_exit 0 "$PROGRAM" get bank/store -- "$key"
+  diff note out
+  expect_exit 0 "$PROGRAM" erase bank/store -- "$key"
+  expect_exit 0 "$PROGRAM" audit bank/store -- "$key"
+done
+expect_exit 0 "$PROGRAM" put bank/store bank < note
+expect_exit 0 "$PROGRAM" salvage --into bank/new bank/store
+expect_exit 0 "$PROGRAM" erase bank/store bank
+expect_exit 0 "$PROGRAM" audit bank/store bank
+expect_exit 0 "$PROGRAM" audit bank/store -- --into bank
+
 # A salvage that was made, but couldn't say so, doesn't look like a refusal.
-expect_exit 101 sh -c '"$PROGRAM" salvage estate other > /dev/full'
+expect_exit 101 sh -c '"$PROGRAM" salvage estate --into other > /dev/full'
 
 # Plants a leftover in the gap of the only leaf.
 printf teapot | dd of=estate/notes.pages bs=1 seek=10000 conv=notrunc 2> err

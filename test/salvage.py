@@ -41,7 +41,7 @@ warning = b"other notes may be missing\n"
 for page, code, more in [(0, 0, b""), (1, 1, warning), (root, 1, warning)]:
     flip_bit(page * PAGE + 10)
     assert run("list", "estate")[0] == (2 if page == 0 else 3)
-    assert run("salvage", "estate", "new") == (code, b"salvaged 100,000 notes\n" + more)
+    assert run("salvage", "estate", "--into", "new") == (code, b"salvaged 100,000 notes\n" + more)
     assert run("list", "new") == (0, keys) and run("audit", "new")[0] == 0
     for key in keys.splitlines()[::2000]:
         assert run("get", "new", key) == run("get", "original", key)
@@ -53,7 +53,7 @@ os.symlink("estate", "shortcut")
 os.symlink("estate/inner", "dangling")
 journal.write_text("rubbish")
 for target in ["shortcut", "shortcut/inner", "dangling", os.path.abspath("estate/inner")]:
-    assert run("salvage", "estate", target) == (2, b"")
+    assert run("salvage", "estate", "--into", target) == (2, b"")
     assert journal.read_text() == "rubbish" and len(os.listdir("estate")) == 2
 
 for delay in [0, 0.001, 0.003, 0.01, 0.03]:
@@ -66,4 +66,4 @@ for delay in [0, 0.001, 0.003, 0.01, 0.03]:
     wipe.kill()
     assert wipe.wait() in (0, -9)
     journal.unlink()
-    assert run("salvage", "estate", "new") == (0, b"salvaged 0 notes\n") and is_wiped()
+    assert run("salvage", "estate", "--into", "new") == (0, b"salvaged 0 notes\n") and is_wiped()
