@@ -58,6 +58,21 @@ test "a signpost from an erased key is found, though it still guides every searc
   expect flaws() == [(root, :stale_signpost)]
 }
 
+fn plant_bookmark(leaf: PageId, index: u32) {
+  var pages = Pager(storage.open("s"))
+  pages.set_bookmark(pager.Bookmark { leaf, index })
+  pages.commit()
+}
+
+test "a bookmark that isn't at a live note is found" {
+  create_sample()
+  plant_bookmark(left_leaf, 2)
+  expect flaws() == []
+  (leaf, index) = each((left_leaf, 3), (root, 0), (long_text, 0), (free_page, 0), (7, 0), (0, 0))
+  plant_bookmark(leaf, u32(index))
+  expect flaws() == [(1, :stale_bookmark)]
+}
+
 test "text in a free page is found" {
   create_sample()
   plant(free_page, Page { kind: :free, body: "secret".bytes })

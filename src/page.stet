@@ -33,6 +33,7 @@ pub table Flaw       | message: LogLine {
   wrong_level        | "is at the wrong level of the tree"
   used_twice         | "is linked to twice"
   stale_signpost     | "has a signpost that doesn't come from the live keys beside it"
+  stale_bookmark     | "has a bookmark that isn't at a live note"
   bytes_in_free_page | "is free, but has leftover bytes"
   unreachable        | "is neither in the tree nor on the free list"
   bytes_past_end     | "is past the store's end, and there are leftover bytes from there on"

@@ -7,17 +7,27 @@ part proofs/pager
 
 pub const header_id: PageId = 1
 
-pub data Header { root: PageId, page_count: PageId, first_free: PageId }
+// Points at a note, by its leaf and its position there. So it holds nothing of the note's key.
+pub data Bookmark { leaf: PageId, index: u32 }
 
+pub data Header { root: PageId, page_count: PageId, first_free: PageId, bookmark: Bookmark? = none }
+
+// A header only has room for a bookmark while there is one.
 const header_size = 12
+const bookmark_size = 8
 
 spec fn Header.is_in(self, contents: Page) -> Bool {
   contents.kind == :header
     and contents.next == no_page
-    and contents.body.size == 12
     and contents.body.le32(0) == @root
     and contents.body.le32(4) == @page_count
     and contents.body.le32(8) == @first_free
+    and match @bookmark {
+      none => contents.body.size == 12
+      some(kept) => contents.body.size == 20
+        and contents.body.le32(12) == kept.leaf
+        and contents.body.le32(16) == kept.index
+    }
 }
 
 fn Header.page(self) -> Page {
@@ -27,6 +37,11 @@ fn Header.page(self) -> Page {
   body.put_le32(@root)
   body.put_le32(@page_count)
   body.put_le32(@first_free)
+  if @bookmark is some(kept) {
+    body.put_le32(kept.leaf)
+    body.put_le32(kept.index)
+  }
+
   Page { kind: :header, body }
 }
 
@@ -36,11 +51,21 @@ pub fn read_header(files: Storage) -> Header {
   }
 
   Page { kind, body, next } = files.read(header_id)
-  if kind != :header or body.size != header_size or next != no_page {
+  has_bookmark = body.size == header_size + bookmark_size
+  if kind != :header or (body.size != header_size and not has_bookmark) or next != no_page {
     fail Damage { page: header_id, flaw: :malformed }
   }
 
-  Header { root: body.load_le32(0), page_count: body.load_le32(4), first_free: body.load_le32(8) }
+  Header {
+    root: body.load_le32(0),
+    page_count: body.load_le32(4),
+    first_free: body.load_le32(8),
+    bookmark: if has_bookmark {
+      Bookmark { leaf: body.load_le32(12), index: body.load_le32(16) }
+    } else {
+      none
+    },
+  }
 }
 
 pub type Pager {
@@ -130,6 +155,8 @@ pub fn Pager.new(take files: Storage) -> Pager {
 }
 
 pub fn Pager.set_root(edit self, id: PageId) { @header.root = id }
+
+pub fn Pager.set_bookmark(edit self, bookmark: Bookmark?) { @header.bookmark = bookmark }
 
 fn Pager.read_page(self, id: PageId, kind: Kind) -> Page {
   if id >= @header.page_count { fail Damage { page: id, flaw: :missing } }

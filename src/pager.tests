@@ -88,3 +88,15 @@ test "a header that leaves no room for itself is damage" {
   Fs.files["s/notes.pages"][offset_of(1)..offset_of(2)].copy_from(header.page().image(1).bytes)
   expect open_sample() fails Damage { page: 1, flaw: :malformed }
 }
+
+test "a bookmark is saved, and leaves nothing once it's removed" (bookmark: Bookmark) {
+  var pager = new_sample()
+  before = copy Fs.files
+  pager.set_bookmark(bookmark)
+  pager.commit()
+  pager = open_sample()
+  expect pager.header.bookmark == bookmark
+  pager.set_bookmark(none)
+  pager.commit()
+  expect Fs.files == before
+}
