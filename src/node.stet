@@ -66,6 +66,19 @@ pub fn place_of(entries: [Entry], key: [u8]) -> Int {
   entries.partition_point(entry => entry.key[..] < key)
 }
 
+// Whether a key is at or before `last`. No key is, if there's no `last`.
+pub fn is_up_to(key: [u8], last: Key?) -> Bool { last is some(limit) and key <= limit }
+
+// Returns how many of a leaf's keys are at or before `last`.
+pub fn count_up_to(entries: [Entry], last: Key?) -> Int {
+  entries.partition_point(entry => is_up_to(entry.key, last))
+}
+
+pub fn Node.key_at(self, index: Int) -> Key? {
+  :leaf(entries) = self else return none
+  (try entries.get(index)).key
+}
+
 pub fn find(entries: [Entry], key: [u8]) -> Int? {
   claim if result is some(at) { 0 <= at < entries.size and entries[at].key == key }
   claim if result is none and is_in_order(entries) {

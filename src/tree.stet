@@ -4,9 +4,9 @@
 // search needs, and it's why no branch remembers an erased key.
 //
 // The claims are in the terms of shape.stet. `stet doc src/tree.stet --code` leaves them out.
-import ./node { Branch, Entry, Link, Node, Step, Stored }
+import ./node { Branch, Entry, Key, Link, Node, Step, Stored }
 import ./page { Damage, PageId }
-import ./pager { Pager }
+import ./pager { Bookmark, Pager }
 import ./shape { Cut, Replacement, Shape }
 import ./signpost
 import ./storage { Refusal }
@@ -17,11 +17,17 @@ const max_text_in_leaf = 1000
 // Each branch has two children or more, so a deeper tree would need more pages than there can be.
 pub const max_levels = 32
 
+// The note that `next` showed last. The header only points at it, so its key is taken from its leaf
+// as that's loaded, before a change can move it. A change that leaves that leaf alone needn't read
+// it.
+type LastShown = nothing | unread(Bookmark) | key(Key)
+
 // Only `change` hands one out, so a put or an erasure can't be left unsaved by mistake.
 pub type Tree {
   pages: Pager,
   loaded: Map<PageId, Node> = Map(),
   changed: Set<PageId> = Set(),
+  last_shown: LastShown,
   // A put or an erasure has begun and not ended. It stays set if that fails.
   is_unfinished: Bool = false,
   // The whole tree as it was opened, and as it is now.
@@ -93,6 +99,7 @@ fn open_tree(folder: Path, saved: ProofOnly<Shape> = shape.unknown()) -> Tree {
   pages = Pager(storage.open(folder))
   is_intact: ProofOnly<Bool> = proof_only(saved.is_sound() and saved.root == pages.header.root)
   Tree {
+    last_shown: if pages.header.bookmark is some(bookmark) { :unread(bookmark) } else { :nothing },
     pages,
     saved,
     shape: saved,
@@ -109,6 +116,7 @@ pub fn change<E>(
 ) {
   var tree = open_tree(folder, saved)
   work(edit tree)
+  tree.update_bookmark()
   tree.commit()
 }
 
@@ -200,6 +208,12 @@ fn Tree.load(edit self, id: PageId) {
   if @loaded.has(id) { return }
   contents = read_node(@pages, id)
   @is_intact = proof_only(@is_intact and @saved.has_node(id, contents))
+  if @last_shown is :unread(bookmark)
+      and bookmark.leaf == id
+      and contents.key_at(bookmark.index) is some(key) {
+    @last_shown = :key(key)
+  }
+
   @loaded[id] = contents
 }
 
@@ -291,6 +305,73 @@ pub fn Tree.get(edit self, key: [u8]) -> List<u8>? {
   proof if @is_intact { shape.leaf_holds(@shape, id) }
   entries = @leaf(id)
   read_text(@pages, entries[try node.find(entries, key)].text)
+}
+
+// Returns the first note after the one that it returned last, as its key and its text. If there's
+// none, the following call begins a new round.
+pub fn Tree.next(edit self) -> (Key, List<u8>)? {
+  @check_finished()
+  key = @first_after(@read_last_shown()) else {
+    @last_shown = :nothing
+    return none
+  }
+
+  text = @get(key) else fail Damage { page: @pages.header.root, flaw: :out_of_order }
+  @last_shown = :key(key)
+  (key, text)
+}
+
+fn Tree.read_last_shown(self) -> Key? {
+  match @last_shown {
+    :nothing => none
+    :key(key) => key
+    :unread(bookmark) => read_node(@pages, bookmark.leaf).key_at(bookmark.index)
+      else fail Damage { page: pager.header_id, flaw: :stale_bookmark }
+  }
+}
+
+fn Tree.first_after(edit self, last: Key?) -> Key? {
+  (path, id) = @descend_to(last else [])
+  if @leaf(id).get(node.count_up_to(@leaf(id), last)) is some(entry) { return entry.key }
+
+  for step in reverse path {
+    if step.index < @branch(step.branch).links.size {
+      (_, right) = @leaves_beside(step.branch, step.index)
+      first = @leaf(right).first() else fail Damage { page: right, flaw: :malformed }
+      return first.key
+    }
+  }
+
+  none
+}
+
+// Points the header at the note that was shown last, wherever it now is. If it's been erased, the
+// nearest one before it takes its place, since that has the same note after it.
+fn Tree.update_bookmark(edit self) {
+  @check_finished()
+  bookmark: Bookmark? = match @last_shown {
+    :nothing => none
+    :unread(unmoved) => unmoved
+    :key(key) => @last_up_to(key)
+  }
+
+  @pages.set_bookmark(bookmark)
+}
+
+fn Tree.last_up_to(edit self, key: Key) -> Bookmark? {
+  (path, id) = @descend_to(key)
+  count = node.count_up_to(@leaf(id), key)
+  if count > 0 { return Bookmark { leaf: id, index: u32(count - 1) } }
+
+  for step in reverse path {
+    if step.index > 0 {
+      (left, _) = @leaves_beside(step.branch, step.index - 1)
+      if @leaf(left).is_empty() { fail Damage { page: left, flaw: :malformed } }
+      return Bookmark { leaf: left, index: u32(@leaf(left).size - 1) }
+    }
+  }
+
+  none
 }
 
 // Whether the pages of a note's text have been freed, if it had any.
