@@ -33,6 +33,7 @@ the account is settled.
 | `put STORE KEY` | Stores standard input as a note, and erases any text that the key had. |
 | `get STORE KEY` | Prints a note. |
 | `list STORE` | Prints the keys, in order. |
+| `next STORE` | Prints the key and the text of the note after the one that it showed last. |
 | `erase STORE KEY...` | Erases all of these notes, or none. Its "erased" is the confirmation. |
 | `audit STORE [PHRASE...]` | Accounts for every byte in the folder, and searches it for each phrase. |
 | `salvage STORE --into NEW` | Copies every readable note into a new store, even from a damaged one. |
@@ -40,10 +41,27 @@ the account is settled.
 
 With `--stdin`, `erase` and `audit` also read keys or phrases from standard input, one to a line.
 
-The exit code is 1 for a missing note, an audit that isn't clean or a salvage with warnings, 2 for a
-wrong command or a file that can't be used, and 3 for a damaged store. It's 4 if the disk failed in
-the middle of a change, which the next command may finish. If a change was made but its confirmation
-couldn't be printed, it's 101, or 141 for a closed pipe.
+The exit code is 1 for a missing note, the end of a round, an audit that isn't clean or a salvage
+with warnings, 2 for a wrong command or a file that can't be used, and 3 for a damaged store. It's 4
+if the disk failed in the middle of a change, which the next command may finish. If a change was
+made but its confirmation couldn't be printed, it's 101, or 141 for a closed pipe.
+
+## Going through the notes
+
+    $ tmp/settled next tmp/estate
+    bank/rosewood
+    The PIN is in the teapot.
+
+Each `next` shows one more note, in `list`'s order. After the last it says `no more notes`, and the
+following one begins a new round. Your place is in the store, so it goes along with the folder.
+
+A note that you store ahead of your place comes up in this round, and one behind it waits for the
+next. You can erase the note that you were just shown, and the round goes on. But nothing of its key
+is kept, so your place moves back to the note before it, and a note that you then store between the
+two comes up in this round too.
+
+If `next` is interrupted, your place may have moved past a note that you didn't see. `list` has its
+key, just before the one that comes next.
 
 ## If a store is refused
 
@@ -54,8 +72,8 @@ If you're told that a page is damaged, or that there's no store where you know t
 
 The store is *stranded*. A change stopped while it was being written to `notes.pages`, and the rest
 of it was in `notes.journal`, which has since been deleted, damaged, replaced or left behind. Notes
-could seem to be missing, and erased ones may still be in the file. So `get`, `list`, `put`, `seed`
-and `erase` exit with 3, and only `wipe` changes either file.
+could seem to be missing, and erased ones may still be in the file. So `get`, `list`, `next`, `put`,
+`seed` and `erase` exit with 3, and only `wipe` changes either file.
 
 - **If you can find that journal,** in the trash or on the computer that stopped, put it back beside
   `notes.pages`. The next command finishes the change. Another change's journal won't do. Any copy
@@ -121,6 +139,7 @@ A store is a B+ tree of 4 KB pages in `notes.pages`, and a journal in `notes.jou
 | Branches | A signpost is the shortest prefix that separates the two live keys beside it. Erasing either one replaces it. | signpost, tree |
 | Page gaps | A page is rebuilt from its live contents on every change, with zeros after them. | page, node |
 | Free pages | A page is blanked in the same change that frees it. | pager |
+| Your place | The header has only a leaf's number and a position in it, and they're always a live note's. | pager, tree |
 | The journal | It holds only new pages, so an erasure makes no copy of its note. Once the pages are synced, it's zeroed, synced, and only then cut. | journal, storage |
 
 While a change's pages are being written, the page file has a mark with the checksum of that
@@ -131,8 +150,8 @@ the record are both zeroed before the change is confirmed.
 A wipe has marks of its own, which tell the next command to finish it even without the journal. It
 overwrites both files and syncs them before it cuts them (src/wipe.stet).
 
-To use the engine from code, start in src/tree.stet: `change` stores and erases notes, and `open`
-only reads them. Both fail with `storage.Stranded` on a stranded store.
+To use the engine from code, start in src/tree.stet: `change` stores, erases and steps through
+notes, and `open` only reads them. Both fail with `storage.Stranded` on a stranded store.
 
 On a store of a million notes (330 MB), getting or erasing one took under 10 ms and an audit 0.2 s.
 A change is held in memory, and needs two or three times the size of the pages that it writes.

@@ -69,6 +69,7 @@ type Command =
   | put(store: cli.File, key: Key)  // store standard input as a note, and erase any older text
   | get(store: cli.File, key: Key)  // print a note
   | list(store: cli.File)  // print the keys, in order
+  | next(store: cli.File)  // print the key and the text of the note after the one shown last
   | erase(store: cli.File, keys: List<Text>, Source)  // erase all of these notes, or none
   | audit(store: cli.File, phrases: List<Phrase>, Source)  // search the raw files for leftovers
   | salvage(store: cli.File, Target)  // copy every readable note into a new store
@@ -160,6 +161,16 @@ fn list(folder: Path) -> List<u8> {
   })
 
   lines
+}
+
+// Returns false at the end of a round. It prints once the lock is free, as `list` does.
+fn next(folder: Path) -> Bool {
+  var found: (List<u8>, List<u8>)? = none
+  tree.change(folder, (edit notes) => { found = notes.next() })
+  (key, text) = found else return false
+  Stdout.write(concat([key, "\n"]))
+  Stdout.write(text)
+  true
 }
 
 fn Source.gather(self, operands: [Text]) -> List<List<u8>> {
@@ -290,6 +301,7 @@ fn run(command: Command) -> u8 {
     :put(store, key) => put(store.path(), key)
     :get(store, key) => print(get(store.path(), key))
     :list(store) => print(list(store.path()))
+    :next(store) => if not next(store.path()) { return io.report(1, "no more notes") }
     :erase(store, keys, source) => erase(store.path(), source.gather(keys))
     :audit(store, phrases, source) => {
       report = audit.run(store.path(), source.gather(phrases))

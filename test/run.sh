@@ -28,6 +28,17 @@ expect_exit 0 "$PROGRAM" get estate bank/harbor
 diff note out
 expect_exit 1 "$PROGRAM" get estate bank/other
 
+# My place goes along with the folder.
+expect_exit 0 "$PROGRAM" next estate
+{ echo bank/harbor; cat note; } | cmp - out
+mv estate moved
+expect_exit 1 "$PROGRAM" next moved
+echo 'no more notes' | cmp - err
+mv moved estate
+
+# A step that was taken, but couldn't be printed, doesn't look like a refusal.
+expect_exit 101 sh -c '"$PROGRAM" next estate > /dev/full'
+
 grep -q teapot estate/notes.pages
 expect_exit 0 "$PROGRAM" erase estate bank/harbor
 expect_exit 1 grep -e teapot -e harbor estate/notes.pages estate/notes.journal
@@ -42,8 +53,8 @@ expect_exit 0 "$PROGRAM" init other
 for link in 'ln estate/notes.pages' 'ln -s notes.pages' 'ln -s missing' 'ln note'; do
   rm estate/notes.journal
   $link estate/notes.journal
-  for command in 'list estate' 'salvage estate --into new' 'salvage other --into estate' \
-    'wipe estate --yes'; do
+  for command in 'list estate' 'next estate' 'salvage estate --into new' \
+    'salvage other --into estate' 'wipe estate --yes'; do
     expect_exit 2 "$PROGRAM" $command
     expect_text err link
   done

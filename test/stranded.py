@@ -32,7 +32,8 @@ half_changed = pages.read_bytes()
 assert 0 < sum(key in half_changed for key in settled) < len(settled)
 
 journal.rename("elsewhere")
-for command in [["list"], ["get", keys[1]], ["put", "will"], ["seed", "1"], ["erase", keys[1]]]:
+readers = [["list"], ["next"], ["get", keys[1]]]
+for command in readers + [["put", "will"], ["seed", "1"], ["erase", keys[1]]]:
     assert run(*command) == (3, b"", b"settled: the store is damaged: " + MESSAGE + b"\n")
 
 code, report, _ = run("audit")
