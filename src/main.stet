@@ -164,9 +164,18 @@ fn list(folder: Path) -> List<u8> {
 }
 
 // Returns false at the end of a round. It prints once the lock is free, as `list` does.
-fn next(folder: Path) -> Bool {
+fn next(folder: Path, saved: ProofOnly<Shape> = shape.unknown()) -> Bool {
+  claim before Stdout.write(_) { is_committed() }
+  claim if succeeds { is_committed() }
+
+  // What's committed is the same tree, with the place one step on.
+  claim tree.Tree.next.calls.size <= 1
+  claim before tree.Tree.commit(notes) {
+    tree.Tree.next returned _ and identical(notes.shape, saved)
+  }
+
   var found: (List<u8>, List<u8>)? = none
-  tree.change(folder, (edit notes) => { found = notes.next() })
+  tree.change(folder, (edit notes) => { found = notes.next() }, saved)
   (key, text) = found else return false
   Stdout.write(concat([key, "\n"]))
   Stdout.write(text)

@@ -1,6 +1,7 @@
 // The whole tree as proofs see it, including the nodes that haven't been read. None of this runs.
 import ./node { Entry, Key, Link, Node, Step, Stored }
 import ./page { PageId }
+import ./pager { Bookmark }
 import ./signpost
 
 part proofs/shape, proofs/cuts, proofs/edits, proofs/paths, proofs/signposts
@@ -204,6 +205,32 @@ pub spec fn Shape.is_path(self, top: PageId, path: [Step], end: PageId) -> Bool 
 }
 
 pub spec fn Shape.leads_to(self, path: [Step], end: PageId) -> Bool { @is_path(@root, path, end) }
+
+// ## Rounds
+
+// A place is the key that was shown last, or none at the start of a round.
+pub spec fn is_ahead(key: [u8], place: Key?) -> Bool { place is not some(last) or last < key }
+
+pub spec fn Shape.key_at(self, bookmark: Bookmark?) -> Key? {
+  kept = try bookmark
+  entries = @at(kept.leaf).node.entries()
+  if kept.index < entries.size { entries[kept.index].key } else { none }
+}
+
+// Whether this is the first note that's ahead of a place, or none because no note is.
+pub spec fn Shape.comes_next(self, found: Key?, place: Key?) -> Bool {
+  (if found is some(key) { @notes.has(key) and is_ahead(key, place) }) and every other: Key {
+    if @notes.has(other) and is_ahead(other, place) { found is some(key) and key <= other }
+  }
+}
+
+// Whether a bookmark, if any, is at a live note, and has just the same notes ahead of it as a
+// place.
+pub spec fn Shape.keeps_place(self, bookmark: Bookmark?, place: Key?) -> Bool {
+  (bookmark is none or (@key_at(bookmark) is some(key) and @notes.has(key))) and every other: Key {
+    if @notes.has(other) { is_ahead(other, @key_at(bookmark)) == is_ahead(other, place) }
+  }
+}
 
 // ## What a change leaves alone
 

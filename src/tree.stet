@@ -33,6 +33,8 @@ pub type Tree {
   // The whole tree as it was opened, and as it is now.
   pub readonly saved: ProofOnly<Shape>,
   pub readonly shape: ProofOnly<Shape>,
+  // The key that `next` showed last, whether or not it's been read. Only `next` changes it.
+  pub readonly place: ProofOnly<Key?>,
   // The first page of each node's chain that has been allocated and not freed.
   chains: ProofOnly<SpecSet<PageId>>,
   // All that the claims here assume. `saved` is sound, each node that's been read is as it says,
@@ -44,10 +46,12 @@ pub type Tree {
   claim every method except [node, leaf, branch] {
     if @is_intact { old @is_intact }
   }
+  // Storing, erasing and reading notes don't move the place.
+  claim every method except [node, leaf, branch, next] { @place == old @place }
 
 // Whether writing the changed nodes would turn `saved` into `shape`, and every other node is freed.
 spec fn Tree.matches_shape(self) -> Bool {
-  @shape.root == @pages.header.root and every id: PageId {
+  @shape.root == @pages.header.root and @knows_place() and every id: PageId {
     contents = @shape.at(id).node
     @chains.has(id) == @shape.has(id)
       and (if @loaded.has(id) { @shape.has(id) and @loaded.get(id) == contents })
@@ -57,6 +61,21 @@ spec fn Tree.matches_shape(self) -> Bool {
         not @shape.has(id) or @saved.has_node(id, contents)
       }
   }
+}
+
+spec fn Tree.knows_place(self) -> Bool {
+  match @last_shown {
+    :nothing => @place is none
+    :key(key) => @place == key
+    :unread(bookmark) => @place == @saved.key_at(bookmark)
+      and (@place is none or (@shape.has(bookmark.leaf) and not @loaded.has(bookmark.leaf)))
+  }
+}
+
+// Whether the header keeps the place, unless the store's bookmark wasn't at a note to begin with.
+spec fn Tree.has_bookmarked_place(self) -> Bool {
+  (@last_shown is :unread(_) and @place is none)
+    or @shape.keeps_place(@pages.header.bookmark, @place)
 }
 
 // This holds between the steps of a put or an erasure.
@@ -93,16 +112,19 @@ fn open_tree(folder: Path, saved: ProofOnly<Shape> = shape.unknown()) -> Tree {
   claim if succeeds {
     identical(result.saved, saved)
       and identical(result.shape, saved)
+      and result.place == saved.key_at(result.pages.header.bookmark)
       and result.is_intact == (saved.is_sound() and saved.root == result.pages.header.root)
   }
 
   pages = Pager(storage.open(folder))
   is_intact: ProofOnly<Bool> = proof_only(saved.is_sound() and saved.root == pages.header.root)
+  bookmark = pages.header.bookmark
   Tree {
-    last_shown: if pages.header.bookmark is some(bookmark) { :unread(bookmark) } else { :nothing },
     pages,
+    last_shown: if bookmark is some(kept) { :unread(kept) } else { :nothing },
     saved,
     shape: saved,
+    place: proof_only(saved.key_at(bookmark)),
     chains: proof_only(SpecSet.of(saved.places.keys())),
     is_intact,
   }
@@ -130,6 +152,8 @@ spec fn has_written(id: PageId, contents: Node) -> Bool {
 }
 
 fn Tree.commit(take self) {
+  proved require if @is_intact { @has_bookmarked_place() }
+  claim before Pager.commit(pages) { pages.header.bookmark == old @pages.header.bookmark }
   claim before Pager.commit(_) { not @is_unfinished }
   claim if succeeds {
     Pager.commit returned _ and storage.Storage.commit never failed
@@ -310,33 +334,76 @@ pub fn Tree.get(edit self, key: [u8]) -> List<u8>? {
 // Returns the first note after the one that it returned last, as its key and its text. If there's
 // none, the following call begins a new round.
 pub fn Tree.next(edit self) -> (Key, List<u8>)? {
+  // The place moves to the first note that was ahead of it, and that's the one that's returned.
+  claim if succeeds and @is_intact { @shape.comes_next(@place, old @place) }
+  claim if succeeds {
+    match result {
+      none => @place is none
+      some((key, text)) => @place == key
+        and any Tree.get(_, asked) returned found { asked == key and found == text }
+    }
+  }
+
+  // No note changes, and a place isn't moved past one that couldn't be read.
+  claim identical(@shape, old @shape)
+  claim if fails { @place == old @place }
+
   @check_finished()
-  key = @first_after(@read_last_shown()) else {
+  last = @read_last_shown()
+  key = @first_after(last) else {
     @last_shown = :nothing
+    @place = proof_only(none)
     return none
   }
 
   text = @get(key) else fail Damage { page: @pages.header.root, flaw: :out_of_order }
   @last_shown = :key(key)
+  @place = proof_only(key)
   (key, text)
 }
 
-fn Tree.read_last_shown(self) -> Key? {
+fn Tree.read_last_shown(edit self) -> Key? {
+  proved require if @is_intact { @matches_shape() }
+  claim if succeeds and @is_intact { result == @place }
+  claim before Pager.read(_, first, _) { (old @last_shown) is :unread(kept) and first == kept.leaf }
+
   match @last_shown {
     :nothing => none
     :key(key) => key
-    :unread(bookmark) => read_node(@pages, bookmark.leaf).key_at(bookmark.index)
-      else fail Damage { page: pager.header_id, flaw: :stale_bookmark }
+    :unread(bookmark) => {
+      leaf = read_node(@pages, bookmark.leaf)
+      @is_intact = proof_only(@is_intact and @saved.has_node(bookmark.leaf, leaf))
+      leaf.key_at(bookmark.index) else fail Damage { page: pager.header_id, flaw: :stale_bookmark }
+    }
   }
 }
 
 fn Tree.first_after(edit self, last: Key?) -> Key? {
+  proved require if @is_intact { @is_search_tree() }
+  claim if @is_intact { @matches_shape() }
+  claim if succeeds and @is_intact { @shape.comes_next(result, last) }
+
   (path, id) = @descend_to(last else [])
+  proof if @is_intact {
+    shape.leaf_holds(@shape, id)
+    shape.root_covers_all(@shape)
+  }
+
   if @leaf(id).get(node.count_up_to(@leaf(id), last)) is some(entry) { return entry.key }
 
-  for step in reverse path {
+  for level, step in reverse path {
+    invariant if @is_intact {
+      @shape.at(shape.node_on(path, id, level)).high == @shape.at(id).high
+    }
+
+    proof if @is_intact { shape.step_fits(@shape, @shape.root, path, id, level) }
     if step.index < @branch(step.branch).links.size {
       (_, right) = @leaves_beside(step.branch, step.index)
+      proof if @is_intact {
+        shape.place_in_order(@shape, step.branch)
+        shape.leaf_holds(@shape, right)
+      }
+
       first = @leaf(right).first() else fail Damage { page: right, flaw: :malformed }
       return first.key
     }
@@ -348,7 +415,14 @@ fn Tree.first_after(edit self, last: Key?) -> Key? {
 // Points the header at the note that was shown last, wherever it now is. If it's been erased, the
 // nearest one before it takes its place, since that has the same note after it.
 fn Tree.update_bookmark(edit self) {
+  claim if succeeds and @is_intact { @has_bookmarked_place() }
+
   @check_finished()
+  proof if @is_intact and @last_shown is :unread(kept) and @place is not none {
+    shape.place_in_order(@shape, kept.leaf)
+    shape.leaf_holds(@shape, kept.leaf)
+  }
+
   bookmark: Bookmark? = match @last_shown {
     :nothing => none
     :unread(unmoved) => unmoved
@@ -359,13 +433,32 @@ fn Tree.update_bookmark(edit self) {
 }
 
 fn Tree.last_up_to(edit self, key: Key) -> Bookmark? {
+  proved require if @is_intact { @is_search_tree() }
+  claim if @is_intact { @matches_shape() }
+  claim if succeeds and @is_intact { @shape.keeps_place(result, key) }
+
   (path, id) = @descend_to(key)
+  proof if @is_intact {
+    shape.leaf_holds(@shape, id)
+    shape.root_covers_all(@shape)
+  }
+
   count = node.count_up_to(@leaf(id), key)
   if count > 0 { return Bookmark { leaf: id, index: u32(count - 1) } }
 
-  for step in reverse path {
+  for level, step in reverse path {
+    invariant if @is_intact {
+      @shape.at(shape.node_on(path, id, level)).low == @shape.at(id).low
+    }
+
+    proof if @is_intact { shape.step_fits(@shape, @shape.root, path, id, level) }
     if step.index > 0 {
       (left, _) = @leaves_beside(step.branch, step.index - 1)
+      proof if @is_intact {
+        shape.place_in_order(@shape, step.branch)
+        shape.leaf_holds(@shape, left)
+      }
+
       if @leaf(left).is_empty() { fail Damage { page: left, flaw: :malformed } }
       return Bookmark { leaf: left, index: u32(@leaf(left).size - 1) }
     }
@@ -526,10 +619,10 @@ fn Tree.leaves_beside(edit self, id: PageId, index: Int) -> (PageId, PageId) {
     @is_search_tree() and 0 <= index < @shape.at(id).node.links().size
   }
 
+  claim if @is_intact { @matches_shape() }
   claim if succeeds and @is_intact {
     sign = @shape.at(id).edge(index + 1)
-    @matches_shape()
-      and @shape.has_leaf(result.0)
+    @shape.has_leaf(result.0)
       and @shape.at(result.0).high == sign
       and @shape.has_leaf(result.1)
       and @shape.at(result.1).low == sign
