@@ -99,3 +99,6 @@
 - `next` saves my place before it prints, as a change like any other. So it needs room for its
   journal, and if its output is lost, my place has still moved. If it can't read the note, it exits
   with 3 and my place stays.
+- A place that isn't at a live note is damage, which the audit reports and only `next` refuses.
+- In the middle of a round, a release from before `next` refuses the store as damaged, and so can't
+  erase a note without moving my place.

@@ -127,6 +127,10 @@ So a salvage can yield a note that you never stored, or one that you erased, in 
 - An old page that a faulty disk or a partial restore has put back still matches its checksum, so it
   counts as undamaged. It can also hide newer notes without a warning.
 
+In a stranded store, a leaf of several pages can be part old and part new and still read as whole.
+So even a short note is doubtful if it runs past its leaf's first page. That takes keys of hundreds
+of bytes.
+
 And a stranded store that has lost its whole first page as well as its journal no longer shows that
 it's stranded, so it may be salvaged without the warnings that it should have.
 
@@ -153,7 +157,7 @@ overwrites both files and syncs them before it cuts them (src/wipe.stet).
 To use the engine from code, start in src/tree.stet: `change` stores, erases and steps through
 notes, and `open` only reads them. Both fail with `storage.Stranded` on a stranded store.
 
-On a store of a million notes (330 MB), getting or erasing one took under 10 ms and an audit 0.2 s.
+On a store of a million notes (330 MB), `get`, `next` or `erase` took under 10 ms and an audit 0.2 s.
 A change is held in memory, and needs two or three times the size of the pages that it writes.
 Storing that million at once took 4 s and 700 MB. A salvage is one such change, and took the same. A
 wipe took under a second and 10 MB. At any size, it needs one free block on the disk.
@@ -189,6 +193,11 @@ it give, no node below the root is empty, and every signpost comes from live key
   changed. A node's bytes hold just its contents, and read back as that node.
 - "erased" and "stored" are printed only after the commit has succeeded, and an erasure isn't
   committed if one of its keys was missing. The `put` command commits its input under its key.
+- `next` finds the first note after your place, or none just if there's none, and moves your place
+  to it or to the start. It changes no note's entry, and prints nothing until it has committed.
+- Whatever a change stores or erases, the place that it commits is at a live note or the start, and
+  has just the same notes ahead of it as the key that it began with, or that `next` moved to. That's
+  unless the store's place was already damaged.
 - Gathering keys or phrases from the arguments and standard input leaves none out.
 
 The proofs about a store's tree assume that it was sound when it was opened, that each node which is
@@ -268,6 +277,12 @@ that a record which was only partly written fails its checksum.
 - That a wipe leaves a new store's bytes, and that it's finished just if it had begun. Wipes of
   healthy, damaged, interrupted and stranded stores are stopped at every step, and again as they're
   finished.
+- That whole rounds show each note once, that `next` prints the note that it found and rewrites only
+  the header, and that it takes one step or none across a crash. Random puts, erasures and steps are
+  compared with a plain model, with an audit after each change. A store whose place was erased has
+  to be the same byte for byte as one whose place never reached that note.
+- That a copied store keeps its place, and that a wiped or salvaged one begins a new round.
+- That no key or phrase is taken for a path. The limits in package.stet allow only STORE and NEW.
 - That the audit finds planted leftovers and phrases. Nothing is proved of its search.
 - That `list` prints every key, that `seed` replaces no note, that a store whose files are links is
   refused, and that commands which run at the same time take turns.
