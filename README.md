@@ -157,8 +157,8 @@ overwrites both files and syncs them before it cuts them (src/wipe.stet).
 To use the engine from code, start in src/tree.stet: `change` stores, erases and steps through
 notes, and `open` only reads them. Both fail with `storage.Stranded` on a stranded store.
 
-On a store of a million notes (330 MB), `get`, `next` or `erase` took under 10 ms and an audit 0.2 s.
-A change is held in memory, and needs two or three times the size of the pages that it writes.
+On a store of a million notes (330 MB), `get`, `next` or `erase` took under 10 ms and an audit
+0.2 s. A change is held in memory, and needs two or three times the size of the pages that it writes.
 Storing that million at once took 4 s and 700 MB. A salvage is one such change, and took the same. A
 wipe took under a second and 10 MB. At any size, it needs one free block on the disk.
 

@@ -63,7 +63,7 @@ rm estate/notes.journal
 expect_text note teapot
 expect_exit 0 "$PROGRAM" audit estate
 
-# No key or phrase is taken for a path, even if it names a folder that the store's link leads out of.
+# No key or phrase is taken for a path, even one that names the folder that holds the link.
 mkdir bank
 ln -s ../estate bank/store
 for key in bank . "$PWD/bank" --into=bank; do
