@@ -174,7 +174,10 @@ journal, so copy or move a store's whole folder.
 
 The tree, the pages and the files are each proved on their own. No one proof runs from a command to
 the bytes on the disk, so that the three fit together is only tested. What's said below of a step's
-result is for a step that succeeds. That valid commands do succeed is only tested too.
+result is for a step that succeeds. That valid commands do succeed is only tested too. So is that a
+command hands the engine just the keys or phrases that you gave, and prints just what it found.
+
+REVIEWS.md has the known bugs, which are in the parts that aren't proved.
 
 ### Proved of the tree
 
@@ -185,20 +188,19 @@ it give, no node below the root is empty, and every signpost comes from live key
 - In a sound tree, every signpost is the shortest prefix that separates two live keys with no other
   between them. Two keys have only one such signpost, so its length comes from them too.
 - After an erasure, no leaf has that key or its text, and any pages that the text had are freed.
-  Every other key keeps its text, or its link to the pages of a long one. The same goes for all the
-  keys of an `erase` command together.
+  Every other key keeps its text, or its link to the pages of a long one. The same goes for several
+  keys that are erased together.
 - A put gives its key the new text, frees the old text's pages and changes no other note's entry.
   `get` finds each note that the tree has, and no other.
 - Each node that leaves the tree is freed, and no other node is. A commit writes each node that
   changed. A node's bytes hold just its contents, and read back as that node.
 - "erased" and "stored" are printed only after the commit has succeeded, and an erasure isn't
   committed if one of its keys was missing. The `put` command commits its input under its key.
-- `next` finds the first note after your place, or none just if there's none, and moves your place
-  to it or to the start. It changes no note's entry, and prints nothing until it has committed.
-- Whatever a change stores or erases, the place that it commits is at a live note or the start, and
-  has just the same notes ahead of it as the key that it began with, or that `next` moved to. That's
-  unless the store's place was already damaged.
-- Gathering keys or phrases from the arguments and standard input leaves none out.
+- `next` finds the first note after your place, and moves your place to it. If there's none, your
+  place goes to the start. It changes no note's entry, and prints nothing until it has committed.
+- After a put or an erasure, your place is at a live note or the start. The notes ahead of it are
+  just those that sort after where it was. This assumes that your place wasn't already damaged.
+- Reading keys or phrases from the arguments and standard input leaves none out.
 
 The proofs about a store's tree assume that it was sound when it was opened, that each node which is
 read is that tree's, and that a new node isn't given the first page of a live one.
@@ -221,34 +223,43 @@ These assume that a page doesn't change in the file between two reads.
   written to the journal and synced. That record reads back as the same pages.
 - It writes none of those pages until a mark that names that record has been synced. It only
   removes the mark once they're all synced, and has synced that before it clears the journal.
-- Unless it's being wiped, a marked store is only recovered if the journal has a whole record, and
-  if the mark can be read, the one that it names. Recovery only calls a marked store stranded, and
-  then writes nothing.
-- If recovery finds a whole record, it writes and syncs all of its pages before it clears it, unless
-  no mark names it and the pages were found to be written already, or not to fit. Comparing them is
-  only tested. It writes no other page but the label's, and none at all for a record that isn't
-  whole. It clears whatever it finds, and is only silent if it found nothing.
+- A store with a change's mark is only recovered from a whole record. If the mark can be read, that
+  has to be the record that it names.
+- Recovery writes nothing to a store that it calls stranded. It never calls one stranded whose mark
+  is blank, even if damage is what blanked it.
+- Recovery writes and syncs all of a whole record's pages before it clears the journal. But if no
+  mark names the record, it may find that they're written already, or don't fit, and only clear it.
+  That it judges this rightly is only tested.
+- Recovery writes no page but the record's and the label's, and none for a record that isn't whole.
+  It leaves the journal empty, and tells you if there was anything in it.
 - Every byte of the journal is zeroed and synced before the file is cut, unless a full disk stopped
   the change when it had written only zeros.
-- A store is locked before it's recovered. Once it's made, its files are only changed in place, and
-  never renamed or removed.
-- An audit that found anything, or found the store stranded, never exits with 0.
+- The page file is locked before a store is recovered. Once a store is made, the program only
+  changes its files in place, and never renames or removes them.
+- An audit never exits with 0 if its report has damage, a stray file, a phrase or a stranded store.
+  That these get into its report is only tested.
 
 These are about the calls that the program makes. No proof says what a disk keeps in a power cut, or
-that a record which was only partly written fails its checksum.
+that a record which was only partly written fails its checksum. Nor does any say that the two files
+are the same store's, if its folder is replaced while a command runs or waits.
 
 ### Proved of a salvage and a wipe
 
-- A salvage puts each text that it found under its key, and no other, in one commit. Its report has
-  each doubtful or lost key, and it doesn't exit with 0 if there's one, or if it found the tree
-  incomplete. Looking for notes writes nothing. Finding them and printing the report are only
-  tested.
+- A salvage's copying step puts each text that it's given under its key, and nothing else, in one
+  commit. Its report has each key that it's given as doubtful or lost.
+- A salvage doesn't exit with 0 if its report has such a key, or if it found the tree incomplete.
 - Of two texts for one key, it keeps the one that sorts first, and has doubts unless they're equal.
-- The `wipe` command does nothing without `--yes`, and only says "wiped" once every step has
-  succeeded and been synced. The store is locked first.
+- Looking for notes writes nothing, though opening the old store may finish or clear its journal.
+- The `wipe` command does nothing without `--yes`, and locks the store first. It only says "wiped"
+  once it has written a new store's pages, cut off the rest and synced its writes.
 - A wipe cuts no byte off either file until it has been zeroed and synced.
-- It overwrites nothing else in the page file until it has written or found its mark, and doesn't
-  write the plain label until a new store's pages are synced and the rest is cut off.
+- It destroys nothing in the page file until it has written or found its mark. It only puts back the
+  unmarked label once a new store's pages are synced and the rest is cut off.
+
+So two promises are only partly proved. Exit 0 from a salvage means that NEW has every note, but
+noticing a stranded store, finding the notes and handing them all to the copying step are only
+tested. "wiped" means that neither file holds a note, but that a wipe always clears the journal is
+only tested.
 
 ### Checked at run time
 
