@@ -116,3 +116,89 @@ says that these jobs are only tested.
 - The salvage's report, and the audit's, forget that the store is stranded.
 - `erase` passes on only its first key, and takes a blank line of input for another note's key.
 - `get` prints only the first byte.
+
+## 2027-01-08, a second review, of 4b24df7
+
+One new bug, which loses notes. The code hasn't changed since the review above, so its three bugs
+still stand. `settled` and `killed_at` are as they are there.
+
+### 4. If a store's header is older than its other pages, `next`, `put` and `erase` destroy notes
+
+Copying a store's folder while a note is being stored leaves the copy like that. So does a disk that
+loses a write, or a partial restore. Every note can still be salvaged, until the next change.
+
+**With ordinary commands alone.** This is a race, and it lost notes in each of 12 tries:
+
+    settled init s; settled seed s 1000000
+    cp -r s c & sleep 0.01
+    for n in 1 2 3 4; do printf %01000d 0 | settled put s will$n; done; wait
+    settled salvage c --into before
+    settled next c
+    settled salvage c --into after
+
+- **Right:** `next` takes its step and leaves the notes alone, or refuses the store as damaged. It
+  "never changes or loses a note" (rule 17, and the ticket's second must-hold).
+- **Seen:** the first salvage finds all 1,000,004 notes. `next` prints a note and exits with 0, with
+  no warning. The second salvage finds 999,998. Two of the six were stored before the copy began.
+
+**Without the race:**
+
+    settled init s; settled seed s 500; cp s/notes.pages old; settled seed s 700
+    dd if=old of=s/notes.pages bs=4096 count=2 conv=notrunc
+    settled salvage s --into before
+    settled next s
+    settled salvage s --into after
+
+- **Seen:** 700 notes before, and 546 after. 95 of the first 500 are among those that are gone.
+  `list` refuses this store and `audit` reports it, but `next` exits with 0. It cuts 13 pages of
+  notes off the file without zeroing them, so a later wipe can't reach their text either. A `put` or
+  an `erase` of an unrelated note cuts off the same pages, and is confirmed.
+
+**A put can also give one note another's text:**
+
+    settled init s; cp s/notes.pages old
+    yes will | head -c 2000 | settled put s will
+    dd if=old of=s/notes.pages bs=4096 count=2 conv=notrunc
+    yes diary | head -c 3000 | settled put s diary
+    settled get s will | uniq -c
+
+- **Right:** the put is refused, or `will` keeps its text, which a salvage could read until then.
+  Storing one note "never changes or loses another, whatever fails" (rule 4).
+- **Seen:** `stored 1 note`, and `will` then reads as 500 lines of `diary`. A salvage copies it so,
+  doesn't call it doubtful, and exits with 0, against rule 11.
+
+### More known gaps, for the owner to decide
+
+Each was tried, and could hurt a user. All but the first follow from README.md or NOTES.md.
+
+- **If the disk can't read one of the first three pages, `wipe` stops** and leaves every note. With
+  the third unreadable, each try exits with 4 and says that the next command may finish it, which
+  none does. README.md says that it erases everything, "readable or not".
+- **`salvage` gets nothing off a failing disk.** One failed read, or a disk that has gone read-only,
+  gives exit 2 and no notes. README.md doesn't say to make a rescue copy first.
+- **A journal with the only good copy of a page is cleared.** With 20 notes, `killed_at 7 put s k`
+  leaves the change written and its record whole. Change a byte of the leaf, and `salvage` clears
+  the record as one that "doesn't fit", and saves 0 notes. The record had all of them.
+- **Another store's journal in format 1 is finished.** That left one foreign note in place of 500,
+  and `salvage` exited with 0. `next` then cut off what was left of them, as in bug 4.
+- **An interrupted `next`'s journal, put back after the note that it stepped to was erased,** is
+  finished too. The place is then at no note, and each `next` exits with 3.
+- **A zeroed sector can hide that a store is stranded.** In bug 1's first example, delete the
+  journal and zero only bytes 3072 to 3583. Erasing all that `list` prints says `erased 438 notes`,
+  and 62 keys stay in the file.
+
+### Tried, with nothing found
+
+- 3,120 changes with a kill or a disk error, each followed by three more commands with faults, so
+  that recovery was interrupted too. The errors included quotas and file size limits.
+- 5,160 stores with a page zeroed, garbled or copied from elsewhere, and then five more changes. No
+  change lost or altered a note that could still be salvaged, and no refusal changed the page file.
+- 780 puts and erasures that four older releases made, killed at each write and opened by this one.
+- 100 races each of four `init`s, of two salvages and a put into one folder, and of two crossed
+  salvages and a wipe. Also 1,000 puts, 64 at a time.
+- Every Unicode character in a key, through `put`, `list`, `next` and `erase --stdin`.
+- 27 spellings of a store's path, through links, `.` and `..`, and most pairs of them in a salvage.
+  The only one refused was `--into new/.`, where there's no `new` yet.
+- A terminal that hangs up or is interrupted during `put`, and pipes that don't block.
+- A note of 4.4 GB, whose put was killed, and which was then recovered, shown, salvaged and erased.
+  Nothing took over 30 s. An audit for a million phrases took 5 s and 3 GB.
