@@ -105,6 +105,7 @@ pub fn open_even_if_stranded(folder: Path, known_by: KnownBy = :label) -> Storag
   claim before Writer.recover(opened, _) { has_locked(opened.pages.name) }
   claim before Writer.wipe(opened) { has_locked(opened.pages.name) }
   claim if succeeds { finish_any_wipe returned _ }
+  claim keeps_to_one_folder()
 
   // Recovery goes by the mark that's in the page file.
   claim before Writer.recover(opened, given) {
@@ -150,6 +151,7 @@ pub fn open_even_if_stranded(folder: Path, known_by: KnownBy = :label) -> Storag
 pub fn open_if_at_rest(folder: Path) -> Storage? {
   claim before Writer.wipe(opened) { has_locked(opened.pages.name) }
   claim if succeeds { finish_any_wipe returned _ }
+  claim keeps_to_one_folder()
   claim never uses io.File.write_at except [finish_any_wipe]
   claim never uses io.File.resize except [finish_any_wipe]
 
@@ -181,6 +183,9 @@ pub fn stays_locked(folder: Path, wait: Duration) -> Bool {
 
   false
 }
+
+// A path may lead to another store each time that it's followed, so it's only followed once.
+spec fn keeps_to_one_folder() -> Bool { io.Folder.open_to_edit.calls.size <= 1 }
 
 spec fn has_locked(name: Str) -> Bool {
   any io.File.lock(file, _, is_shared) returned _ { file.name == name and not is_shared }

@@ -24,6 +24,7 @@ const wipe_record_size = wipe_tag.size + 16
 // Waits for its turn, and erases everything, even in a damaged or stranded store.
 pub fn wipe(folder: Path) {
   claim if succeeds { Writer.wipe returned _ }
+  claim keeps_to_one_folder()
   claim before Writer.wipe(opened) { has_locked(opened.pages.name) }
   claim before Writer.wipe(_) {
     is_being_wiped returned true or has_undamaged_page returned true
