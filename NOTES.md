@@ -36,6 +36,8 @@
     in order. If it's interrupted, my place is where it was, or one step on.
 17. `next` never changes or loses a note, and a store that audits clean still does afterwards.
 18. A key or a phrase is never taken for a path, and gives no access to one.
+19. A command never finishes or clears one store's journal while it's working on another store's
+    pages, however their folders are moved.
 
 ## Other rules
 - An erasure that's killed before its record is whole never began, and has to be run again.
@@ -62,6 +64,7 @@
 - A store is refused if either of its files is a symbolic link or has a second name, as after
   `cp -l`. A plain copy of a hard-linked store works, and the folder itself may be a link,
   whatever the key or phrase.
+- A command keeps to the folder that it opened, even if that's moved or renamed while it waits.
 - An erasure needs free room for its journal. On a full disk it's refused, and changes nothing.
 - The audit repairs nothing that it reports. Any other file in the store's folder makes it
   unclean, and so does a phrase that's found anywhere, even in a live note. Case matters.

@@ -236,12 +236,12 @@ These assume that a page doesn't change in the file between two reads.
   the change when it had written only zeros.
 - The page file is locked before a store is recovered. Once a store is made, the program only
   changes its files in place, and never renames or removes them.
+- Opening or wiping a store follows its folder's path only once.
 - An audit never exits with 0 if its report has damage, a stray file, a phrase or a stranded store.
   That these get into its report is only tested.
 
 These are about the calls that the program makes. No proof says what a disk keeps in a power cut, or
-that a record which was only partly written fails its checksum. Nor does any say that the two files
-are the same store's, if its folder is replaced while a command runs or waits.
+that a record which was only partly written fails its checksum.
 
 ### Proved of a salvage and a wipe
 
@@ -293,6 +293,8 @@ only tested.
   compared with a plain model, with an audit after each change. A store whose place was erased has
   to be the same byte for byte as one whose place never reached that note.
 - That a copied store keeps its place, and that a wiped or salvaged one begins a new round.
+- That a command keeps to one store's two files, or is refused, when two folders swap their names
+  before any of its file operations.
 - That no key or phrase is taken for a path. The limits in package.stet allow only STORE and NEW.
 - That the audit finds planted leftovers and phrases. Nothing is proved of its search.
 - That `list` prints every key, that `seed` replaces no note, that a store whose files are links is

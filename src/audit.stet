@@ -1,7 +1,6 @@
 // Accounts for every byte in a store's folder. Each has to be part of a live note, part of the
 // structure that those notes call for, or a zero. So the audit needn't know what was erased, and
 // the store keeps no list of that.
-import io
 import ./node { Entry, Key }
 import ./page { Damage, Flaw, Kind, PageId, no_page }
 import ./pager { Pager }
@@ -40,25 +39,25 @@ type Walk {
 // It also looks for each of `phrases`, in the raw files and in the live notes.
 pub fn run(folder: Path, phrases: [List<u8>] = []) -> Report {
   phrase_search = Search(phrases)
-  examine(folder, storage.open_even_if_stranded(folder), phrase_search)
+  examine(storage.open_even_if_stranded(folder), phrase_search)
 }
 
 // Unlike `run`, this doesn't finish a change or clear a journal.
 pub fn is_healthy_and_empty(folder: Path) -> Bool {
   files = storage.open_if_at_rest(folder) catch storage.Refusal(:not_a_store) { none }
-  report = examine(folder, files else return false, Search([]))
+  report = examine(files else return false, Search([]))
   report.is_clean() and report.notes == 0
 }
 
-fn examine(folder: Path, take files: storage.Storage, take phrase_search: Search) -> Report {
+fn examine(take files: storage.Storage, take phrase_search: Search) -> Report {
   var report = Report {
     is_stranded: files.is_stranded,
-    stray_files: io.list_names(folder)
+    stray_files: files.folder.list_names()
       .filter(name => name != storage.pages_name and name != storage.journal_name),
   }
 
-  for entry in io.walk(folder, _ => true) {
-    if entry.stat.kind == :file { phrase_search.scan_file(entry.name, entry.path) }
+  for entry in files.folder.walk(enter: _ => true) {
+    if entry.stat.kind == :file { phrase_search.scan_file(entry.name, files.folder) }
   }
 
   if not files.has_intact_label() { report.damage.push(Damage { page: 0, flaw: :malformed }) }

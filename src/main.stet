@@ -16,8 +16,10 @@ import ./tree
 // Every change to a store, other than a wipe, goes through its journal.
 claim never uses files except [
   files.read,
-  storage.create,
-  storage.open_even_if_stranded,
+  io.Folder.open_or_create,
+  storage.create_in,
+  storage.open_folder,
+  storage.lock_and_recover,
   storage.open_if_at_rest,
   storage.stays_locked,
   storage.Storage.commit,
@@ -29,7 +31,8 @@ claim never uses io.File.unlock
 
 claim never uses files except [
   files.read,
-  storage.create,
+  storage.create_in,
+  io.Folder.open_or_create,
   io.Folder.open_to_edit,
   io.Folder.open_to_write,
   io.File.lock,
@@ -39,7 +42,7 @@ claim never uses files except [
 ]
 
 claim never uses io.File.write_at except [
-  storage.create,
+  storage.create_in,
   storage.Writer.apply,
   storage.Writer.restore_label,
   storage.Writer.wipe,
@@ -50,7 +53,7 @@ claim never uses io.File.write_at except [
 claim never uses storage.wipe except [wipe]
 
 // A tree is either only read, or committed when its work succeeds.
-claim never uses tree.open_tree except [tree.open, tree.change]
+claim never uses tree.open_tree except [tree.open, tree.change_in]
 
 // Pages are only taken, changed and freed where the tree's claims account for them.
 claim never uses pager.Pager.add except [tree.Tree.add_node, tree.store_text]

@@ -34,9 +34,8 @@ pub fn run(store: Path, target: Path) -> Report {
 
   // The store stays locked until the copy is confirmed, so that a wipe can't come in between.
   files = open_source(store, target)
-  if is_vacant(target) { tree.create(target) }
   var report = Report {}
-  tree.change(target, (edit notes) => {
+  tree.change_in(open_target(target, files), (edit notes) => {
     // Another command may have had its turn since the target was checked.
     notes.each_key(_ => { fail Refusal.target_in_use })
     report = copy_notes(survey.run(files), edit notes)
@@ -99,6 +98,20 @@ fn open_source(store: Path, target: Path) -> Storage {
     wait = Duration.from_ms(Random.below(1000))
     if not storage.stays_locked(target, wait) { return files }
   }
+}
+
+// Returns a folder that has a store, unless it has changed since it was checked.
+fn open_target(target: Path, source: Storage) -> io.Folder {
+  folder = io.Folder.open_or_create(target)
+
+  // If the old store has been moved here, its lock would never come free.
+  if is_same_folder(folder, source.folder) { fail Refusal.target_in_store }
+  storage.create_in(folder, tree.new_pages()) catch Refusal(:folder_not_empty) {}
+  folder
+}
+
+fn is_same_folder(first: io.Folder, second: io.Folder) -> Bool {
+  first.stat() is some(one) and second.stat() is some(other) and one.is_same_file(other)
 }
 
 // Making a store replaces an unfinished page file, and any other file would fail its audit.

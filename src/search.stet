@@ -24,12 +24,12 @@ pub fn Search.new(phrases: [List<u8>]) -> Search {
 }
 
 // Records where each phrase first appears in a file.
-pub fn Search.scan_file(edit self, name: Str, path: Path) {
+pub fn Search.scan_file(edit self, name: Str, folder: io.Folder) {
   longest = @phrases.map(phrase => phrase.size).max() else return
 
   // The window keeps the end of one chunk, in case a phrase goes on in the next.
   var window = List<u8>(), window_offset = 0, first_ends = Map<Int, Int>()
-  io.open(path).read_with(chunk => {
+  folder.open(name).read_with(chunk => {
     window.extend(chunk)
     @searcher.each_end(window, (end, index) => {
       _ = first_ends.get_or_insert(index, window_offset + end)

@@ -6,7 +6,7 @@ test "a phrase is found wherever the file's chunks divide it" {
   offset = (1 << each(12..=20)) - each(0, 1, 5, 6)
   Fs.files["f"] = concat([List.filled(offset, u8(0)), "secret secret"])
   var search = Search(["secret", "absent", "ret"])
-  search.scan_file("f", "f")
+  search.scan_file("f", io.Folder.open_to_read("."))
   expect search.sightings.sorted_by(sighting => sighting.phrase.size) == [
     Sighting { phrase: "ret", place: :file("f", offset + 3) },
     Sighting { phrase: "secret", place: :file("f", offset) },

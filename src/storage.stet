@@ -65,19 +65,24 @@ pub Stranded is Shown {
 
 // Holds the store's lock until it's dropped. A store that hasn't been recovered, such as a stranded
 // one, has no journal here, so nothing can write to it.
-pub type Storage { pages: io.File, journal: io.File?, pub readonly is_stranded: Bool }
-  where if journal is some(file) { pages.name != file.name and not is_stranded }
+pub type Storage {
+  pub readonly folder: io.Folder,
+  pages: io.File,
+  journal: io.File?,
+  pub readonly is_stranded: Bool,
+} where if journal is some(file) { pages.name != file.name and not is_stranded }
 
 type Writer { pages: read io.File, journal: read io.File } where pages.name != journal.name
 
 // Makes a store whose pages after the label are these.
-pub fn create(folder: Path, pages: [Page]) {
-  io.make_folders(folder)
-  if not io.list_names(folder).all(name => file_trees.is_unfinished(name)) {
+pub fn create(path: Path, pages: [Page]) { create_in(io.Folder.open_or_create(path), pages) }
+
+pub fn create_in(folder: io.Folder, pages: [Page]) {
+  if not folder.list_names().all(name => file_trees.is_unfinished(name)) {
     fail Refusal.folder_not_empty
   }
 
-  io.save_new("{folder}/{pages_name}", page_file_of(pages))
+  folder.save_new(pages_name, page_file_of(pages))
 }
 
 fn page_file_of(pages: [Page]) -> List<u8> {
@@ -86,11 +91,23 @@ fn page_file_of(pages: [Page]) -> List<u8> {
   contents
 }
 
+// A path may lead to another store each time that it's followed. So it's followed once, here, and
+// both files are opened through the result, which stays the same folder wherever that's moved.
+pub fn open_folder(path: Path) -> io.Folder {
+  io.Folder.open_to_edit(path) catch io.Error { reason: :missing, .. } { fail Refusal.not_a_store }
+}
+
 // Waits for its turn, and then finishes any change that was interrupted.
-pub fn open(folder: Path) -> Storage {
+pub fn open(path: Path) -> Storage {
+  claim keeps_to_one_folder()
+
+  open_in(open_folder(path))
+}
+
+pub fn open_in(take folder: io.Folder) -> Storage {
   claim if succeeds { not result.is_stranded and Writer.recover returned _ }
 
-  storage = open_even_if_stranded(folder)
+  storage = lock_and_recover(folder, :label)
   if storage.is_stranded { fail Stranded {} }
   storage
 }
@@ -99,13 +116,19 @@ pub fn open(folder: Path) -> Storage {
 pub type KnownBy = label | any_page
 
 // This is for an audit or a salvage. A stranded store's pages may not fit together.
-pub fn open_even_if_stranded(folder: Path, known_by: KnownBy = :label) -> Storage {
+pub fn open_even_if_stranded(path: Path, known_by: KnownBy = :label) -> Storage {
+  claim keeps_to_one_folder()
+
+  lock_and_recover(open_folder(path), known_by)
+}
+
+fn lock_and_recover(take folder: io.Folder, known_by: KnownBy) -> Storage {
   claim if succeeds and known_by == :label { result.is_stranded or Writer.recover returned _ }
   claim if succeeds { result.journal is none or Writer.recover returned _ }
   claim before Writer.recover(opened, _) { has_locked(opened.pages.name) }
   claim before Writer.wipe(opened) { has_locked(opened.pages.name) }
   claim if succeeds { finish_any_wipe returned _ }
-  claim keeps_to_one_folder()
+  claim never uses io.Folder.open_to_edit
 
   // Recovery goes by the mark that's in the page file.
   claim before Writer.recover(opened, given) {
@@ -138,23 +161,29 @@ pub fn open_even_if_stranded(folder: Path, known_by: KnownBy = :label) -> Storag
   // If the whole page is rubbish, only a journal can show that a change was interrupted.
   is_marked = found_mark != :absent and (is_labeled or mark.stands_alone(first_page))
   journal_file = open_journal(folder, should_create: is_labeled and not is_marked)
-    else return Storage { pages, journal: none, is_stranded: is_marked }
+    else return Storage { folder, pages, journal: none, is_stranded: is_marked }
   Writer { pages, journal: journal_file }.recover(found_mark) catch Stranded(_) {
-    return Storage { pages, journal: none, is_stranded: is_marked or journal_file.size() > 0 }
+    return Storage {
+      folder,
+      pages,
+      journal: none,
+      is_stranded: is_marked or journal_file.size() > 0,
+    }
   }
 
-  Storage { pages, journal: journal_file, is_stranded: false }
+  Storage { folder, pages, journal: journal_file, is_stranded: false }
 }
 
 // Opens a store to be read, and leaves its journal as it is, unless there's a wipe to finish.
 // Returns none if it has a mark or a whole record, since its pages may be about to change.
-pub fn open_if_at_rest(folder: Path) -> Storage? {
+pub fn open_if_at_rest(path: Path) -> Storage? {
   claim before Writer.wipe(opened) { has_locked(opened.pages.name) }
   claim if succeeds { finish_any_wipe returned _ }
   claim keeps_to_one_folder()
   claim never uses io.File.write_at except [finish_any_wipe]
   claim never uses io.File.resize except [finish_any_wipe]
 
+  folder = open_folder(path)
   pages = lock_pages(folder)
   finish_any_wipe(folder, pages)
   if has_mark(pages) { return none }
@@ -163,17 +192,17 @@ pub fn open_if_at_rest(folder: Path) -> Storage? {
     return none
   }
 
-  Storage { pages, journal: none, is_stranded: false }
+  Storage { folder, pages, journal: none, is_stranded: false }
 }
 
 fn has_mark(pages: io.File) -> Bool { pages.read_exact(mark.start, mark.size) != mark.blank() }
 
 // Whether there's a store here, and other commands keep it locked for this long.
-pub fn stays_locked(folder: Path, wait: Duration) -> Bool {
+pub fn stays_locked(path: Path, wait: Duration) -> Bool {
   claim never uses io.File.write_at
   claim never uses io.File.resize
 
-  _ = lock_pages(folder, wait) catch failure {
+  _ = lock_pages(open_folder(path), wait) catch failure {
     match failure {
       Refusal(:not_a_store) => return false
       io.Error { reason: :busy, .. } => return true
@@ -184,14 +213,13 @@ pub fn stays_locked(folder: Path, wait: Duration) -> Bool {
   false
 }
 
-// A path may lead to another store each time that it's followed, so it's only followed once.
 spec fn keeps_to_one_folder() -> Bool { io.Folder.open_to_edit.calls.size <= 1 }
 
 spec fn has_locked(name: Str) -> Bool {
   any io.File.lock(file, _, is_shared) returned _ { file.name == name and not is_shared }
 }
 
-fn lock_pages(folder: Path, wait: Duration = forever) -> io.File {
+fn lock_pages(folder: io.Folder, wait: Duration = forever) -> io.File {
   pages = open_own_file(
     folder,
     pages_name,
@@ -222,14 +250,14 @@ fn whole_page_count(pages: io.File) -> PageId {
 
 // On a disk with 4 KB sectors, a power cut that garbles the mark takes the label with it. The
 // record's checksums then show whose page file this is.
-fn has_own_record(folder: Path, pages: io.File) -> Bool {
+fn has_own_record(folder: io.Folder, pages: io.File) -> Bool {
   record = (open_journal(folder, should_create: false) else return false).read_all()
   images = journal.decode(record) else return false
   journal.replaced_checksums(record) is not none
     and not progress_of(pages, record, images).has_other
 }
 
-fn open_journal(folder: Path, should_create: Bool) -> io.File? {
+fn open_journal(folder: io.Folder, should_create: Bool) -> io.File? {
   open_own_file(folder, journal_name, should_create) catch io.Error(cause) {
     if cause.reason is :missing and not should_create { return none }
     fail cause
@@ -238,8 +266,8 @@ fn open_journal(folder: Path, should_create: Bool) -> io.File? {
 
 // Through a link, clearing the journal could wipe some other file, and one store could finish
 // another's change. A Folder follows no symbolic link.
-fn open_own_file(folder: Path, name: Str, should_create: Bool) -> io.File {
-  file = io.Folder.open_to_edit(folder).open_to_write(name, should_create)
+fn open_own_file(folder: io.Folder, name: Str, should_create: Bool) -> io.File {
+  file = folder.open_to_write(name, should_create)
   if file_details.metadata_of(file).links > 1 { fail Refusal.hard_linked }
   file
 }

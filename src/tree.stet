@@ -4,12 +4,13 @@
 // search needs, and it's why no branch remembers an erased key.
 //
 // The claims are in the terms of shape.stet. `stet doc src/tree.stet --code` leaves them out.
+import io
 import ./node { Branch, Entry, Key, Link, Node, Step, Stored }
 import ./page { Damage, PageId }
 import ./pager { Bookmark, Pager }
 import ./shape { Cut, Replacement, Shape }
 import ./signpost
-import ./storage { Refusal }
+import ./storage { Refusal, Storage }
 
 // A longer text gets pages of its own, so that it isn't rewritten whenever a neighbor changes.
 const max_text_in_leaf = 1000
@@ -94,7 +95,7 @@ pub fn new_pages() -> List<page.Page> { pager.new_pages(Node.leaf([]).encode()) 
 pub type Reader { tree: Tree }
 
 // To store or erase a note, use `change`.
-pub fn open(folder: Path) -> Reader { Reader { tree: open_tree(folder) } }
+pub fn open(folder: Path) -> Reader { Reader { tree: open_tree(storage.open(folder)) } }
 
 pub fn Reader.get(edit self, key: [u8]) -> List<u8>? {
   claim if succeeds {
@@ -108,7 +109,7 @@ pub fn Reader.each_key<E>(self, visit: fn([u8]) fails E) { @tree.each_key(visit)
 
 // No code can read `saved`, and the claims are proved for every value of it. So they hold for the
 // tree that's really in the store, and a caller only passes one to make claims of its own.
-fn open_tree(folder: Path, saved: ProofOnly<Shape> = shape.unknown()) -> Tree {
+fn open_tree(take files: Storage, saved: ProofOnly<Shape> = shape.unknown()) -> Tree {
   claim if succeeds {
     identical(result.saved, saved)
       and identical(result.shape, saved)
@@ -116,7 +117,7 @@ fn open_tree(folder: Path, saved: ProofOnly<Shape> = shape.unknown()) -> Tree {
       and result.is_intact == (saved.is_sound() and saved.root == result.pages.header.root)
   }
 
-  pages = Pager(storage.open(folder))
+  pages = Pager(files)
   is_intact: ProofOnly<Bool> = proof_only(saved.is_sound() and saved.root == pages.header.root)
   bookmark = pages.header.bookmark
   Tree {
@@ -136,7 +137,15 @@ pub fn change<E>(
   work: fn(edit Tree) fails E,
   saved: ProofOnly<Shape> = shape.unknown(),
 ) {
-  var tree = open_tree(folder, saved)
+  change_in(storage.open_folder(folder), work, saved)
+}
+
+pub fn change_in<E>(
+  take folder: io.Folder,
+  work: fn(edit Tree) fails E,
+  saved: ProofOnly<Shape> = shape.unknown(),
+) {
+  var tree = open_tree(storage.open_in(folder), saved)
   work(edit tree)
   tree.update_bookmark()
   tree.commit()
@@ -155,9 +164,7 @@ fn Tree.commit(take self) {
   proved require if @is_intact { @has_bookmarked_place() }
   claim before Pager.commit(pages) { pages.header.bookmark == old @pages.header.bookmark }
   claim before Pager.commit(_) { not @is_unfinished }
-  claim if succeeds {
-    Pager.commit returned _ and storage.Storage.commit never failed
-  }
+  claim if succeeds { Pager.commit returned _ and Storage.commit never failed }
 
   // Each node that differs from the saved tree is written as it now is, and nothing else is.
   claim before Pager.commit(_) {

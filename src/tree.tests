@@ -19,7 +19,7 @@ fn stored_notes() -> Notes {
 }
 
 fn level_count() -> Int {
-  var tree = open_tree("s")
+  var tree = open_tree(storage.open("s"))
   tree.descend_to("").0.size + 1
 }
 
@@ -92,7 +92,7 @@ test "a change that failed partway is never committed, even if its caller carrie
 
 test "a branch that leads back to itself is damage" {
   _ = create_with(20, padding: 600)
-  var tree = open_tree("s")
+  var tree = open_tree(storage.open("s"))
   root = tree.pages.header.root
   tree.load(root)
   tree.branch(root).first = root
@@ -105,7 +105,7 @@ fn erase_notes(keys: [Text]) {
 }
 
 fn root_signposts() -> List<Text> {
-  tree = open_tree("s")
+  tree = open_tree(storage.open("s"))
   :branch(branch) = read_node(tree.pages, tree.pages.header.root) else return []
   branch.links.map(link => link.signpost.utf8_lossy())
 }

@@ -22,7 +22,7 @@ const wipe_tag = "wipe"
 const wipe_record_size = wipe_tag.size + 16
 
 // Waits for its turn, and erases everything, even in a damaged or stranded store.
-pub fn wipe(folder: Path) {
+pub fn wipe(path: Path) {
   claim if succeeds { Writer.wipe returned _ }
   claim keeps_to_one_folder()
   claim before Writer.wipe(opened) { has_locked(opened.pages.name) }
@@ -30,6 +30,7 @@ pub fn wipe(folder: Path) {
     is_being_wiped returned true or has_undamaged_page returned true
   }
 
+  folder = open_folder(path)
   pages = lock_pages(folder)
   if not is_being_wiped(folder, pages) and not has_undamaged_page(pages) {
     fail Refusal.not_a_store
@@ -42,7 +43,7 @@ pub fn wipe(folder: Path) {
   }
 }
 
-fn finish_any_wipe(folder: Path, pages: io.File) {
+fn finish_any_wipe(folder: io.Folder, pages: io.File) {
   claim before Writer.wipe(_) { is_being_wiped returned true }
   claim if succeeds { is_being_wiped returned false or Writer.wipe returned _ }
 
@@ -53,7 +54,7 @@ fn finish_any_wipe(folder: Path, pages: io.File) {
   Log.line("settled: finished a wipe that had been interrupted")
 }
 
-fn is_being_wiped(folder: Path, pages: io.File) -> Bool {
+fn is_being_wiped(folder: io.Folder, pages: io.File) -> Bool {
   if has_wipe_mark(pages, mark.wipe_start) or has_wipe_mark(pages, mark.start) { return true }
 
   first_page = pages.read_exact(0, page_size) else return false
