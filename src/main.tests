@@ -801,3 +801,52 @@ test "whenever folders are moved, a command keeps to one store or is refused" wi
     }
   })
 }
+
+// Puts back the label and the header that the store had before `change`.
+fn outdate_header(change: fn()) {
+  start = copy store_files()["s/notes.pages"][..page.offset_of(2)]
+  change()
+  main_host().edit_disk(disk => disk.files["s/notes.pages"][..start.size].copy_from(start))
+}
+
+test "a store whose header is out of date isn't changed, but can be salvaged and wiped"
+    with scenarios {
+  with_store(() => {
+    will = "The house goes to the twins.\n".repeat(40)
+    outdate_header(() => store_note("will", will))
+    journal: Text? = each(none, "", "rubbish")
+    main_host().edit_disk(disk => match journal {
+      none => { _ = disk.files.swap_remove("s/notes.journal") }
+      some(text) => disk.write_file("s/notes.journal", text)
+    })
+
+    before = store_files()
+    message = "the store is damaged: page 3 is past the store's end, so the header is out of date"
+    for command in [
+      "put s diary",
+      "next s",
+      "seed s 1",
+      "seed s 0",
+      "erase s bank/harbor",
+      "erase s nothing",
+    ] {
+      expect run_command(command, input: "diary\n".repeat(200)) == refusal(3, message)
+      expect store_files() == before
+    }
+
+    expect run_command("get s bank/harbor").stdout == "The PIN is in the teapot."
+    salvaged = run_command("salvage s --into new")
+    expect salvaged.exit_code == 0 and salvaged.stdout == "salvaged 3 notes\n"
+    expect run_command("get new will") == CommandResult { stdout: will }
+    expect run_command("wipe s --yes") == CommandResult { stdout: "wiped\n" }
+    expect not store_files()["s/notes.pages"].contains("twins")
+  })
+}
+
+test "a salvage finds the notes that are outside an old header's tree" with scenarios {
+  with_store(() => {
+    outdate_header(() => { _ = run_command("seed s 100") })
+    expect run_command("salvage s --into new")
+      == CommandResult { exit_code: 1, stdout: "salvaged 102 notes\nother notes may be missing\n" }
+  })
+}
