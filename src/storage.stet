@@ -492,6 +492,10 @@ pub fn Storage.commit(self, images: [Image], old_count: PageId, new_count: PageI
     if file.name == @pages.name { size == old_count * 4096 and not Writer.apply called }
   }
 
+  // Nor is an undamaged page past its end.
+  claim before io.File.write_at(_, _, _) { has_only_room_from(@pages.name, old_count) }
+  claim before io.File.resize(_, _) { has_only_room_from(@pages.name, old_count) }
+
   writer = Writer { pages: @pages, journal: @journal else fail Stranded {} }
   replaced = images.map(image => if image.id < old_count {
     checksum_at(@pages, image.id)
@@ -507,6 +511,15 @@ pub fn Storage.commit(self, images: [Image], old_count: PageId, new_count: PageI
 
   writer.apply(record, images, :write_record) catch cause { fail Unconfirmed { cause } }
   writer.clear_journal() catch cause { fail Unconfirmed { cause } }
+}
+
+// Whether each whole page from this one to a file's end has been read, and wasn't undamaged.
+spec fn has_only_room_from(name: Str, first: PageId) -> Bool {
+  any io.File.size(file) returned size {
+    file.name == name and every id in Int(first)..min(size / 4096, 0xffff_ffff) {
+      any read_page(tried, place) failed Damage(_) { tried.name == name and place == id }
+    }
+  }
 }
 
 // A full disk then stops a change before it counts. And if a later sync fails, writing the same
