@@ -6,6 +6,13 @@
   nearest key that's left, or to the start if there's none, and the round goes on with the same note
   as it would have. It only shows if I then store a note in that gap, at or before the erased key.
   That note comes up in this round, where the ticket has it wait for the next.
+- **Is a page past the end if an interrupted change has a newer header that counts it?** I took it
+  that it isn't, so that rule 3 holds as well as rule 20. The change is finished if each such page
+  is as the change found it or left it. Otherwise its record doesn't fit, and a marked store is
+  stranded.
+- **Should `salvage` warn whenever a leaf lies past the header's end?** An earlier ticket has only a
+  whole tree's notes count, so it doesn't. For rule 12, it does treat an out-of-date header as lost
+  if a branch links to that header's root. An old branch can still hide notes without a warning.
 
 ## Rules that must always hold
 1. Once I'm told that a note is erased, no copy of its key or its text is left in the store's files:
@@ -38,6 +45,7 @@
 18. A key or a phrase is never taken for a path, and gives no access to one.
 19. A command never finishes or clears one store's journal while it's working on another store's
     pages, however their folders are moved.
+20. Only a wipe cuts off or writes over an undamaged page that's past the header's end.
 
 ## Other rules
 - An erasure that's killed before its record is whole never began, and has to be run again.
@@ -51,7 +59,8 @@
   of a note that's since been erased.
 - Stores from before there were marks still open, and their records, in format 1, are finished.
   Such a record doesn't show how far its change got, so recovery may write it or its mark again, and
-  a garbling power cut then counts as a second one. A store already half changed isn't detected.
+  a garbling power cut then counts as a second one. A store already half changed may not be
+  detected.
 - On the command line, a key is one line of printable UTF-8. Keys are compared and sorted as bytes.
 - A note is any bytes, and may be empty. Neither keys nor notes have a size limit, but a store has
   fewer than 2^32 pages (16 TB).
@@ -61,6 +70,8 @@
   stranded. It says which on standard error. So each needs permission to write, and the audit's
   verdict is on the files as they are after that. `wipe` destroys such a change without finishing
   it.
+- A change that's refused because the header is out of date leaves the journal as it is too, even if
+  it had nothing to change. `get`, `list`, `audit` and `salvage` don't refuse a store for that.
 - A store is refused if either of its files is a symbolic link or has a second name, as after
   `cp -l`. A plain copy of a hard-linked store works, and the folder itself may be a link,
   whatever the key or phrase.

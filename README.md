@@ -63,6 +63,20 @@ two comes up in this round too.
 If `next` is interrupted, your place may have moved past a note that you didn't see. `list` has its
 key, just before the one that comes next.
 
+## Copying a store
+
+Copy the whole folder, and only **while no command is running on it**, even one that's waiting its
+turn. A copy that's made during a change can have some old pages and some new ones. So can a partial
+restore, or a disk that loses a write. You can move or rename the folder on one disk at any time.
+
+If an undamaged page lies past the end that the header gives, the header is out of date. `put`,
+`seed`, `erase` and `next` then exit with 3 and change nothing. Copy the original again if you have
+it, and otherwise salvage the store.
+
+**Not every old page can be noticed,** since it still matches its checksum. If the store didn't grow
+meanwhile, or the old page is a branch or a leaf, it can hide newer notes or bring back erased ones,
+and a later change can lose notes. `audit` reports some of that, but not all.
+
 ## If a store is refused
 
 If you're told that a page is damaged, or that there's no store where you know there's one, go on to
@@ -118,7 +132,8 @@ next command finishes it or finds that it never began, so run it until it says "
 ### What a salvage can't tell
 
 A note is readable if its leaf and its text's pages are undamaged. If the header, the branches and
-the leaves can all be read, and the store isn't stranded, only that tree's notes count. Otherwise
+the leaves can all be read, and the store isn't stranded, only that tree's notes count. An
+out-of-date header doesn't count as read if the tree has gained a new top since. Otherwise
 **whatever reads as a whole leaf counts, unless an undamaged page shows that it's something else.**
 So a salvage can yield a note that you never stored, or one that you erased, in these cases:
 
@@ -219,6 +234,8 @@ These assume that a page doesn't change in the file between two reads.
 
 - A change writes each of its pages whole, in its own place, and syncs them. Whatever fails, it
   writes over no other page that the store had, apart from the mark's 16 bytes, and cuts none off.
+- It writes and cuts nothing until it has read each page past the store's end, and found none
+  undamaged. That finishing an interrupted change spares such pages is only tested.
 - It writes nothing but zeros to the page file until a record of exactly those pages has been
   written to the journal and synced. That record reads back as the same pages.
 - It writes none of those pages until a mark that names that record has been synced. It only
@@ -280,6 +297,8 @@ only tested.
   that faults alone don't strand one. Three kinds of change are stopped at every step, and the
   journal is then deleted, damaged or swapped for another change's. The page file has to be as it
   was or as it would have been, or else be refused until the right journal is back.
+- That a change which is refused for an out-of-date header leaves both files as they were, in random
+  stores whose pages and journal are of different ages, and that blank or garbled room stops none.
 - That a record in the older format is finished, and that a garbled label is restored.
 - That a salvage finds just the readable notes, in random stores with random pages damaged or cut
   off. With a random part of a change written, a note that isn't doubtful has to have its old text

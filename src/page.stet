@@ -37,6 +37,7 @@ pub table Flaw       | message: LogLine {
   bytes_in_free_page | "is free, but has leftover bytes"
   unreachable        | "is neither in the tree nor on the free list"
   bytes_past_end     | "is past the store's end, and there are leftover bytes from there on"
+  page_past_end      | "is past the store's end, so the header is out of date"
 }
 
 pub data Damage { page: PageId, flaw: Flaw }

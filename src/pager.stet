@@ -50,7 +50,11 @@ pub fn read_header(files: Storage) -> Header {
     any Storage.read(_, id) returned found { id == header_id and result.is_in(found) }
   }
 
-  Page { kind, body, next } = files.read(header_id)
+  parse_header(files.read(header_id))
+}
+
+pub fn parse_header(contents: Page) -> Header {
+  Page { kind, body, next } = contents
   has_bookmark = body.size == header_size + bookmark_size
   if kind != :header or (body.size != header_size and not has_bookmark) or next != no_page {
     fail Damage { page: header_id, flaw: :malformed }

@@ -16,6 +16,7 @@ import xxh
 import ./journal
 import ./mark { Mark }
 import ./page { Damage, Image, Page, PageId, offset_of, page_size }
+import ./pager
 import ./recovery { Progress, Step }
 import ./tree
 
@@ -101,13 +102,13 @@ pub fn open_folder(path: Path) -> io.Folder {
 pub fn open(path: Path) -> Storage {
   claim keeps_to_one_folder()
 
-  open_in(open_folder(path))
+  open_in(open_folder(path), is_for_change: false)
 }
 
-pub fn open_in(take folder: io.Folder) -> Storage {
+pub fn open_in(take folder: io.Folder, is_for_change: Bool) -> Storage {
   claim if succeeds { not result.is_stranded and Writer.recover returned _ }
 
-  storage = lock_and_recover(folder, :label)
+  storage = lock_and_recover(folder, :label, is_for_change)
   if storage.is_stranded { fail Stranded {} }
   storage
 }
@@ -119,10 +120,10 @@ pub type KnownBy = label | any_page
 pub fn open_even_if_stranded(path: Path, known_by: KnownBy = :label) -> Storage {
   claim keeps_to_one_folder()
 
-  lock_and_recover(open_folder(path), known_by)
+  lock_and_recover(open_folder(path), known_by, is_for_change: false)
 }
 
-fn lock_and_recover(take folder: io.Folder, known_by: KnownBy) -> Storage {
+fn lock_and_recover(take folder: io.Folder, known_by: KnownBy, is_for_change: Bool) -> Storage {
   claim if succeeds and known_by == :label { result.is_stranded or Writer.recover returned _ }
   claim if succeeds { result.journal is none or Writer.recover returned _ }
   claim before Writer.recover(opened, _) { has_locked(opened.pages.name) }
@@ -157,6 +158,7 @@ fn lock_and_recover(take folder: io.Folder, known_by: KnownBy) -> Storage {
   }
 
   if not is_ours { fail Refusal.not_a_store }
+  if is_for_change { check_header_is_current(folder, pages, found_mark) }
 
   // If the whole page is rubbish, only a journal can show that a change was interrupted.
   is_marked = found_mark != :absent and (is_labeled or mark.stands_alone(first_page))
@@ -186,12 +188,7 @@ pub fn open_if_at_rest(path: Path) -> Storage? {
   folder = open_folder(path)
   pages = lock_pages(folder)
   finish_any_wipe(folder, pages)
-  if has_mark(pages) { return none }
-  if open_journal(folder, should_create: false) is some(journal_file)
-      and journal.decode(journal_file.read_all()) is not none {
-    return none
-  }
-
+  if has_mark(pages) or journal.decode(read_journal(folder)) is not none { return none }
   Storage { folder, pages, journal: none, is_stranded: false }
 }
 
@@ -234,13 +231,61 @@ fn lock_pages(folder: io.Folder, wait: Duration = forever) -> io.File {
 
 // A page's checksum depends on its place, so one is enough to show that this is a page file.
 fn has_undamaged_page(pages: io.File) -> Bool {
-  if is_label_intact(pages) { return true }
-  for id in 1..whole_page_count(pages) {
-    _ = read_page(pages, id) catch Damage(_) { continue }
-    return true
+  is_label_intact(pages) or first_undamaged_page(pages, 1) is not none
+}
+
+fn first_undamaged_page(pages: io.File, start: PageId) -> PageId? {
+  claim if succeeds and result is none { has_only_room_from(pages.name, start) }
+
+  for id in start..whole_page_count(pages) {
+    invariant every seen in start..id {
+      any read_page(tried, place) failed Damage(_) { tried.name == pages.name and place == seen }
+    }
+
+    if is_undamaged(pages, id) { return id }
   }
 
-  false
+  none
+}
+
+fn is_undamaged(pages: io.File, id: PageId) -> Bool {
+  _ = read_page(pages, id) catch Damage(_) { return false }
+  true
+}
+
+// An interrupted change leaves only blank or garbled room there, so a page may have notes in it.
+fn check_nothing_past(pages: io.File, end: PageId) {
+  if first_undamaged_page(pages, end) is some(id) { fail Damage { page: id, flaw: :page_past_end } }
+}
+
+// This comes before recovery, so that a refusal changes neither file. It goes by the header that
+// recovery will leave, and lets a stranded store be refused as that.
+fn check_header_is_current(folder: io.Folder, pages: io.File, found_mark: Mark) {
+  record = read_journal(folder)
+  var end = saved_end(pages)
+  if journal.decode(record) is some(images) and fits(pages, found_mark, record, images) {
+    for image in images {
+      if image.id == pager.header_id { end = end_in(image.bytes) }
+    }
+  } else if found_mark != :absent {
+    return
+  }
+
+  check_nothing_past(pages, end else return)
+}
+
+fn fits(pages: io.File, found_mark: Mark, record: [u8], images: [Image]) -> Bool {
+  progress = progress_of(pages, record, images)
+  recovery.first_step(found_mark, journal.checksum_of(record), progress) is not none
+}
+
+fn saved_end(pages: io.File) -> PageId? {
+  end_in(try pages.read_exact(offset_of(pager.header_id), page_size))
+}
+
+// The number of pages that a header gives, unless it's damaged.
+fn end_in(header: [u8]) -> PageId? {
+  pager.parse_header(Image.checked(pager.header_id, header).page()).page_count catch _ { none }
 }
 
 // This leaves out any that no page number could reach.
@@ -251,10 +296,14 @@ fn whole_page_count(pages: io.File) -> PageId {
 // On a disk with 4 KB sectors, a power cut that garbles the mark takes the label with it. The
 // record's checksums then show whose page file this is.
 fn has_own_record(folder: io.Folder, pages: io.File) -> Bool {
-  record = (open_journal(folder, should_create: false) else return false).read_all()
+  record = read_journal(folder)
   images = journal.decode(record) else return false
   journal.replaced_checksums(record) is not none
     and not progress_of(pages, record, images).has_other
+}
+
+fn read_journal(folder: io.Folder) -> List<u8> {
+  (open_journal(folder, should_create: false) else return []).read_all()
 }
 
 fn open_journal(folder: io.Folder, should_create: Bool) -> io.File? {
@@ -390,20 +439,30 @@ fn Writer.recover(self, found_mark: Mark) {
 }
 
 fn progress_of(pages: io.File, record: [u8], images: [Image]) -> Progress {
-  // A record in format 1 doesn't say what it replaces, so it's trusted, and all of it is written.
-  replaced = journal.replaced_checksums(record) else return Progress { has_old: true }
+  (replaced, end) = (journal.replaced_checksums(record), saved_end(pages))
   var progress = Progress {}
   for index, image in images {
     found = checksum_at(pages, image.id)
-    match (found == replaced[index], found == xxh.xxh64(image.bytes)) {
+    is_old = replaced is some(checksums) and found == checksums[index]
+    match (is_old, found == xxh.xxh64(image.bytes)) {
       (true, true) => {}
       (true, false) => progress.has_old = true
       (false, true) => progress.has_new = true
-      (false, false) => progress.has_other = true
+      (false, false) => {
+        progress.has_other = true
+        if end is some(count) and image.id >= count and is_undamaged(pages, image.id) {
+          progress.has_later = true
+        }
+      }
     }
   }
 
-  progress
+  // A record in format 1 doesn't say what it replaces, so it's trusted, and all of it is written.
+  if replaced is none {
+    Progress { has_old: true, has_later: progress.has_later }
+  } else {
+    progress
+  }
 }
 
 // A page past the end counts as the zeros that will reserve it.
@@ -414,6 +473,10 @@ fn checksum_at(pages: io.File, id: PageId) -> u64 {
 pub fn Storage.size(self) -> Size { @pages.size() }
 
 pub fn Storage.page_count(self) -> PageId { whole_page_count(@pages) }
+
+pub fn Storage.has_page_from(self, id: PageId) -> Bool {
+  first_undamaged_page(@pages, id) is not none
+}
 
 // What the page file holds. A proof can't see the disk, so a claim about it is made for every
 // `Saved` that the reads agree with.
@@ -497,6 +560,7 @@ pub fn Storage.commit(self, images: [Image], old_count: PageId, new_count: PageI
   claim before io.File.resize(_, _) { has_only_room_from(@pages.name, old_count) }
 
   writer = Writer { pages: @pages, journal: @journal else fail Stranded {} }
+  check_nothing_past(@pages, old_count)
   replaced = images.map(image => if image.id < old_count {
     checksum_at(@pages, image.id)
   } else {

@@ -21,7 +21,8 @@ pub fn run(files: Storage) -> Survey {
   claim if succeeds and files.is_stranded { not result.is_whole }
 
   // A stranded store's header and branches may be from before its change or from after it.
-  header = if files.is_stranded { none } else { read_header(files) }
+  var header = if files.is_stranded { none } else { read_header(files) }
+  if header is some(found) and has_outgrown(files, found) { header = none }
   var leaves = Set<PageId>()
   is_whole = header is some(found) and walk_tree(files, found.root, edit leaves)
   if not is_whole { leaves.extend(scan_for_leaves(files, header)) }
@@ -37,6 +38,19 @@ pub fn run(files: Storage) -> Survey {
   }
 
   Survey { notes, is_whole }
+}
+
+// Whether this header is out of date, and its root has since become part of a larger tree.
+fn has_outgrown(files: Storage, header: Header) -> Bool {
+  if not files.has_page_from(header.page_count) { return false }
+  for id in pager.header_id + 1..files.page_count() {
+    some(:branch(branch)) = read_node(files, id) else continue
+    if branch.first == header.root or branch.links.any(link => link.child == header.root) {
+      return true
+    }
+  }
+
+  false
 }
 
 // In a stranded store, bytes that come from several pages may be part old and part new.

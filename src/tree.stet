@@ -145,7 +145,7 @@ pub fn change_in<E>(
   work: fn(edit Tree) fails E,
   saved: ProofOnly<Shape> = shape.unknown(),
 ) {
-  var tree = open_tree(storage.open_in(folder), saved)
+  var tree = open_tree(storage.open_in(folder, is_for_change: true), saved)
   work(edit tree)
   tree.update_bookmark()
   tree.commit()
