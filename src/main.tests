@@ -850,3 +850,24 @@ test "a salvage finds the notes that are outside an old header's tree" with scen
       == CommandResult { exit_code: 1, stdout: "salvaged 102 notes\nother notes may be missing\n" }
   })
 }
+
+test "with zeros for a first page, a salvage finds the store stranded and leaves it"
+    with scenarios {
+  with_half_changed_store(() => {
+    main_host().edit_disk(disk => {
+      _ = disk.files["s/notes.journal"].pop()
+      disk.files["s/notes.pages"][..page.page_size].fill(0)
+    })
+
+    before = store_files()
+    found = run_command("salvage s --into new")
+    expect found.exit_code == 1
+      and found.stdout.lines() == [
+        "salvaged 500 notes",
+        "other notes may be missing",
+        "a change was interrupted, so make it again",
+      ]
+
+    expect before.all((path, bytes) => store_files()[path] == bytes)
+  })
+}
