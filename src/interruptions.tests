@@ -3,7 +3,9 @@ import io
 import system { FakeDisk }
 import ./audit
 import ./journal
+import ./page { page_size }
 import ./storage
+import ./survey
 import ./tree
 
 with Fs, Disk, FileInfo, FileControl = FakeDisk.new()
@@ -86,21 +88,49 @@ fn expect_all_or_none_or_refusal(trial: Trial, record: [u8]) {
 
 type Harm = spared | deleted | emptied | cut_short | flipped_bit
 
-test "whatever becomes of the journal, a store has all of a change or none, or is refused" {
-  set_time_limit(120s)
-  change = each(Change.all)
-  trial = change.try_out()
-  change.interrupt(each(0..trial.steps), each(Fault.all))
-  record = io.read(journal_path)
-  match each(Harm.all) {
+fn Harm.befall(self, record: [u8]) {
+  match self {
     :spared => {}
     :deleted => io.remove(journal_path)
     :emptied => io.save(journal_path, "")
     :cut_short => io.save(journal_path, record[..record.size / 2])
     :flipped_bit => if not record.is_empty() { Fs.files[journal_path][record.size / 2] ^= 1 }
   }
+}
 
+test "whatever becomes of the journal, a store has all of a change or none, or is refused" {
+  set_time_limit(120s)
+  change = each(Change.all)
+  trial = change.try_out()
+  change.interrupt(each(0..trial.steps), each(Fault.all))
+  record = io.read(journal_path)
+  each(Harm.all).befall(record)
   expect_all_or_none_or_refusal(trial, record)
+}
+
+// What a salvage finds, and the files that it leaves, once the first pages are filled with a byte.
+fn salvage_after_losing(count: Int, filler: u8) -> (survey.Survey, Bool, List<u8>, List<u8>?) {
+  Fs.files[pages_path][..count * page_size].fill(filler)
+  before = io.read(pages_path)
+  files = storage.open_even_if_stranded("s", :any_page)
+  written = io.read(pages_path)
+  (
+    survey.run(files),
+    files.is_stranded,
+    if written == before { [] } else { written },
+    if io.exists(journal_path) { io.read(journal_path) } else { none },
+  )
+}
+
+test "first pages of zeros are as lost as ones of rubbish, whatever change they hide" {
+  set_time_limit(120s)
+  change = each(Change.all)
+  change.interrupt(each(0..change.try_out().steps), :failed_call)
+  each(Harm.all).befall(io.read(journal_path))
+  (files, count) = (copy Fs.files, each(1, 2))
+  with_rubbish = salvage_after_losing(count, 0xa5)
+  for path, bytes in files { Fs.files[path] = bytes }
+  expect salvage_after_losing(count, 0) == with_rubbish
 }
 
 fn put(key: Str, text: Str) { tree.change("s", (edit notes) => notes.put(key, text)) }

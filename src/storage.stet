@@ -131,13 +131,13 @@ fn lock_and_recover(take folder: io.Folder, known_by: KnownBy, is_for_change: Bo
   claim if succeeds { finish_any_wipe returned _ }
   claim never uses io.Folder.open_to_edit
 
-  // Recovery goes by the mark that's in the page file.
+  // Recovery goes by the mark that's in the page file. Zeros in place of that page show nothing.
   claim before Writer.recover(opened, given) {
     any io.File.read_exact(file, at, _) returned some(bytes) {
       file.name == opened.pages.name
         and at == 0
         and bytes.size == 4096
-        and given == mark.decode(bytes[3328..3344])
+        and given == if is_blank(bytes) { Mark.unreadable } else { mark.decode(bytes[3328..3344]) }
     }
   }
 
