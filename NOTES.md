@@ -103,9 +103,9 @@
 - If the disk fails a read, `salvage` stops with exit 2, and doesn't call that page damaged.
 - In a stranded store, `salvage` calls even a short note doubtful if it runs past its leaf's first
   page, since such a leaf can be part old and part new and still read as whole.
-- A store whose whole first page is lost only counts as stranded if its journal has something in it
-  that can't be finished. If it lost both in the middle of a change, nothing shows that, and rules
-  11 and 12 don't cover it.
+- A store whose whole first page is lost, to rubbish or to zeros, only counts as stranded if its
+  journal has something in it that can't be finished. If it lost both in the middle of a change,
+  nothing shows that, and rules 11 and 12 don't cover it.
 - Storing, replacing, reading or listing notes doesn't move my place, and nor does erasing any note
   but the one that it's at. A note stored ahead of it comes up in this round, and one behind it
   waits for the next.

@@ -243,7 +243,7 @@ These assume that a page doesn't change in the file between two reads.
 - A store with a change's mark is only recovered from a whole record. If the mark can be read, that
   has to be the record that it names.
 - Recovery writes nothing to a store that it calls stranded. It never calls one stranded whose mark
-  is blank, even if damage is what blanked it.
+  is blank, even if damage is what blanked it. A first page of zeros doesn't count as a blank mark.
 - Recovery writes and syncs all of a whole record's pages before it clears the journal. But if no
   mark names the record, it may find that they're written already, or don't fit, and only clear it.
   That it judges this rightly is only tested.
@@ -299,6 +299,7 @@ only tested.
   was or as it would have been, or else be refused until the right journal is back.
 - That a change which is refused for an out-of-date header leaves both files as they were, in random
   stores whose pages and journal are of different ages, and that blank or garbled room stops none.
+- That a salvage gives the same answers for first pages of zeros as for ones of rubbish.
 - That a record in the older format is finished, and that a garbled label is restored.
 - That a salvage finds just the readable notes, in random stores with random pages damaged or cut
   off. With a random part of a change written, a note that isn't doubtful has to have its old text

@@ -864,6 +864,7 @@ test "with zeros for a first page, a salvage finds the store stranded and leaves
     expect found.exit_code == 1
       and found.stdout.lines() == [
         "salvaged 500 notes",
+        "doubtful: dating/amberpoint/maud437@mail.example",
         "other notes may be missing",
         "a change was interrupted, so make it again",
       ]

@@ -46,12 +46,17 @@ pub fn decode(bytes: [u8]) -> Mark {
 pub fn find(first_page: [u8]) -> Mark {
   require first_page.size == page_size
 
-  decode(first_page[start..start + size])
+  if is_zeroed(first_page) { :unreadable } else { decode(first_page[start..start + size]) }
 }
 
-// Whether the rest of the mark's sector is blank. If it isn't, the mark's bytes may be rubbish too.
+// A rescue copy has zeros in place of a page that it couldn't read, whatever mark that had.
+fn is_zeroed(first_page: [u8]) -> Bool { first_page.all(byte => byte == 0) }
+
+// Whether there's something in the mark's place, and the rest of its sector is blank. If that isn't
+// blank, the mark's bytes may be rubbish too.
 pub fn stands_alone(first_page: [u8]) -> Bool {
-  first_page[start - 256..start].all(byte => byte == 0)
+  first_page[start..start + size] != blank()
+    and first_page[start - 256..start].all(byte => byte == 0)
     and first_page[start + size..start + 256].all(byte => byte == 0)
 }
 

@@ -160,7 +160,7 @@ fn lock_and_recover(take folder: io.Folder, known_by: KnownBy, is_for_change: Bo
   if not is_ours { fail Refusal.not_a_store }
   if is_for_change { check_header_is_current(folder, pages, found_mark) }
 
-  // If the whole page is rubbish, only a journal can show that a change was interrupted.
+  // If the whole page is lost, only a journal can show that a change was interrupted.
   is_marked = found_mark != :absent and (is_labeled or mark.stands_alone(first_page))
   journal_file = open_journal(folder, should_create: is_labeled and not is_marked)
     else return Storage { folder, pages, journal: none, is_stranded: is_marked }
@@ -192,7 +192,9 @@ pub fn open_if_at_rest(path: Path) -> Storage? {
   Storage { folder, pages, journal: none, is_stranded: false }
 }
 
-fn has_mark(pages: io.File) -> Bool { pages.read_exact(mark.start, mark.size) != mark.blank() }
+fn has_mark(pages: io.File) -> Bool {
+  mark.find(pages.read_exact(0, page_size) else return true) != :absent
+}
 
 // Whether there's a store here, and other commands keep it locked for this long.
 pub fn stays_locked(path: Path, wait: Duration) -> Bool {
