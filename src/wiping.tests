@@ -221,3 +221,24 @@ test "a wipe refuses linked files" {
   before = copy Fs.files
   expect not try_wipe() and Fs.files == before
 }
+
+// Lets this many syncs pass, and has the next one say that the disk is full.
+fn fill_disk_after(syncs: Int) {
+  for _ in 0..syncs { Disk.sync_yielding.answer_next(:done) }
+  Disk.sync_yielding.answer_next(:failed(:full))
+}
+
+fn count_syncs<E>(work: fn() fails E) -> Int {
+  (files, start) = (store_files(), Disk.sync_yielding.calls.size)
+  work()
+  count = Disk.sync_yielding.calls.size - start
+  restore(files)
+  count
+}
+
+test "a wipe that meets a full disk at its last sync isn't confirmed, and isn't refused" {
+  Sample.healthy.create()
+  fill_disk_after(count_syncs(() => storage.wipe("s")) - 1)
+  expect storage.wipe("s") fails storage.Unconfirmed { .. }
+  expect not page_file().contains("secret")
+}
