@@ -25,6 +25,9 @@ const wipe_record_size = wipe_tag.size + 16
 pub fn wipe(path: Path) {
   claim if succeeds { Writer.wipe returned _ }
   claim keeps_to_one_folder()
+
+  // Nothing is destroyed before the mark is in place, so a wipe that's refused has erased no note.
+  claim succeeds or fails Unconfirmed(_) or not Writer.write_mark returned _
   claim before Writer.wipe(opened) { has_locked(opened.pages.name) }
   claim before Writer.wipe(_) {
     is_being_wiped returned true or has_undamaged_page returned true

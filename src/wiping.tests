@@ -242,3 +242,46 @@ test "a wipe that meets a full disk at its last sync isn't confirmed, and isn't 
   expect storage.wipe("s") fails storage.Unconfirmed { .. }
   expect not page_file().contains("secret")
 }
+
+// Whether a wipe fails in a way that the command reports with exit 2.
+fn is_refused() -> Bool {
+  storage.wipe("s") catch failure { return failure is not storage.Unconfirmed(_) }
+  false
+}
+
+test "whichever call fails, a wipe that's refused leaves every note" {
+  trial = each(Sample.all).try_out()
+  if each(true, false) {
+    fill_disk_after(each(0..count_syncs(() => storage.wipe("s"))))
+  } else {
+    Fs.failing_calls = [each(0..100)]
+  }
+
+  if not is_refused() { return }
+  try_open()
+  expect store_files() == trial.unwiped
+}
+
+test "once a wipe has begun, a full disk leaves it unconfirmed, whichever command goes on with it" {
+  trial = Sample.healthy.try_out()
+  Fs.failing_changes = [each(0..trial.steps)]
+  expect not try_wipe()
+  files = store_files()
+  try_open()
+  if not is_wiped() or not files.1.starts_with("wipe") { return }
+
+  restore(files)
+  fill_disk_after(each(0..count_syncs(() => storage.wipe("s"))))
+  if each(true, false) {
+    expect storage.wipe("s") fails storage.Unconfirmed { .. }
+  } else {
+    message = {
+      _ = storage.open("s")
+      ""
+    } catch failure {
+      "{failure}"
+    }
+
+    expect message.contains("isn't confirmed")
+  }
+}
