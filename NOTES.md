@@ -46,6 +46,7 @@
 19. A command never finishes or clears one store's journal while it's working on another store's
     pages, however their folders are moved.
 20. Only a wipe cuts off or writes over an undamaged page that's past the header's end.
+21. A wipe that exits with 2 has erased no note.
 
 ## Other rules
 - An erasure that's killed before its record is whole never began, and has to be run again.
@@ -93,6 +94,7 @@
   `salvage` and `wipe` accept it if any page is undamaged, and otherwise refuse it.
 - A wipe that has begun is finished even if the journal is lost. A wipe's journal never wipes a
   healthy store that has notes. A wipe needs one free block, and may be refused on a full disk.
+- Once a wipe has begun, a disk failure gives exit 4, also in another command that's finishing it.
 - A power cut that garbles a wipe's first mark, while the journal has a page or more of rubbish,
   leaves every note, and a label that the audit reports until the wipe is made again.
 - As NEW, a store is healthy if it audits clean and has no change waiting to be finished. An

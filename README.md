@@ -43,8 +43,8 @@ With `--stdin`, `erase` and `audit` also read keys or phrases from standard inpu
 
 The exit code is 1 for a missing note, the end of a round, an audit that isn't clean or a salvage
 with warnings, 2 for a wrong command or a file that can't be used, and 3 for a damaged store. It's 4
-if the disk failed in the middle of a change, which the next command may finish. If a change was
-made but its confirmation couldn't be printed, it's 101, or 141 for a closed pipe.
+if the disk failed in the middle of a change or a wipe, which the next command may finish. If a
+change was made but its confirmation couldn't be printed, it's 101, or 141 for a closed pipe.
 
 ## Going through the notes
 
@@ -269,6 +269,8 @@ that a record which was only partly written fails its checksum.
 - Looking for notes writes nothing, though opening the old store may finish or clear its journal.
 - The `wipe` command does nothing without `--yes`, and locks the store first. It only says "wiped"
   once it has written a new store's pages, cut off the rest and synced its writes.
+- A wipe that fails, other than as unconfirmed, has written nothing to the page file but its marks.
+  That it has spared a record in the journal, and that this is what exit 2 means, are only tested.
 - A wipe cuts no byte off either file until it has been zeroed and synced.
 - It destroys nothing in the page file until it has written or found its mark. It only puts back the
   unmarked label once a new store's pages are synced and the rest is cut off.

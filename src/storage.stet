@@ -46,7 +46,7 @@ pub Refusal is Shown {
   fn text(self) -> LogLine { @message }
 }
 
-// The disk failed once a change may have reached the journal.
+// The disk failed once a change may have reached the journal, or once a wipe may have begun.
 pub type Unconfirmed { cause: io.Error }
 
 pub Unconfirmed is Shown {
@@ -127,7 +127,7 @@ fn lock_and_recover(take folder: io.Folder, known_by: KnownBy, is_for_change: Bo
   claim if succeeds and known_by == :label { result.is_stranded or Writer.recover returned _ }
   claim if succeeds { result.journal is none or Writer.recover returned _ }
   claim before Writer.recover(opened, _) { has_locked(opened.pages.name) }
-  claim before Writer.wipe(opened) { has_locked(opened.pages.name) }
+  claim before Writer.wipe(opened, _) { has_locked(opened.pages.name) }
   claim if succeeds { finish_any_wipe returned _ }
   claim never uses io.Folder.open_to_edit
 
@@ -179,7 +179,7 @@ fn lock_and_recover(take folder: io.Folder, known_by: KnownBy, is_for_change: Bo
 // Opens a store to be read, and leaves its journal as it is, unless there's a wipe to finish.
 // Returns none if it has a mark or a whole record, since its pages may be about to change.
 pub fn open_if_at_rest(path: Path) -> Storage? {
-  claim before Writer.wipe(opened) { has_locked(opened.pages.name) }
+  claim before Writer.wipe(opened, _) { has_locked(opened.pages.name) }
   claim if succeeds { finish_any_wipe returned _ }
   claim keeps_to_one_folder()
   claim never uses io.File.write_at except [finish_any_wipe]

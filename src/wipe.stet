@@ -26,10 +26,12 @@ pub fn wipe(path: Path) {
   claim if succeeds { Writer.wipe returned _ }
   claim keeps_to_one_folder()
 
-  // Nothing is destroyed before the mark is in place, so a wipe that's refused has erased no note.
+  // A wipe that's refused has erased no note, since it wrote nothing to the page file but a mark.
   claim succeeds or fails Unconfirmed(_) or not Writer.write_mark returned _
-  claim before Writer.wipe(opened) { has_locked(opened.pages.name) }
-  claim before Writer.wipe(_) {
+  claim succeeds or fails Unconfirmed(_) or not Writer.finish_wipe called
+
+  claim before Writer.wipe(opened, _) { has_locked(opened.pages.name) }
+  claim before Writer.wipe(_, _) {
     is_being_wiped returned true or has_undamaged_page returned true
   }
 
@@ -39,21 +41,33 @@ pub fn wipe(path: Path) {
     fail Refusal.not_a_store
   }
 
-  journal_file = open_own_file(folder, journal_name, should_create: true)
-  Writer { pages, journal: journal_file }.wipe() catch cause {
-    if cause.reason is :full and not is_being_wiped(folder, pages) { fail cause }
-    fail Unconfirmed { cause }
+  wipe_files(folder, pages)
+}
+
+fn wipe_files(folder: io.Folder, pages: io.File) {
+  journal_file = open_own_file(folder, journal_name, should_create: true) catch io.Error(cause) {
+    if cause.reason is :full | :other and may_have_begun(folder, pages) {
+      fail Unconfirmed { cause }
+    }
+
+    fail cause
   }
+
+  Writer { pages, journal: journal_file }.wipe(folder)
+}
+
+// This can't tell a wipe that has just ended from one that never began.
+fn may_have_begun(folder: io.Folder, pages: io.File) -> Bool {
+  is_being_wiped(folder, pages) catch _ { true }
 }
 
 fn finish_any_wipe(folder: io.Folder, pages: io.File) {
-  claim before Writer.wipe(_) { is_being_wiped returned true }
+  claim before Writer.wipe(_, _) { is_being_wiped returned true }
   claim if succeeds { is_being_wiped returned false or Writer.wipe returned _ }
 
   if not is_being_wiped(folder, pages) { return }
 
-  journal_file = open_own_file(folder, journal_name, should_create: true)
-  Writer { pages, journal: journal_file }.wipe()
+  wipe_files(folder, pages)
   Log.line("settled: finished a wipe that had been interrupted")
 }
 
@@ -89,7 +103,7 @@ spec fn is_wipe_mark(at: Int, bytes: [u8]) -> Bool {
   (at == 2816 or at == 3328) and bytes == mark.of_wipe
 }
 
-fn Writer.wipe(self) {
+fn Writer.wipe(self, folder: io.Folder) {
   claim never uses io.File.resize except [zero_and_cut]
 
   // Nothing in the page file is destroyed until it has a wipe's mark.
@@ -100,6 +114,35 @@ fn Writer.wipe(self) {
     }
   }
 
+  claim if succeeds { Writer.finish_wipe returned _ }
+
+  @begin_wipe() catch cause {
+    if cause.reason is :full and not may_have_begun(folder, @pages) { fail cause }
+    fail Unconfirmed { cause }
+  }
+
+  @finish_wipe() catch cause { fail Unconfirmed { cause } }
+}
+
+fn Writer.begin_wipe(self) {
+  claim before io.File.write_at(file, at, bytes) {
+    if file.name == @pages.name { is_wipe_mark(at, bytes) }
+  }
+
+  claim before io.File.resize(file, _) { file.name == @journal.name }
+
+  // A command that was killed may have left writes, and one power cut mustn't tear two steps.
+  @pages.sync()
+  @journal.sync()
+  if not has_wipe_mark(@pages, mark.start) {
+    if @is_journal_unused() { @write_wipe_record() }
+    @pages.write_at(mark.wipe_start, mark.of_wipe)
+    @pages.sync()
+    @write_mark(mark.of_wipe)
+  }
+}
+
+fn Writer.finish_wipe(self) {
   // The marks stay until a new store's pages have been synced, and the rest has been cut off.
   claim before Writer.restore_label(_) {
     is_synced(@pages.name)
@@ -115,16 +158,6 @@ fn Writer.wipe(self) {
 
   claim if succeeds {
     after Writer.write_wipe_record(_) returned _ { Writer.clear_journal returned _ }
-  }
-
-  // A command that was killed may have left writes, and one power cut mustn't tear two steps.
-  @pages.sync()
-  @journal.sync()
-  if not has_wipe_mark(@pages, mark.start) {
-    if @is_journal_unused() { @write_wipe_record() }
-    @pages.write_at(mark.wipe_start, mark.of_wipe)
-    @pages.sync()
-    @write_mark(mark.of_wipe)
   }
 
   // A file this short may have gained its blocks in a wipe whose sync failed. They can't be trusted
