@@ -872,3 +872,39 @@ test "with zeros for a first page, a salvage finds the store stranded and leaves
     expect before.all((path, bytes) => store_files()[path] == bytes)
   })
 }
+
+test "a wipe reaches a note that's only in the journal" with scenarios {
+  with_store(() => {
+    main_host().edit_disk(disk => { disk.failing_changes = [5] })
+    expect run_command("put s will", input: "The twins have it.").exit_code == 4
+    (is_missing, cut) = (each(false, true), each(0, 14))
+    main_host().edit_disk(disk => {
+      disk.files["s/notes.pages"].clear()
+      if is_missing { _ = disk.files.swap_remove("s/notes.pages") }
+      edit record = disk.files["s/notes.journal"]
+      record.truncate(record.size - cut)
+    })
+
+    before = store_files()
+    for command in ["list s", "put s will", "audit s", "salvage s --into new"] {
+      expect run_command(command) == refusal(2, "there's no store in that folder")
+    }
+
+    expect store_files() == before and has_on_disk("twins")
+    expect run_command("wipe s --yes") == CommandResult { stdout: "wiped\n" }
+    expect not has_on_disk("twins")
+    expect run_command("audit s teapot twins")
+      == CommandResult { stdout: "0 notes, 0 signposts, 3 pages (0 free)\nclean\n" }
+  })
+}
+
+test "a wipe leaves a diary that has the journal's name" with scenarios {
+  scenarios.run(main, autostart: false, () => {
+    diary = "Monday. I rang the bank again, and nobody answered.\n".repeat(170)
+    main_host().write_file("diary/notes.journal", diary)
+    if each(true, false) { main_host().write_file("diary/notes.pages", "") }
+    before = store_files()
+    expect run_command("wipe diary --yes") == refusal(2, "there's no store in that folder")
+    expect store_files() == before
+  })
+}
