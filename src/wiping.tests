@@ -13,7 +13,7 @@ with Fs, Disk, FileInfo, FileControl = FakeDisk.new()
 const pages_path = "s/notes.pages"
 const journal_path = "s/notes.journal"
 
-type Sample = healthy | unlabeled | cut_short | recorded | half_changed | stranded
+type Sample = healthy | unlabeled | cut_short | recorded | half_changed | stranded | journal_only
 
 fn put_notes(text: Str) {
   tree.change("s", (edit notes) => for n in 1..=3 { notes.put("key{n}", text.repeat(n * 90)) })
@@ -27,20 +27,27 @@ fn Sample.create(self) {
     :healthy => {}
     :unlabeled => io.save(pages_path, List.filled(page_size, u8(7)) + page_file()[page_size..])
     :cut_short => io.save(pages_path, page_file()[..page_size + 100])
-    :recorded | :half_changed | :stranded => {
+    :recorded | :half_changed | :stranded | :journal_only => {
       Fs.failing_changes = [if self == :recorded { 5 } else { 10 }]
       expect put_notes("hidden") fails storage.Unconfirmed { .. }
       expect io.read(journal_path).contains("hidden")
       expect page_file().contains("hidden") == (self != :recorded)
       io.sync(pages_path)
       if self == :stranded { io.save(journal_path, io.read(journal_path)[1..]) }
+      if self == :journal_only { io.save(pages_path, "") }
     }
   }
 }
 
 fn page_file() -> List<u8> { io.read(pages_path) }
 
-fn store_files() -> (List<u8>, List<u8>) { (page_file(), io.read(journal_path)) }
+// A page file of zeros counts as empty, since a wipe that never began may have reserved it.
+fn store_files() -> (List<u8>, List<u8>) {
+  pages = page_file()
+  (if pages.all(byte => byte == 0) { [] } else { pages }, io.read(journal_path))
+}
+
+fn after_first_page(file: [u8]) -> List<u8> { file[min(file.size, page_size)..] }
 
 fn is_wiped() -> Bool {
   if not io.exists("new") { tree.create("new") }
@@ -123,7 +130,7 @@ test "a wipe that has touched a page is finished without its journal, or one of 
   Disk.power_loss_after = each(0..trial.steps)
   expect not try_wipe()
   Disk.restart(each(0..8))
-  if page_file()[page_size..] == before[page_size..] { return }
+  if after_first_page(page_file()) == after_first_page(before) { return }
 
   match each(0..3) {
     0 => io.remove(journal_path)
@@ -202,6 +209,35 @@ test "a page file is wiped if any one page is undamaged, and otherwise left alon
   before = copy Fs.files
   if spared < count {
     expect try_wipe() and is_wiped()
+  } else {
+    expect storage.wipe("s") fails Refusal.not_a_store
+    expect Fs.files == before
+  }
+}
+
+test "whatever is left of the page file, a folder is wiped just if its journal has a whole page" {
+  Sample.journal_only.create()
+  match each(none, 0, 100, mark.start + 1, page_size, 5 * page_size) {
+    none => io.remove(pages_path)
+    some(size) => io.save(pages_path, List.filled(size, u8(each(0, 7))))
+  }
+
+  // An entry is a page's number and then the page. All but one are damaged, or all of them.
+  var record = io.read(journal_path)
+  (count, entry_size) = (record.size / (page_size + 12), page_size + 4)
+  spared = each(0..=count)
+  for index in 0..count {
+    if index != spared { record[index * entry_size + 100] ^= 1 }
+  }
+
+  end = (spared + 1) * entry_size
+  record.truncate(each(record.size, end, end - 1))
+  io.save(journal_path, record)
+  before = copy Fs.files
+  if record.size >= end {
+    expect try_wipe()
+    Disk.restart(0)
+    expect is_wiped()
   } else {
     expect storage.wipe("s") fails Refusal.not_a_store
     expect Fs.files == before
