@@ -92,8 +92,10 @@
 - A page file whose label is damaged is reported as no store at all, and is left as it is, unless
   its mark or its journal shows an interrupted change. Finishing that change restores the label.
   `salvage` and `wipe` accept it if any page is undamaged, and otherwise refuse it.
+- `wipe` alone also accepts a folder whose journal has an undamaged page, whatever is left of the
+  page file. If it stops before it has begun, it may leave a blank page file where there was none.
 - A wipe that has begun is finished even if the journal is lost. A wipe's journal never wipes a
-  healthy store that has notes. A wipe needs one free block, and may be refused on a full disk.
+  healthy store that has notes. A wipe may be refused on a full disk.
 - Once a wipe has begun, a disk failure gives exit 4, also in another command that's finishing it.
 - A power cut that garbles a wipe's first mark, while the journal has a page or more of rubbish,
   leaves every note, and a label that the audit reports until the wipe is made again.

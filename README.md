@@ -127,7 +127,11 @@ Parts of a lost or missing note may still be legible in the old `notes.pages`, s
     wiped
 
 That leaves an empty store, and doesn't touch other files in the folder. If it's interrupted, the
-next command finishes it or finds that it never began, so run it until it says "wiped".
+next command finishes it or finds that it never began, so run it until it says "wiped". If it exits
+with 2, it has erased nothing.
+
+It needs an undamaged page in either file, to be sure that the folder is a store's. So it clears the
+journal even if `notes.pages` is empty or gone, when other commands say that there's no store.
 
 ### What a salvage can't tell
 
@@ -175,7 +179,8 @@ notes, and `open` only reads them. Both fail with `storage.Stranded` on a strand
 On a store of a million notes (330 MB), `get`, `next` or `erase` took under 10 ms and an audit
 0.2 s. A change is held in memory, and needs two or three times the size of the pages that it writes.
 Storing that million at once took 4 s and 700 MB. A salvage is one such change, and took the same. A
-wipe took under a second and 10 MB. At any size, it needs one free block on the disk.
+wipe took under a second and 10 MB. At any size, it needs one free block on the disk, or up to three
+if the page file has been cut short.
 
 ## What it can't reach
 
@@ -269,8 +274,9 @@ that a record which was only partly written fails its checksum.
 - Looking for notes writes nothing, though opening the old store may finish or clear its journal.
 - The `wipe` command does nothing without `--yes`, and locks the store first. It only says "wiped"
   once it has written a new store's pages, cut off the rest and synced its writes.
-- A wipe that fails, other than as unconfirmed, has written nothing to the page file but its marks.
-  That it has spared a record in the journal, and that this is what exit 2 means, are only tested.
+- A wipe that fails, other than as unconfirmed, hasn't reached the steps that erase pages. Before
+  those, it only writes its marks to the page file, and zeros to one that it found blank. That it
+  spares a record in the journal until then, and that only such a wipe exits with 2, are only tested.
 - A wipe cuts no byte off either file until it has been zeroed and synced.
 - It destroys nothing in the page file until it has written or found its mark. It only puts back the
   unmarked label once a new store's pages are synced and the rest is cut off.
@@ -308,8 +314,9 @@ only tested.
   or its new one. Also that a refused salvage changes nothing, and an interrupted one is all or
   nothing.
 - That a wipe leaves a new store's bytes, and that it's finished just if it had begun. Wipes of
-  healthy, damaged, interrupted and stranded stores are stopped at every step, and again as they're
-  finished.
+  healthy, damaged, interrupted and stranded stores, and of one that's only a journal, are stopped
+  at every step, and again as they're finished. Also that one undamaged page in either file is
+  enough, and that a folder with none is left alone.
 - That whole rounds show each note once, that `next` prints the note that it found and rewrites only
   the header, and that it takes one step or none across a crash. Random puts, erasures and steps are
   compared with a plain model, with an audit after each change. A store whose place was erased has

@@ -12,7 +12,7 @@ import xxh
 import ./page { Image, page_size }
 
 const id_size = 4
-const entry_size = id_size + page_size
+pub const entry_size = id_size + page_size
 const checksum_size = 8
 const format: u8 = 2
 
@@ -110,6 +110,12 @@ pub fn decode(record: [u8]) -> List<Image>? {
   }
 
   images
+}
+
+// A page has its own checksum, so this needs no more of its record.
+pub fn is_undamaged_entry(entry: [u8]) -> Bool {
+  _ = read_entry(entry, 0).page() catch _ { return false }
+  true
 }
 
 fn read_entry(record: [u8], start: Size) -> Image {

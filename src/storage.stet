@@ -218,12 +218,8 @@ spec fn has_locked(name: Str) -> Bool {
   any io.File.lock(file, _, is_shared) returned _ { file.name == name and not is_shared }
 }
 
-fn lock_pages(folder: io.Folder, wait: Duration = forever) -> io.File {
-  pages = open_own_file(
-    folder,
-    pages_name,
-    should_create: false,
-  ) catch io.Error { reason: :missing, .. } {
+fn lock_pages(folder: io.Folder, wait: Duration = forever, should_create: Bool = false) -> io.File {
+  pages = open_own_file(folder, pages_name, should_create) catch io.Error { reason: :missing, .. } {
     fail Refusal.not_a_store
   }
 
@@ -516,9 +512,11 @@ fn is_label_intact(pages: io.File) -> Bool {
 }
 
 // Whether the page file has only zeros from this page to its end.
-pub fn Storage.is_blank_from(self, id: PageId) -> Bool {
+pub fn Storage.is_blank_from(self, id: PageId) -> Bool { has_only_zeros_from(@pages, id) }
+
+fn has_only_zeros_from(pages: io.File, id: PageId) -> Bool {
   var is_blank = true
-  @pages.read_with(at: offset_of(id), chunk => if chunk.any(byte => byte != 0) { is_blank = false })
+  pages.read_with(at: offset_of(id), chunk => if chunk.any(byte => byte != 0) { is_blank = false })
   is_blank
 }
 

@@ -26,22 +26,54 @@ pub fn wipe(path: Path) {
   claim if succeeds { Writer.wipe returned _ }
   claim keeps_to_one_folder()
 
-  // A wipe that's refused has erased no note, since it wrote nothing to the page file but a mark.
+  // A wipe that's refused has erased no note, since only `finish_wipe` destroys any.
   claim succeeds or fails Unconfirmed(_) or not Writer.write_mark returned _
   claim succeeds or fails Unconfirmed(_) or not Writer.finish_wipe called
 
   claim before Writer.wipe(opened, _) { has_locked(opened.pages.name) }
   claim before Writer.wipe(_, _) {
-    is_being_wiped returned true or has_undamaged_page returned true
+    is_being_wiped returned true
+      or has_undamaged_page returned true
+      or has_page_in_journal returned true
   }
 
   folder = open_folder(path)
-  pages = lock_pages(folder)
+  pages = lock_pages(folder) catch Refusal(:not_a_store) {
+    lock_pages(folder, should_create: has_page_in_journal(folder))
+  }
+
   if not is_being_wiped(folder, pages) and not has_undamaged_page(pages) {
-    fail Refusal.not_a_store
+    if not has_page_in_journal(folder) { fail Refusal.not_a_store }
+    reserve_first_page(pages)
   }
 
   wipe_files(folder, pages)
+}
+
+fn has_page_in_journal(folder: io.Folder) -> Bool {
+  journal_file = open_journal(folder, should_create: false) else return false
+  var at = 0
+  while journal_file.read_exact(at, journal.entry_size) is some(entry) {
+    if journal.is_undamaged_entry(entry) { return true }
+    at += journal.entry_size
+  }
+
+  false
+}
+
+// The marks need a block that's safely on the disk. One with only zeros may have been gained in a
+// sync that failed, so it's given back and taken again.
+fn reserve_first_page(pages: io.File) {
+  claim before io.File.write_at(_, _, bytes) {
+    has_only_zeros_from returned true and is_blank(bytes)
+  }
+
+  claim never uses io.File.resize except [zero_and_cut]
+
+  if pages.size() > page_size or not has_only_zeros_from(pages, 0) { return }
+  zero_and_cut(pages, 0)
+  write_zeros(pages, 0, page_size)
+  pages.sync()
 }
 
 fn wipe_files(folder: io.Folder, pages: io.File) {
@@ -162,7 +194,7 @@ fn Writer.finish_wipe(self) {
 
   // A file this short may have gained its blocks in a wipe whose sync failed. They can't be trusted
   // to be on disk, however often they're written again.
-  if @pages.size() <= new_store_bytes.size { zero_and_cut(@pages, page_size) }
+  if page_size <= @pages.size() <= new_store_bytes.size { zero_and_cut(@pages, page_size) }
   @pages.write_at(page_size, new_store_bytes[page_size..])
   @pages.sync()
 
