@@ -908,3 +908,13 @@ test "a wipe leaves a diary that has the journal's name" with scenarios {
     expect store_files() == before
   })
 }
+
+test "a wipe that has to make the page file takes turns with other commands" with scenarios {
+  with_store(() => {
+    main_host().edit_disk(disk => { disk.failing_changes = [5] })
+    expect run_command("put s will").exit_code == 4
+    main_host().edit_disk(disk => { _ = disk.files.swap_remove("s/notes.pages") })
+    other = each("wipe s --yes", "put s will", "list s", "init s")
+    check_concurrent("wipe s --yes", other, reads: ["list s", "audit s teapot"])
+  })
+}
