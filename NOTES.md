@@ -1,11 +1,6 @@
 # Notes
 
 ## Open questions
-- **Where is my place once the note that `next` showed last is erased?** The ticket has it stay at
-  that key, but rules 1 and 9 let nothing of the key be kept, and they win. So it moves back to the
-  nearest key that's left, or to the start if there's none, and the round goes on with the same note
-  as it would have. It only shows if I then store a note in that gap, at or before the erased key.
-  That note comes up in this round, where the ticket has it wait for the next.
 - **Is a page past the end if an interrupted change has a newer header that counts it?** I took it
   that it isn't, so that rule 3 holds as well as rule 20. The change is finished if each such page
   is as the change found it or left it. Otherwise its record doesn't fit, and a marked store is
@@ -113,6 +108,9 @@
 - Storing, replacing, reading or listing notes doesn't move my place, and nor does erasing any note
   but the one that it's at. A note stored ahead of it comes up in this round, and one behind it
   waits for the next.
+- If the note at my place is erased, my place moves back to the nearest key that's left, or to the
+  start if there's none, since nothing of the erased key may be kept. A note that I then store in
+  that gap comes up in this round, even if it sorts before the erased key.
 - An older store, a new one, a wiped one and the one that a salvage fills all begin a new round.
 - `next` saves my place before it prints, as a change like any other. So it needs room for its
   journal, and if its output is lost, my place has still moved. If it can't read the note, it exits

@@ -60,8 +60,11 @@ next. You can erase the note that you were just shown, and the round goes on. Bu
 is kept, so your place moves back to the note before it, and a note that you then store between the
 two comes up in this round too.
 
-If `next` is interrupted, your place may have moved past a note that you didn't see. `list` has its
-key, just before the one that comes next.
+If `next` is interrupted, or its output is lost, your place may have moved past a note that you
+didn't see. `list` has its key, just before the one that comes next.
+
+A long text that's damaged stops the round: `next` exits with 3 there every time, and that note
+can't be erased or replaced. A salvage is the only way on, and it forgets your place.
 
 ## Copying a store
 
@@ -96,6 +99,11 @@ could seem to be missing, and erased ones may still be in the file. So `get`, `l
   were erasing. `audit` still searches them, and never calls them clean.
 
 ### Getting your notes out
+
+**If the disk is failing or has gone read-only,** first make a rescue copy of the whole folder on a
+good one, and work on that. One failed read stops a salvage with exit 2 and no notes, and so does a
+store that it can't write to. A failed read can stop a wipe too: if the disk can't read one of the
+first three pages, the notes stay, however often you try.
 
 **1. Salvage** into a new or empty folder outside the old store, or a healthy store with no notes.
 
@@ -153,6 +161,19 @@ of bytes.
 And a stranded store that has lost its whole first page as well as its journal no longer shows that
 it's stranded, so it may be salvaged without the warnings that it should have.
 
+### What recovery can't tell
+
+- An erasure that's killed before its record is whole, or meets a full disk, has to be run again.
+- An old journal that's put back is finished if its pages happen to fit. A put's can bring back a
+  note that you've since erased. One from `next` can leave your place at no note, and each `next`
+  then exits with 3.
+- A journal in the older format, from before there were marks, is finished even if it's another
+  store's. That can replace this store's notes, and a salvage may not warn of it.
+- If a change was written but its journal wasn't yet cleared, and one of its pages is then damaged,
+  any command clears that journal, even `salvage`. It may have had the only good copy of the page.
+- If damage zeroes the mark's sector, a stranded store no longer shows that it is. Notes can then
+  seem to be missing, and an erasure can leave some in the file.
+
 ## How it works
 
 A store is a B+ tree of 4 KB pages in `notes.pages`, and a journal in `notes.journal`.
@@ -196,8 +217,6 @@ The tree, the pages and the files are each proved on their own. No one proof run
 the bytes on the disk, so that the three fit together is only tested. What's said below of a step's
 result is for a step that succeeds. That valid commands do succeed is only tested too. So is that a
 command hands the engine just the keys or phrases that you gave, and prints just what it found.
-
-REVIEWS.md has the known bugs, which are in the parts that aren't proved.
 
 ### Proved of the tree
 
@@ -258,7 +277,7 @@ These assume that a page doesn't change in the file between two reads.
   the change when it had written only zeros.
 - The page file is locked before a store is recovered. Once a store is made, the program only
   changes its files in place, and never renames or removes them.
-- Opening or wiping a store follows its folder's path only once.
+- Locking a store, and then recovering or wiping it, opens its folder only once.
 - An audit never exits with 0 if its report has damage, a stray file, a phrase or a stranded store.
   That these get into its report is only tested.
 

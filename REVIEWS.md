@@ -1,5 +1,8 @@
 # Reviews
 
+Each review is as it was written. Bugs 1 to 4 have since been fixed, and so has the journal that
+couldn't be wiped. README.md gives the gaps that are left.
+
 ## 2027-01-08, of 0e22812
 
 Three bugs, worst first. The first two lose notes. Each was seen in the built program, here called
