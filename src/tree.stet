@@ -425,6 +425,8 @@ fn Tree.update_bookmark(edit self) {
   claim if succeeds and @is_intact { @has_bookmarked_place() }
 
   @check_finished()
+
+  // A place that was never read is still at a note in its leaf.
   proof if @is_intact and @last_shown is :unread(kept) and @place is not none {
     shape.place_in_order(@shape, kept.leaf)
     shape.leaf_holds(@shape, kept.leaf)
@@ -501,6 +503,8 @@ pub fn Tree.put(edit self, key: [u8], text: [u8]) {
 
   // Rebalancing has moved notes between leaves, and changed none.
   prove if @is_intact { @shape.has_other_notes_of(old @shape, key) }
+
+  // So the key still has the text that was just added.
   prove if @is_intact { @shape.notes.get(key) == added }
   @is_unfinished = false
 }

@@ -248,14 +248,6 @@ spec fn Cut.joins(self, joined: Shape, split: Shape) -> Bool {
   split.is_search_tree() and @relates(joined, split)
 }
 
-proof fn whole_in_order(whole: Place, left: Place, sign: Key, right: Place) {
-  require whole.is_made_of(left, sign, right),
-    left.is_in_order(),
-    right.is_in_order(),
-    sign.size > 0
-  claim whole.is_in_order()
-}
-
 proof fn shorter_in_order(longer: Place, shorter: Place, cut: Cut) {
   require longer.has_link_for(shorter, cut), longer.is_in_order()
   claim shorter.is_in_order()
@@ -277,7 +269,6 @@ proof fn join_is_in_order(joined: Shape, split: Shape, cut: Cut) {
   claim joined.holds_notes()
 
   place_in_order(split, cut.left)
-  whole_in_order(joined.at(cut.left), split.at(cut.left), cut.sign, split.at(cut.right))
   parts_hold(joined.at(cut.left), split.at(cut.left), cut.sign, split.at(cut.right), joined.notes)
   shorter_in_order(split.at(cut.parent), joined.at(cut.parent), cut)
 }
@@ -300,22 +291,15 @@ proof fn joined_child_fits(joined: Shape, split: Shape, cut: Cut, id: PageId, in
   }
 
   if id == cut.left {
-    count = split.at(cut.left).node.links().size + 1
     place_in_order(split, cut.left)
     part_edges(joined.at(id), split.at(id), cut.sign, split.at(cut.right), index)
     part_edges(joined.at(id), split.at(id), cut.sign, split.at(cut.right), index + 1)
-    if index < count {
-      child_within(split, cut.left, index)
-    } else {
-      child_within(split, cut.right, index - count)
-    }
 
     return
   }
 
   child_within(split, id, index)
   only_parent(split, id, index, cut.parent, cut.index)
-  only_parent(split, id, index, cut.parent, cut.index + 1)
 }
 
 proof fn join_nests(joined: Shape, split: Shape, cut: Cut, lower: PageId, upper: PageId) {
@@ -324,7 +308,6 @@ proof fn join_nests(joined: Shape, split: Shape, cut: Cut, lower: PageId, upper:
 
   siblings(joined, split, cut)
   nesting(split, lower, upper)
-  if upper == cut.left { nesting(split, lower, cut.right) }
 
   // The joined node straddles the old signpost. So did its parent, so no higher range ends there.
   if lower == cut.left {

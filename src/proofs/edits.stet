@@ -89,7 +89,7 @@ pub proof fn growing_keeps_search_tree(before: Shape, id: PageId, contents: Node
   prove after.is_rooted()
   prove after.is_linked()
   prove after.is_nested()
-  prove after.holds_notes()
+  prove after.holds_notes()  // This is the last of the parts that make a search tree.
 }
 
 pub spec fn Shape.without_root(self) -> Shape {
@@ -105,8 +105,6 @@ pub proof fn shrinking_keeps_search_tree(before: Shape) {
   child_within(before, before.root, 0)
   prove every id: PageId {
     if after.has(id) { before.at(id).height < before.at(before.root).height }
-  } by {
-    only_cover(before, id, before.root, before.at(id).low)
   }
 
   prove after.is_in_order()

@@ -109,9 +109,6 @@ proof fn right_source(tree: Shape, id: PageId, sign: Key) {
   claim first.starts_with(sign) or (tree.erased is some(key) and sign <= key and key < first)
 
   leaf_ends(tree, id)
-  prove every far: Key {
-    if far.starts_with(sign) { sign <= far and (far < first or first.starts_with(sign)) }
-  }
 }
 
 // ## Finding the stale signpost
@@ -166,9 +163,6 @@ pub proof fn nothing_is_stale(tree: Shape) {
 
   spec after = Shape { ..tree, erased: none }
   claim after.is_search_tree()
-
-  prove after.is_linked()
-  prove after.is_nested()
 }
 
 // ## Replacing it
@@ -270,7 +264,6 @@ proof fn passes_nothing(tree: Shape, change: Replacement, id: PageId) {
   claim tree.at(id).low == change.stale or change.is_clear_of(tree.at(id).low)
   claim tree.at(id).high == change.stale or change.is_clear_of(tree.at(id).high)
 
-  children_beside(tree, change.branch, change.index)
   leaf_ends(tree, change.left_leaf)
   leaf_ends(tree, change.right_leaf)
   nearer_key(tree.at(change.right_leaf).first_key(), [], change.sign)
