@@ -295,7 +295,7 @@ that a record which was only partly written fails its checksum.
   once it has written a new store's pages, cut off the rest and synced its writes.
 - A wipe that fails, other than as unconfirmed, hasn't reached the steps that erase pages. Before
   those, it only writes its marks to the page file, and zeros to one that it found blank. That it
-  spares a record in the journal until then, and that only such a wipe exits with 2, are only tested.
+  spares a record in the journal until then, and that no other wipe exits with 2, are only tested.
 - A wipe cuts no byte off either file until it has been zeroed and synced.
 - It destroys nothing in the page file until it has written or found its mark. It only puts back the
   unmarked label once a new store's pages are synced and the rest is cut off.

@@ -100,11 +100,13 @@ pub fn open_folder(path: Path) -> io.Folder {
 
 // Waits for its turn, and then finishes any change that was interrupted.
 pub fn open(path: Path) -> Storage {
+  claim if succeeds { not result.is_stranded and Writer.recover returned _ }
   claim keeps_to_one_folder()
 
   open_in(open_folder(path), is_for_change: false)
 }
 
+// For a change, it also refuses a store whose header is out of date.
 pub fn open_in(take folder: io.Folder, is_for_change: Bool) -> Storage {
   claim if succeeds { not result.is_stranded and Writer.recover returned _ }
 
@@ -118,6 +120,8 @@ pub type KnownBy = label | any_page
 
 // This is for an audit or a salvage. A stranded store's pages may not fit together.
 pub fn open_even_if_stranded(path: Path, known_by: KnownBy = :label) -> Storage {
+  claim if succeeds and known_by == :label { result.is_stranded or Writer.recover returned _ }
+  claim if succeeds { result.journal is none or Writer.recover returned _ }
   claim keeps_to_one_folder()
 
   lock_and_recover(open_folder(path), known_by, is_for_change: false)
@@ -251,7 +255,7 @@ fn is_undamaged(pages: io.File, id: PageId) -> Bool {
   true
 }
 
-// An interrupted change leaves only blank or garbled room there, so a page may have notes in it.
+// Past the end, an interrupted change leaves only blank or garbled room. A page may hold notes.
 fn check_nothing_past(pages: io.File, end: PageId) {
   if first_undamaged_page(pages, end) is some(id) { fail Damage { page: id, flaw: :page_past_end } }
 }
