@@ -1,47 +1,41 @@
 # Notes
 
-## Open questions
-- **Is a page past the end if an interrupted change has a newer header that counts it?** I took it
-  that it isn't, so that rule 3 holds as well as rule 20. The change is finished if each such page
-  is as the change found it or left it. Otherwise its record doesn't fit, and a marked store is
-  stranded.
-- **Should `salvage` warn whenever a leaf lies past the header's end?** An earlier ticket has only a
-  whole tree's notes count, so it doesn't. For rule 12, it does treat an out-of-date header as lost
-  if a branch links to that header's root. An old branch can still hide notes without a warning.
-
 ## Rules that must always hold
-1. Once I'm told that a note is erased, no copy of its key or its text is left in the store's files:
-   not in a branch, a page's gap, a free page or the journal.
+1. Once I'm told that a note is erased, nothing in the store's files is a copy of its key or its
+   text, or was made from them, not even a checksum. That goes for branches, pages' gaps, free pages
+   and the journal.
 2. Every signpost comes from keys that I still have. Not even its length depends on an erased one.
-3. If an erasure is killed or loses power, the next command finishes it, or finds that it never
-   began. A note is never half erased.
-4. Storing or erasing one note never changes or loses another, whatever fails.
+3. If a change is killed or loses power, the next command finishes it, or finds that it never began,
+   so a note is never half erased. Whatever becomes of the journal, a command finds all of that
+   change, finds none of it, or refuses the store as stranded. While the journal is left alone,
+   kills, power cuts and full or failing disks never strand a store, though on a disk that garbles
+   writes, a second power cut during recovery may.
+4. Storing or erasing one note never changes or loses another, whatever fails. `next` never changes
+   or loses a note, and a store that audits clean before it still does afterwards.
 5. A note that I was told is stored reads back exactly, until I replace it or erase it.
-6. The audit never calls a store clean if its files hold a byte that it can't account for.
-7. Whatever becomes of the journal, a command finds all of an interrupted change, finds none of it,
-   or refuses the store.
-8. The audit never calls a stranded store clean, and only a wipe changes a byte of one.
-9. Once an erasure is confirmed, nothing in the store's files was made from the erased key or text,
-   not even a checksum.
-10. While the journal is left alone, kills, power cuts and full or failing disks never strand a
-    store. On a disk that garbles writes, a second power cut during recovery may.
-11. Unless it's called doubtful, a salvaged note has exactly a text that I stored under that key.
-    Nothing whose erasure or replacement was confirmed comes back.
-12. If `salvage` exits with 0, NEW has every note.
-13. An interrupted salvage leaves NEW with all of the readable notes or none, and no copy outside
+6. The audit never calls a store clean if it's stranded, or if its files hold a byte that it can't
+   account for.
+7. Only a wipe changes a byte of a stranded store.
+8. Only a wipe cuts off or writes over an undamaged page that's past the header's end. The one
+   exception is that finishing an interrupted change may write over such a page, if the page is as
+   that change found it or left it.
+9. Unless it's called doubtful, a salvaged note has exactly a text that I stored under that key.
+   Nothing whose erasure or replacement was confirmed comes back. The limits on this are in
+   README.md, under [What a salvage can't tell](README.md#what-a-salvage-cant-tell).
+10. If `salvage` exits with 0, NEW has every note. This has
+    [the same limits](README.md#what-a-salvage-cant-tell).
+11. An interrupted salvage leaves NEW with all of the readable notes or none, and no copy outside
     NEW's two files. In STORE, it only deals with the journal as other commands do.
-14. Once I'm told "wiped", the store's files hold nothing of any note. A wipe gives no room back
+12. Once I'm told "wiped", the store's files hold nothing of any note. A wipe gives no room back
     until what it held has been overwritten and synced.
-15. If a wipe is killed or loses power, the next command finishes it, or finds that it never began.
-    No command, even `salvage`, finds a store half wiped.
-16. Unless `next` is interrupted, a round shows each note that's there throughout it exactly once,
+13. If a wipe is killed or loses power, the next command finishes it, or finds that it never began.
+    No command, even `salvage`, finds a store half wiped. A wipe that exits with 2 has erased no
+    note.
+14. Unless `next` is interrupted, a round shows each note that's there throughout it exactly once,
     in order. If it's interrupted, my place is where it was, or one step on.
-17. `next` never changes or loses a note, and a store that audits clean still does afterwards.
-18. A key or a phrase is never taken for a path, and gives no access to one.
-19. A command never finishes or clears one store's journal while it's working on another store's
+15. A key or a phrase is never taken for a path, and gives no access to one.
+16. A command never finishes or clears one store's journal while it's working on another store's
     pages, however their folders are moved.
-20. Only a wipe cuts off or writes over an undamaged page that's past the header's end.
-21. A wipe that exits with 2 has erased no note.
 
 ## Other rules
 - An erasure that's killed before its record is whole never began, and has to be run again.
@@ -104,7 +98,7 @@
   page, since such a leaf can be part old and part new and still read as whole.
 - A store whose whole first page is lost, to rubbish or to zeros, only counts as stranded if its
   journal has something in it that can't be finished. If it lost both in the middle of a change,
-  nothing shows that, and rules 11 and 12 don't cover it.
+  nothing shows that, and rules 9 and 10 don't cover it.
 - Storing, replacing, reading or listing notes doesn't move my place, and nor does erasing any note
   but the one that it's at. A note stored ahead of it comes up in this round, and one behind it
   waits for the next.
