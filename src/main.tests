@@ -96,6 +96,37 @@ test "one wrong key stops the whole erasure" with scenarios {
   })
 }
 
+test "a session with made-up notes, wrong keys and a stray file" with scenarios {
+  scenarios.run(main, autostart: false, () => {
+    mine = "cloud/amberpoint/maud2@mail.example"
+    (cloud, mail) = ("cloud/harbornest/maud3@mail.example", "mail/harbornest/maud1@mail.example")
+    expect run_command("init s") == CommandResult {}
+    store_note(mine, "The PIN is in the teapot.\n")
+    expect run_command("seed s 3") == CommandResult { stdout: "stored 2 notes\n" }
+    expect run_command("erase s {mail} bank/nothing")
+      == refusal(1, "there's no note with the key bank/nothing")
+
+    tabbed = run_command("put s 'bank\trosewood'", input: "x")
+    expect tabbed.exit_code == 2 and tabbed.stdout == "" and tabbed.stderr.contains("printable")
+    expect run_command("list s") == CommandResult { stdout: "{mine}\n{cloud}\n{mail}\n" }
+    expect run_command("erase s {mail} --stdin", input: "{cloud}\r\n\n{mail}")
+      == CommandResult { stdout: "erased 2 notes\n" }
+
+    main_host().write_file("s/letter.txt", "Dear bank\n")
+    expect run_command("audit s teapot harbornest") == CommandResult {
+      exit_code: 1,
+      stdout: """
+        1 note, 0 signposts, 3 pages (0 free)
+        "letter.txt" isn't one of the store's files
+        "teapot" is in the file "notes.pages", first at byte 8256
+        "teapot" is in the live note "cloud/amberpoint/maud2@mail.example"
+        not clean
+
+        """,
+    }
+  })
+}
+
 test "whatever fails, all of the notes are erased or none" with scenarios {
   with_store(() => {
     store_note("dating/rose", "secret".repeat(1000))
