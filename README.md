@@ -192,7 +192,7 @@ of the pages that it replaces, so that it isn't applied to others (src/recovery.
 the record are both zeroed before the change is confirmed.
 
 A wipe has marks of its own, which tell the next command to finish it even without the journal. It
-overwrites both files and syncs them before it cuts them (src/wipe.stet).
+overwrites both files and syncs them before it cuts them (src/storage/wipe.stet).
 
 To use the engine from code, start in src/tree.stet: `change` stores, erases and steps through
 notes, and `open` only reads them. Both fail with `storage.Stranded` on a stranded store.

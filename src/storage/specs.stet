@@ -1,0 +1,85 @@
+// The terms that the claims about a store's files are written in. None of this runs.
+part of storage
+
+spec fn keeps_to_one_folder() -> Bool { io.Folder.open_to_edit.calls.size <= 1 }
+
+spec fn has_locked(name: Str) -> Bool {
+  any io.File.lock(file, _, is_shared) returned _ { file.name == name and not is_shared }
+}
+
+// Whether this file was read, and held a whole record of these pages.
+spec fn has_found(name: Str, images: [Image]) -> Bool {
+  any io.File.read_all(file, _) returned record {
+    file.name == name and journal.holds(record, images)
+  }
+}
+
+// Whether this file was read, and held a whole record: the one that the mark names, if it names
+// one.
+spec fn has_found_record_for(name: Str, found_mark: Mark) -> Bool {
+  any io.File.read_all(file, _) returned record {
+    file.name == name
+      and (any images: List<Image> { journal.holds(record, images) })
+      and if found_mark is :of_record(named) { named == xxh.xxh64(record[..record.size - 8]) }
+  }
+}
+
+// Whether each whole page from this one to a file's end has been read, and wasn't undamaged.
+spec fn has_only_room_from(name: Str, first: PageId) -> Bool {
+  any io.File.size(file) returned size {
+    file.name == name and every id in Int(first)..min(size / 4096, 0xffff_ffff) {
+      any read_page(tried, place) failed Damage(_) { tried.name == name and place == id }
+    }
+  }
+}
+
+// Whether everything that's been written to this file so far has been synced.
+spec fn is_synced(name: Str) -> Bool {
+  after io.File.write_at(written, _, _) returned _ {
+    written.name != name or any io.File.sync(synced) returned _ { synced.name == name }
+  }
+}
+
+spec fn is_one_of(images: [Image], at: Int, bytes: [u8]) -> Bool {
+  any image in images { at == image.id * 4096 and bytes == image.bytes }
+}
+
+spec fn is_mark(at: Int, bytes: [u8]) -> Bool { at == 3328 and bytes.size == 16 }
+
+// Whether this mark has been written to a file, and then synced and not written over.
+spec fn has_set_mark(name: Str, expected: Mark) -> Bool {
+  (any io.File.write_at(file, at, bytes) returned _ { file.name == name and is_mark(at, bytes) })
+    and after io.File.write_at(file, at, bytes) returned _ {
+      file.name != name
+        or not is_mark(at, bytes)
+        or (mark.decode(bytes) == expected
+          and any io.File.sync(synced) returned _ { synced.name == name })
+        or any io.File.write_at(later, place, written) returned _ {
+          later.name == name and is_mark(place, written)
+        }
+    }
+}
+
+spec fn is_label(at: Int, bytes: [u8]) -> Bool { at == 0 and bytes == label_bytes }
+
+// Whether each of these images has been written to its place in a file.
+spec fn has_written(name: Str, images: [Image]) -> Bool {
+  every image in images {
+    any io.File.write_at(file, at, bytes) returned _ {
+      file.name == name and at == image.id * 4096 and bytes == image.bytes
+    }
+  }
+}
+
+spec fn is_blank(bytes: [u8]) -> Bool {
+  every byte in bytes { byte == 0 }
+}
+
+// Whether a zero has been written at each position in this range of a file.
+spec fn has_zeroed(name: Str, start: Int, end: Int) -> Bool {
+  every position in start..end {
+    any io.File.write_at(file, at, bytes) returned _ {
+      file.name == name and at <= position < at + bytes.size and bytes[position - at] == 0
+    }
+  }
+}
