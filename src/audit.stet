@@ -1,6 +1,7 @@
 // Accounts for every byte in a store's folder. Each has to be part of a live note, part of the
 // structure that those notes call for, or a zero. So the audit needn't know what was erased, and
 // the store keeps no list of that.
+import ./header_page { header_id }
 import ./node { Entry, Key }
 import ./page { Damage, Flaw, Kind, PageId, no_page }
 import ./pager { Pager }
@@ -170,7 +171,7 @@ fn is_signpost_between(left: [u8], sign: [u8], right: [u8]) -> Bool {
 
 fn Walk.check_bookmark(edit self) {
   if @pages.header.bookmark is not none and not @has_passed_bookmark {
-    @flag(pager.header_id, :stale_bookmark)
+    @flag(header_id, :stale_bookmark)
   }
 }
 
@@ -181,7 +182,7 @@ fn Walk.check_free_pages(edit self) {
 
 fn Walk.check_other_pages(edit self) {
   end = @pages.header.page_count
-  for id in pager.header_id + 1..end {
+  for id in header_id + 1..end {
     if not @is_seen[id] { @flag(id, :unreachable) }
   }
 

@@ -1,5 +1,6 @@
 // Each test plants what an ordinary tree would have left behind.
 import system { FakeDisk }
+import ./header_page { Bookmark }
 import ./node { Branch, Link, Node }
 import ./page { Page, offset_of, page_size }
 
@@ -60,7 +61,7 @@ test "a signpost from an erased key is found, though it still guides every searc
 
 fn plant_bookmark(leaf: PageId, index: u32) {
   var pages = Pager(storage.open("s"))
-  pages.set_bookmark(pager.Bookmark { leaf, index })
+  pages.set_bookmark(Bookmark { leaf, index })
   pages.commit()
 }
 

@@ -1,49 +1,10 @@
 // Hands out a store's pages as chains, each of which holds one run of bytes of any length. Changes
 // stay in memory until `commit`.
+import ./header_page { Bookmark, Header, header_id, parse_header }
 import ./page { Damage, Image, Kind, Page, PageId, max_body_size, no_page, offset_of }
 import ./storage { Refusal, Saved, Storage, reads_agree }
 
 part proofs/pager
-
-pub const header_id: PageId = 1
-
-// Points at a note, by its leaf and its position there. So it holds nothing of the note's key.
-pub data Bookmark { leaf: PageId, index: u32 }
-
-pub data Header { root: PageId, page_count: PageId, first_free: PageId, bookmark: Bookmark? = none }
-
-// A header only has room for a bookmark while there is one.
-const header_size = 12
-const bookmark_size = 8
-
-spec fn Header.is_in(self, contents: Page) -> Bool {
-  contents.kind == :header
-    and contents.next == no_page
-    and contents.body.le32(0) == @root
-    and contents.body.le32(4) == @page_count
-    and contents.body.le32(8) == @first_free
-    and match @bookmark {
-      none => contents.body.size == 12
-      some(kept) => contents.body.size == 20
-        and contents.body.le32(12) == kept.leaf
-        and contents.body.le32(16) == kept.index
-    }
-}
-
-fn Header.page(self) -> Page {
-  claim @is_in(result)
-
-  var body = List<u8>()
-  body.put_le32(@root)
-  body.put_le32(@page_count)
-  body.put_le32(@first_free)
-  if @bookmark is some(kept) {
-    body.put_le32(kept.leaf)
-    body.put_le32(kept.index)
-  }
-
-  Page { kind: :header, body }
-}
 
 pub fn read_header(files: Storage) -> Header {
   claim if succeeds {
@@ -51,25 +12,6 @@ pub fn read_header(files: Storage) -> Header {
   }
 
   parse_header(files.read(header_id))
-}
-
-pub fn parse_header(contents: Page) -> Header {
-  Page { kind, body, next } = contents
-  has_bookmark = body.size == header_size + bookmark_size
-  if kind != :header or (body.size != header_size and not has_bookmark) or next != no_page {
-    fail Damage { page: header_id, flaw: :malformed }
-  }
-
-  Header {
-    root: body.load_le32(0),
-    page_count: body.load_le32(4),
-    first_free: body.load_le32(8),
-    bookmark: if has_bookmark {
-      Bookmark { leaf: body.load_le32(12), index: body.load_le32(16) }
-    } else {
-      none
-    },
-  }
 }
 
 pub type Pager {

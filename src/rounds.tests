@@ -3,8 +3,9 @@ import io
 import random
 import system { FakeDisk }
 import ./audit
+import ./header_page { Bookmark }
 import ./page { Damage, offset_of, page_size }
-import ./pager { Bookmark, Pager }
+import ./pager { Pager }
 import ./storage
 import ./tree
 

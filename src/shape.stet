@@ -1,7 +1,7 @@
 // The whole tree as proofs see it, including the nodes that haven't been read. None of this runs.
+import ./header_page { Bookmark }
 import ./node { Entry, Key, Link, Node, Step, Stored }
 import ./page { PageId }
-import ./pager { Bookmark }
 import ./signpost
 
 part proofs/shape, proofs/cuts, proofs/edits, proofs/paths, proofs/signposts

@@ -5,10 +5,10 @@ import file_details
 import file_trees
 import io
 import xxh
+import ./header_page { header_id, parse_header }
 import ./journal
 import ./mark { Mark }
 import ./page { Damage, Image, Page, PageId, offset_of, page_size }
-import ./pager
 import ./recovery { Progress, Step }
 import ./tree
 

@@ -1,7 +1,8 @@
 // Finds every note that can still be read, whatever else in a store is damaged or cut off.
+import ./header_page { Header, header_id }
 import ./node { Entry, Key, Node, Stored }
 import ./page { Damage, Kind, Page, PageId, max_body_size, no_page }
-import ./pager { Header }
+import ./pager
 import ./storage { Storage }
 
 pub type Finding = lost | certain(List<u8>) | doubtful(List<u8>)
@@ -43,7 +44,7 @@ pub fn run(files: Storage) -> Survey {
 // Whether this header is out of date, and its root has since become part of a larger tree.
 fn has_outgrown(files: Storage, header: Header) -> Bool {
   if not files.has_page_from(header.page_count) { return false }
-  for id in pager.header_id + 1..files.page_count() {
+  for id in header_id + 1..files.page_count() {
     some(:branch(branch)) = read_node(files, id) else continue
     if branch.first == header.root or branch.links.any(link => link.child == header.root) {
       return true
@@ -119,7 +120,7 @@ fn walk_tree(files: Storage, root: PageId, edit leaves: Set<PageId>) -> Bool {
 // as free or as text may be a leaf on the other side of the change.
 fn scan_for_leaves(files: Storage, header: Header?) -> List<PageId> {
   var leaves = List<PageId>(), others = Set<PageId>()
-  for id in pager.header_id + 1..files.page_count() {
+  for id in header_id + 1..files.page_count() {
     found = read_page(files, id) else continue
     if found.kind == :node or not files.is_stranded { others.add(found.next) }
     if found.kind != :node or others.has(id) { continue }

@@ -5,9 +5,10 @@
 //
 // The claims are in the terms of shape.stet. `stet doc src/tree.stet --code` leaves them out.
 import io
+import ./header_page { Bookmark, header_id }
 import ./node { Branch, Entry, Key, Link, Node, Step, Stored }
 import ./page { Damage, PageId }
-import ./pager { Bookmark, Pager }
+import ./pager { Pager }
 import ./shape { Cut, Replacement, Shape }
 import ./signpost
 import ./storage { Refusal, Storage }
@@ -380,7 +381,7 @@ fn Tree.read_last_shown(edit self) -> Key? {
     :unread(bookmark) => {
       leaf = read_node(@pages, bookmark.leaf)
       @is_intact = proof_only(@is_intact and @saved.has_node(bookmark.leaf, leaf))
-      leaf.key_at(bookmark.index) else fail Damage { page: pager.header_id, flaw: :stale_bookmark }
+      leaf.key_at(bookmark.index) else fail Damage { page: header_id, flaw: :stale_bookmark }
     }
   }
 }

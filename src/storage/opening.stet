@@ -122,7 +122,7 @@ fn check_header_is_current(folder: io.Folder, pages: io.File, found_mark: Mark) 
   var end = saved_end(pages)
   if journal.decode(record) is some(images) and fits(pages, found_mark, record, images) {
     for image in images {
-      if image.id == pager.header_id { end = end_in(image.bytes) }
+      if image.id == header_id { end = end_in(image.bytes) }
     }
   } else if found_mark != :absent {
     return

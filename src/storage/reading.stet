@@ -88,12 +88,12 @@ fn has_mark(pages: io.File) -> Bool {
 }
 
 fn saved_end(pages: io.File) -> PageId? {
-  end_in(try pages.read_exact(offset_of(pager.header_id), page_size))
+  end_in(try pages.read_exact(offset_of(header_id), page_size))
 }
 
 // The number of pages that a header gives, unless it's damaged.
 fn end_in(header: [u8]) -> PageId? {
-  pager.parse_header(Image.checked(pager.header_id, header).page()).page_count catch _ { none }
+  parse_header(Image.checked(header_id, header).page()).page_count catch _ { none }
 }
 
 fn has_only_zeros_from(pages: io.File, id: PageId) -> Bool {
