@@ -17,7 +17,7 @@ import ./tree
 claim never uses files except [
   files.read,
   io.Folder.open_or_create,
-  storage.create_in,
+  storage.create,
   storage.open_folder,
   storage.lock_and_recover,
   storage.open_if_at_rest,
@@ -31,7 +31,7 @@ claim never uses io.File.unlock
 
 claim never uses files except [
   files.read,
-  storage.create_in,
+  storage.create,
   io.Folder.open_or_create,
   io.Folder.open_to_edit,
   io.Folder.open_to_write,
@@ -42,7 +42,7 @@ claim never uses files except [
 ]
 
 claim never uses io.File.write_at except [
-  storage.create_in,
+  storage.create,
   storage.Writer.apply,
   storage.Writer.restore_label,
   storage.Writer.wipe,

@@ -78,14 +78,6 @@ spec fn Pager.has_blanked_only(self, before: Pager, ids: [PageId]) -> Bool {
   }
 }
 
-// The pages after the label, in a store whose only node has these bytes.
-pub fn new_pages(root: page.Body) -> List<Page> {
-  header = Header { root: header_id + 1, page_count: header_id + 2, first_free: no_page }
-  [header.page(), Page { kind: :node, body: root }]
-}
-
-pub fn create(folder: Path, root: page.Body) { storage.create(folder, new_pages(root)) }
-
 pub fn Pager.new(take files: Storage) -> Pager {
   claim if succeeds {
     any read_header(_) returned found { result.header == found and result.saved_header == found }

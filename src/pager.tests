@@ -1,11 +1,12 @@
 import system { FakeDisk }
+import ./tree
 
 with Fs, Disk, FileInfo, FileControl = FakeDisk.new()
 
 fn open_sample() -> Pager { Pager(storage.open("s")) }
 
 fn new_sample() -> Pager {
-  create("s", [])
+  tree.create("s")
   open_sample()
 }
 
@@ -67,7 +68,7 @@ test "a free list that loops never gives one page out twice" {
 }
 
 test "a page file that's been cut short is damage" {
-  create("s", [])
+  tree.create("s")
   Fs.files["s/notes.pages"].truncate(offset_of(3) - 1)
   expect open_sample() fails Damage { page: 2, flaw: :missing }
 }
@@ -83,7 +84,7 @@ test "a new root is saved, even if no other page changes" {
 }
 
 test "a header that leaves no room for itself is damage" {
-  create("s", [])
+  tree.create("s")
   header = Header { root: 2, page_count: each(0, 1), first_free: no_page }
   Fs.files["s/notes.pages"][offset_of(1)..offset_of(2)].copy_from(header.page().image(1).bytes)
   expect open_sample() fails Damage { page: 1, flaw: :malformed }

@@ -106,7 +106,7 @@ fn open_target(target: Path, source: Storage) -> io.Folder {
 
   // If the old store has been moved here, its lock would never come free.
   if is_same_folder(folder, source.folder) { fail Refusal.target_in_store }
-  storage.create_in(folder, tree.new_pages()) catch Refusal(:folder_not_empty) {}
+  storage.create(folder) catch Refusal(:folder_not_empty) {}
   folder
 }
 

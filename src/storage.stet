@@ -8,9 +8,9 @@ import xxh
 import ./header_page { header_id, parse_header }
 import ./journal
 import ./mark { Mark }
+import ./new_store
 import ./page { Damage, Image, Page, PageId, offset_of, page_size }
 import ./recovery { Progress, Step }
-import ./tree
 
 part storage/opening, storage/recovering, storage/committing, storage/wipe
 part storage/reading, storage/zeroing, storage/specs
@@ -21,6 +21,9 @@ pub const journal_name = "notes.journal"
 // A change only writes its mark in page 0, so the label identifies a store at any time.
 const label = Page { kind: :label, body: "settled page tree, format 1".bytes }
 const label_bytes: List<u8> = label.image(0).bytes
+
+// The whole page file, as `create` and a wipe both leave it.
+const new_store_bytes: List<u8> = page_file_of(new_store.pages())
 
 pub table Refusal  | message: LogLine {
   not_a_store      | "there's no store in that folder"
@@ -65,15 +68,15 @@ pub type Storage {
 
 type Writer { pages: read io.File, journal: read io.File } where pages.name != journal.name
 
-// Makes a store whose pages after the label are these.
-pub fn create(path: Path, pages: [Page]) { create_in(io.Folder.open_or_create(path), pages) }
+// Makes a store with no notes.
+pub fn create(folder: io.Folder) {
+  claim before io.Folder.save_new(_, _, bytes) { bytes == new_store_bytes }
 
-pub fn create_in(folder: io.Folder, pages: [Page]) {
   if not folder.list_names().all(name => file_trees.is_unfinished(name)) {
     fail Refusal.folder_not_empty
   }
 
-  folder.save_new(pages_name, page_file_of(pages))
+  folder.save_new(pages_name, new_store_bytes)
 }
 
 fn page_file_of(pages: [Page]) -> List<u8> {

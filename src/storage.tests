@@ -9,7 +9,13 @@ const journal_path = "s/notes.journal"
 
 fn page_of(word: Str) -> Page { Page { kind: :text, body: word.repeat(1000).bytes } }
 
-fn create_sample() { create("s", [page_of("old"), page_of("same")]) }
+// Makes a store whose pages after the label are these.
+fn create_with(path: Path, pages: [Page]) {
+  create(io.Folder.open_or_create(path))
+  io.save("{path}/notes.pages", page_file_of(pages))
+}
+
+fn create_sample() { create_with("s", [page_of("old"), page_of("same")]) }
 
 // Replaces one page and adds another.
 fn change_sample() {
@@ -186,7 +192,7 @@ fn format_1_record() -> List<u8> {
 }
 
 fn interrupt_in_format_1(first_page: Page) {
-  create("s", [first_page, page_of("same")])
+  create_with("s", [first_page, page_of("same")])
   io.save(pages_path, io.read(pages_path) + List.filled(page_size, u8(0)))
   io.save(journal_path, format_1_record())
 }
@@ -209,7 +215,7 @@ test "finishing a change in format 1 marks the store too" {
 }
 
 test "a record is finished if only some of its pages were written, whatever became of the mark" {
-  create("s", [page_of("new"), page_of("same")])
+  create_with("s", [page_of("new"), page_of("same")])
   rest_of_mark = u8(each(0, 1))
   Fs.files[pages_path][mark.start] = rest_of_mark
   Fs.files[journal_path] = journal.encode(
@@ -293,7 +299,7 @@ test "a journal that's a link to the page file isn't cleared" {
 // A tool that saves space may link any two files that have the same bytes.
 test "a store never changes a file that has another name, or is reached by a link" {
   create_sample()
-  create("s/other", [page_of("else")])
+  create_with("s/other", [page_of("else")])
   Fs.files[journal_path] = format_1_record()
   Fs.files["s/other/notes.journal"] = []
   Fs.files["s/diary"] = "dear diary".bytes

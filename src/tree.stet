@@ -83,14 +83,7 @@ spec fn Tree.has_bookmarked_place(self) -> Bool {
 // This holds between the steps of a put or an erasure.
 spec fn Tree.is_search_tree(self) -> Bool { @matches_shape() and @shape.is_search_tree() }
 
-pub fn create(folder: Path) {
-  claim before pager.create(_, root) { root == Node.leaf([]).bytes() }
-
-  pager.create(folder, Node.leaf([]).encode())
-}
-
-// What `create` writes after the label.
-pub fn new_pages() -> List<page.Page> { pager.new_pages(Node.leaf([]).encode()) }
+pub fn create(folder: Path) { storage.create(io.Folder.open_or_create(folder)) }
 
 // A store that's open to be read. It holds the store's lock until it's dropped.
 pub type Reader { tree: Tree }

@@ -15,8 +15,6 @@
 // The record only matters if step 2, 7 or 8 is torn, and leaves neither a mark nor a good label.
 part of storage
 
-const new_store_bytes: List<u8> = page_file_of(tree.new_pages())
-
 // A wipe's record is this tag, and a checksum of each of the two pages after the label.
 const wipe_tag = "wipe"
 const wipe_record_size = wipe_tag.size + 16
