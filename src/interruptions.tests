@@ -112,7 +112,7 @@ test "whatever becomes of the journal, a store has all of a change or none, or i
 fn salvage_after_losing(count: Int, filler: u8) -> (survey.Survey, Bool, List<u8>, List<u8>?) {
   Fs.files[pages_path][..count * page_size].fill(filler)
   before = io.read(pages_path)
-  files = storage.open_even_if_stranded("s", :any_page)
+  files = storage.open_to_salvage("s")
   written = io.read(pages_path)
   (
     survey.run(files),

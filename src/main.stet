@@ -19,7 +19,9 @@ claim never uses files except [
   io.Folder.open_or_create,
   storage.create,
   storage.open_folder,
-  storage.lock_and_recover,
+  storage.take_turn,
+  storage.inspect,
+  storage.Inspection.recover,
   storage.open_if_at_rest,
   storage.stays_locked,
   storage.Storage.commit,

@@ -91,7 +91,7 @@ fn open_source(store: Path, target: Path) -> Storage {
       fail Refusal.target_in_use
     }
 
-    files = storage.open_even_if_stranded(store, :any_page)
+    files = storage.open_to_salvage(store)
 
     // Whoever has the target may be waiting for this store, so then let go of it and start again.
     // The wait is random, or two salvages could keep giving way to each other.

@@ -12,7 +12,7 @@ import ./new_store
 import ./page { Damage, Image, Page, PageId, offset_of, page_size }
 import ./recovery { Progress, Step }
 
-part storage/opening, storage/recovering, storage/committing, storage/wipe
+part storage/opening, storage/inspecting, storage/recovering, storage/committing, storage/wipe
 part storage/reading, storage/zeroing, storage/specs
 
 pub const pages_name = "notes.pages"

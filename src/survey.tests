@@ -11,7 +11,7 @@ with Fs, Disk, FileInfo, FileControl = FakeDisk.new()
 
 const pages_path = "s/notes.pages"
 
-fn survey() -> Survey { run(storage.open_even_if_stranded("s", :any_page)) }
+fn survey() -> Survey { run(storage.open_to_salvage("s")) }
 
 fn plant(at: Size, bytes: [u8]) {
   Fs.files[pages_path].grow_to(at + bytes.size, 0)
@@ -208,7 +208,7 @@ test "a branch or a text that loops can't be read" {
 test "a store whose label is lost is stranded if anything still shows a change" {
   tree.create("s")
   plant(0, "x".repeat(page_size))
-  expect not storage.open_even_if_stranded("s", :any_page).is_stranded
+  expect not storage.open_to_salvage("s").is_stranded
   match each(0..3) {
     0 => strand()
     1 => plant(mark.start - 256, List.filled_by(512, at => u8(if at == 260 { 1 } else { 0 })))
@@ -216,6 +216,6 @@ test "a store whose label is lost is stranded if anything still shows a change" 
   }
 
   before = copy Fs.files
-  expect storage.open_even_if_stranded("s", :any_page).is_stranded
+  expect storage.open_to_salvage("s").is_stranded
   expect Fs.files == before
 }

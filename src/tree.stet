@@ -139,7 +139,7 @@ pub fn change_in<E>(
   work: fn(edit Tree) fails E,
   saved: ProofOnly<Shape> = shape.unknown(),
 ) {
-  var tree = open_tree(storage.open_in(folder, is_for_change: true), saved)
+  var tree = open_tree(storage.open_to_change(folder), saved)
   work(edit tree)
   tree.update_bookmark()
   tree.commit()

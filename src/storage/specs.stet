@@ -7,20 +7,32 @@ spec fn has_locked(name: Str) -> Bool {
   any io.File.lock(file, _, is_shared) returned _ { file.name == name and not is_shared }
 }
 
-// Whether this file was read, and held a whole record of these pages.
-spec fn has_found(name: Str, images: [Image]) -> Bool {
-  any io.File.read_all(file, _) returned record {
-    file.name == name and journal.holds(record, images)
-  }
+// Whether this is just what `inspect` found, in a page file that's locked and isn't being wiped.
+spec fn was_inspected_in_turn(found: Inspection) -> Bool {
+  has_locked(found.pages.name)
+    and finish_any_wipe returned _
+    and any inspect(_, _) returned inspected { identical(inspected, found) }
 }
 
-// Whether this file was read, and held a whole record: the one that the mark names, if it names
-// one.
-spec fn has_found_record_for(name: Str, found_mark: Mark) -> Bool {
-  any io.File.read_all(file, _) returned record {
-    file.name == name
-      and (any images: List<Image> { journal.holds(record, images) })
-      and if found_mark is :of_record(named) { named == xxh.xxh64(record[..record.size - 8]) }
+// Whether this is a whole record: the one that the mark names, if it names one.
+spec fn is_record_for(record: [u8], found_mark: Mark) -> Bool {
+  (any images: List<Image> { journal.holds(record, images) })
+    and if found_mark is :of_record(named) { named == xxh.xxh64(record[..record.size - 8]) }
+}
+
+// All that recovery takes on trust from an inspection.
+spec fn Verdict.is_true_of(self, record: [u8], found_mark: Mark) -> Bool {
+  match self {
+    :empty => record.is_empty()
+    :incomplete => every images: List<Image> { not journal.holds(record, images) }
+    :misfit => true
+    :fits(images, step) => journal.holds(record, images)
+      and (every other: List<Image> {
+        if journal.holds(record, other) { other == images }
+      })
+      and is_record_for(record, found_mark)
+      and (step != :write_mark or found_mark != :absent)
+      and (step != :write_pages or found_mark is :of_record(_))
   }
 }
 
