@@ -58,6 +58,10 @@ spec fn is_one_of(images: [Image], at: Int, bytes: [u8]) -> Bool {
 
 spec fn is_mark(at: Int, bytes: [u8]) -> Bool { at == 3328 and bytes.size == 16 }
 
+spec fn is_wipe_mark(at: Int, bytes: [u8]) -> Bool {
+  (at == 2816 or at == 3328) and bytes == mark.of_wipe
+}
+
 // Whether this mark has been written to a file, and then synced and not written over.
 spec fn has_set_mark(name: Str, expected: Mark) -> Bool {
   (any io.File.write_at(file, at, bytes) returned _ { file.name == name and is_mark(at, bytes) })

@@ -1,18 +1,20 @@
 // A wipe turns any store into a new one. It doesn't depend on what the pages or the journal hold.
 //
 // Each of its steps is synced before the next begins:
-// 1. Write a wipe's record to the journal, unless an interrupted change may need the journal.
-// 2. Put a wipe's mark in the page file. From here on, the wipe is finished by whoever opens the
+// 1. If only the journal shows that this is a store, make the page file if it's missing, since that
+//    holds the lock. Reserve its first page with zeros if it has nothing else, to hold the marks.
+// 2. Write a wipe's record to the journal, unless an interrupted change may need the journal.
+// 3. Put a wipe's mark in the page file. From here on, the wipe is finished by whoever opens the
 //    store next, with or without a journal.
-// 3. Put the same mark in the place of a change's, to show that the first has reached the disk.
-// 4. Write a new store's pages.
-// 5. Write zeros over the rest of the page file, and then cut it off.
-// 6. Write the record again, in place of whatever the journal had.
-// 7. Write the label's page with both marks, in case it was damaged.
-// 8. Write it without them.
-// 9. Clear the journal.
+// 4. Put the same mark where a change's goes, to show that the first has reached the disk.
+// 5. Write a new store's pages. This is the first step that erases any.
+// 6. Write zeros over the rest of the page file, and then cut it off.
+// 7. Write the record again, over whatever the journal had.
+// 8. Write the label's page with both marks, in case it was damaged.
+// 9. Write it without them.
+// 10. Clear the journal.
 //
-// The record only matters if step 2, 7 or 8 is torn, and leaves neither a mark nor a good label.
+// The record only matters if step 3, 8 or 9 is torn, and leaves neither a mark nor a good label.
 part of storage
 
 // A wipe's record is this tag, and a checksum of each of the two pages after the label.
@@ -36,16 +38,24 @@ pub fn wipe(path: Path) {
   }
 
   folder = open_folder(path)
-  pages = lock_pages(folder) catch Refusal(:not_a_store) {
-    lock_pages(folder, should_create: has_page_in_journal(folder))
-  }
-
+  pages = lock_or_make_pages(folder)
   if not is_being_wiped(folder, pages) and not has_undamaged_page(pages) {
+    // Even if the journal was scanned to make the page file, that was before there was a lock, and
+    // another command may have had its turn since.
     if not has_page_in_journal(folder) { fail Refusal.not_a_store }
     reserve_first_page(pages)
   }
 
   wipe_files(folder, pages)
+}
+
+// The first try makes nothing, so that a folder which isn't a store's is left as it is. The second
+// is made even if the journal has no page, since another wipe may just have made the page file and
+// cleared the journal.
+fn lock_or_make_pages(folder: io.Folder) -> io.File {
+  lock_pages(folder) catch Refusal(:not_a_store) {
+    lock_pages(folder, should_create: has_page_in_journal(folder))
+  }
 }
 
 fn has_page_in_journal(folder: io.Folder) -> Bool {
@@ -74,23 +84,6 @@ fn reserve_first_page(pages: io.File) {
   pages.sync()
 }
 
-fn wipe_files(folder: io.Folder, pages: io.File) {
-  journal_file = open_own_file(folder, journal_name, should_create: true) catch io.Error(cause) {
-    if cause.reason is :full | :other and may_have_begun(folder, pages) {
-      fail Unconfirmed { cause }
-    }
-
-    fail cause
-  }
-
-  Writer { pages, journal: journal_file }.wipe(folder)
-}
-
-// This can't tell a wipe that has just ended from one that never began.
-fn may_have_begun(folder: io.Folder, pages: io.File) -> Bool {
-  is_being_wiped(folder, pages) catch _ { true }
-}
-
 fn finish_any_wipe(folder: io.Folder, pages: io.File) {
   claim before Writer.wipe(_, _) { is_being_wiped returned true }
   claim if succeeds { is_being_wiped returned false or Writer.wipe returned _ }
@@ -102,17 +95,32 @@ fn finish_any_wipe(folder: io.Folder, pages: io.File) {
 }
 
 fn is_being_wiped(folder: io.Folder, pages: io.File) -> Bool {
-  if has_wipe_mark(pages, mark.wipe_start) or has_wipe_mark(pages, mark.start) { return true }
+  has_wipe_mark(pages, mark.wipe_start)
+    or has_wipe_mark(pages, mark.start)
+    or does_record_show_wipe(folder, pages)
+}
 
+fn has_wipe_mark(pages: io.File, at: Size) -> Bool {
+  pages.read_exact(at, mark.size) == mark.of_wipe
+}
+
+// A wipe's record could have strayed from a copy of this store, so by itself it never erases a
+// note. It only counts in two cases, and not if the page file has the mark of a change.
+fn does_record_show_wipe(folder: io.Folder, pages: io.File) -> Bool {
   first_page = pages.read_exact(0, page_size) else return false
   if mark.find(first_page) is :of_record(_) { return false }
   journal_file = open_journal(folder, should_create: false) else return false
   record = read_wipe_record(journal_file) else return false
 
-  // A record could have strayed from a copy of this store, so by itself it never erases a note.
-  is_emptied =
-    pages.read_exact(page_size, new_store_bytes.size - page_size) == new_store_bytes[page_size..]
-  is_emptied or (first_page != label_bytes and record == wipe_record_for(pages))
+  // The wipe got past step 5, or there's no note to lose.
+  if has_new_store_pages(pages) { return true }
+
+  // The label was torn as the first mark was written, and the record is of these very pages.
+  first_page != label_bytes and record == wipe_record_for(pages)
+}
+
+fn has_new_store_pages(pages: io.File) -> Bool {
+  pages.read_exact(page_size, new_store_bytes.size - page_size) == new_store_bytes[page_size..]
 }
 
 fn wipe_record_for(pages: io.File) -> List<u8> {
@@ -125,12 +133,42 @@ fn read_wipe_record(journal_file: io.File) -> List<u8>? {
   if record.starts_with(wipe_tag) { record } else { none }
 }
 
-fn has_wipe_mark(pages: io.File, at: Size) -> Bool {
-  pages.read_exact(at, mark.size) == mark.of_wipe
+fn wipe_files(folder: io.Folder, pages: io.File) {
+  journal_file = open_own_file(folder, journal_name, should_create: true) catch io.Error(cause) {
+    fail_wipe(:opening_journal, cause, folder, pages)
+  }
+
+  Writer { pages, journal: journal_file }.wipe(folder)
 }
 
-spec fn is_wipe_mark(at: Int, bytes: [u8]) -> Bool {
-  (at == 2816 or at == 3328) and bytes == mark.of_wipe
+type WipeStage = opening_journal | marking | erasing
+
+// A refusal, which is exit 2, promises that no note has been erased. Any other failure is
+// `Unconfirmed`, which says that the next command may finish the wipe.
+fn fail_wipe(stage: WipeStage, cause: io.Error, folder: io.Folder, pages: io.File) -> never {
+  is_unconfirmed = match (stage, cause.reason) {
+    // Nothing has been written yet, but the disk may have failed in an earlier command's wipe.
+    (:opening_journal, :full | :other) => may_have_begun(folder, pages)
+
+    // A link or a permission is no failure of the disk, and would stop the next command too.
+    (:opening_journal, _) => false
+
+    // A full disk usually stops the record, which comes before any mark. The files show if it did.
+    (:marking, :full) => may_have_begun(folder, pages)
+
+    // On a disk that's failing, what reads back doesn't show whether a mark has reached it.
+    (:marking, _) => true
+
+    // The files aren't asked, since they can't tell a wipe that has just ended from none at all.
+    (:erasing, _) => true
+  }
+
+  if is_unconfirmed { fail Unconfirmed { cause } }
+  fail cause
+}
+
+fn may_have_begun(folder: io.Folder, pages: io.File) -> Bool {
+  is_being_wiped(folder, pages) catch _ { true }
 }
 
 fn Writer.wipe(self, folder: io.Folder) {
@@ -146,14 +184,11 @@ fn Writer.wipe(self, folder: io.Folder) {
 
   claim if succeeds { Writer.finish_wipe returned _ }
 
-  @begin_wipe() catch cause {
-    if cause.reason is :full and not may_have_begun(folder, @pages) { fail cause }
-    fail Unconfirmed { cause }
-  }
-
-  @finish_wipe() catch cause { fail Unconfirmed { cause } }
+  @begin_wipe() catch cause { fail_wipe(:marking, cause, folder, @pages) }
+  @finish_wipe() catch cause { fail_wipe(:erasing, cause, folder, @pages) }
 }
 
+// Steps 2 to 4.
 fn Writer.begin_wipe(self) {
   claim before io.File.write_at(file, at, bytes) {
     if file.name == @pages.name { is_wipe_mark(at, bytes) }
@@ -172,6 +207,7 @@ fn Writer.begin_wipe(self) {
   }
 }
 
+// Steps 5 to 10.
 fn Writer.finish_wipe(self) {
   // The marks stay until a new store's pages have been synced, and the rest has been cut off.
   claim before Writer.restore_label(_) {
