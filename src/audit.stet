@@ -34,7 +34,7 @@ type Walk {
   last_key: Key? = none,
   // The signpost that's been passed since the last key, and its branch.
   signpost: (Key, PageId)? = none,
-  has_passed_bookmark: Bool = false,
+  has_passed_place: Bool = false,
 }
 
 // It also looks for each of `phrases`, in the raw files and in the live notes.
@@ -76,7 +76,7 @@ fn examine(take files: storage.Storage, take phrase_search: Search) -> Report {
   }
 
   walk.check_node(walk.pages.header.root, 1)
-  walk.check_bookmark()
+  walk.check_place()
   walk.check_free_pages()
   walk.check_other_pages()
   Report { ..walk.report, sightings: walk.search.sightings }
@@ -130,8 +130,8 @@ fn Walk.check_node(edit self, id: PageId, level: Int) {
       if @leaf_level is none { @leaf_level = level }
       if @leaf_level != level { @flag(id, :wrong_level) }
       for entry in entries { @check_entry(id, entry) }
-      if @pages.header.bookmark is some(kept) and kept.leaf == id and kept.index < entries.size {
-        @has_passed_bookmark = true
+      if @pages.header.place is some(kept) and kept.leaf == id and kept.index < entries.size {
+        @has_passed_place = true
       }
     }
     :branch(branch) => {
@@ -169,10 +169,8 @@ fn is_signpost_between(left: [u8], sign: [u8], right: [u8]) -> Bool {
   left < sign and right.starts_with(sign) and left.starts_with(sign[..sign.size - 1])
 }
 
-fn Walk.check_bookmark(edit self) {
-  if @pages.header.bookmark is not none and not @has_passed_bookmark {
-    @flag(header_id, :stale_bookmark)
-  }
+fn Walk.check_place(edit self) {
+  if @pages.header.place is not none and not @has_passed_place { @flag(header_id, :stale_place) }
 }
 
 fn Walk.check_free_pages(edit self) {

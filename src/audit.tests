@@ -1,6 +1,6 @@
 // Each test plants what an ordinary tree would have left behind.
 import system { FakeDisk }
-import ./header_page { Bookmark }
+import ./header_page { SavedPlace }
 import ./node { Branch, Link, Node }
 import ./page { Page, offset_of, page_size }
 
@@ -59,19 +59,19 @@ test "a signpost from an erased key is found, though it still guides every searc
   expect flaws() == [(root, :stale_signpost)]
 }
 
-fn plant_bookmark(leaf: PageId, index: u32) {
+fn plant_place(leaf: PageId, index: u32) {
   var pages = Pager(storage.open("s"))
-  pages.set_bookmark(Bookmark { leaf, index })
+  pages.set_place(SavedPlace { leaf, index })
   pages.commit()
 }
 
-test "a bookmark that isn't at a live note is found" {
+test "a place that isn't at a live note is found" {
   create_sample()
-  plant_bookmark(left_leaf, 2)
+  plant_place(left_leaf, 2)
   expect flaws() == []
   (leaf, index) = each((left_leaf, 3), (root, 0), (long_text, 0), (free_page, 0), (7, 0), (0, 0))
-  plant_bookmark(leaf, u32(index))
-  expect flaws() == [(1, :stale_bookmark)]
+  plant_place(leaf, u32(index))
+  expect flaws() == [(1, :stale_place)]
 }
 
 test "text in a free page is found" {

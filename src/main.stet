@@ -273,12 +273,12 @@ fn print_audit(report: audit.Report) {
   }
 
   for sighting in report.sightings {
-    place = match sighting.place {
+    location = match sighting.location {
       :file(name, offset) => "the file {quoted(name)}, first at byte {offset}"
       :live_note(key) => "the live note {quoted(key)}"
     }
 
-    Console.print("{quoted(sighting.phrase)} is in {place}")
+    Console.print("{quoted(sighting.phrase)} is in {location}")
   }
 
   Console.print(if report.is_clean() { "clean" } else { "not clean" })

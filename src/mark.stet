@@ -52,7 +52,7 @@ pub fn find(first_page: [u8]) -> Mark {
 // A rescue copy has zeros in place of a page that it couldn't read, whatever mark that had.
 fn is_zeroed(first_page: [u8]) -> Bool { first_page.all(byte => byte == 0) }
 
-// Whether there's something in the mark's place, and the rest of its sector is blank. If that isn't
+// Whether there's something where the mark goes, and the rest of its sector is blank. If that isn't
 // blank, the mark's bytes may be rubbish too.
 pub fn stands_alone(first_page: [u8]) -> Bool {
   first_page[start..start + size] != blank()

@@ -62,7 +62,7 @@ pub spec fn is_in_order(entries: [Entry]) -> Bool {
 }
 
 // Returns where a key is in a leaf, or where it would go.
-pub fn place_of(entries: [Entry], key: [u8]) -> Int {
+pub fn position_of(entries: [Entry], key: [u8]) -> Int {
   entries.partition_point(entry => entry.key[..] < key)
 }
 
@@ -85,7 +85,7 @@ pub fn find(entries: [Entry], key: [u8]) -> Int? {
     every entry in entries { entry.key != key }
   }
 
-  at = place_of(entries, key)
+  at = position_of(entries, key)
   if at < entries.size and entries[at].key == key { at } else { none }
 }
 
@@ -96,7 +96,7 @@ pub fn insert(edit entries: List<Entry>, take entry: Entry) {
     is_in_order(entries)
   }
 
-  entries.insert(place_of(entries, entry.key), entry)
+  entries.insert(position_of(entries, entry.key), entry)
 }
 
 pub fn remove(edit entries: List<Entry>, key: [u8]) -> Entry? {

@@ -33,7 +33,7 @@ pub table Flaw       | message: LogLine {
   wrong_level        | "is at the wrong level of the tree"
   used_twice         | "is linked to twice"
   stale_signpost     | "has a signpost that doesn't come from the live keys beside it"
-  stale_bookmark     | "has a bookmark that isn't at a live note"
+  stale_place        | "has a bookmark that isn't at a live note"
   bytes_in_free_page | "is free, but has leftover bytes"
   unreachable        | "is neither in the tree nor on the free list"
   bytes_past_end     | "is past the store's end, and there are leftover bytes from there on"
@@ -56,7 +56,7 @@ pub type Image { pub readonly id: PageId, pub readonly bytes: List<u8> }
 
 pub fn offset_of(id: PageId) -> Size { Int(id) * page_size }
 
-// The page's number is the seed, so that a page in the wrong place is noticed too.
+// The page's number is the seed, so that a page at the wrong offset is noticed too.
 fn checksum(id: PageId, bytes: [u8]) -> u32 { xxh.xxh32(bytes[..checksum_start], id) }
 
 pub spec fn Image.is_of(self, page: Page) -> Bool {

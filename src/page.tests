@@ -24,7 +24,7 @@ test "a byte in the gap is refused, even under a good checksum" {
   expect Image.checked(3, bytes) fails Damage { page: 3, flaw: :bytes_in_gap }
 }
 
-test "a page in the wrong place is refused" {
+test "a page at the wrong offset is refused" {
   expect Image.checked(4, sample_bytes()) fails Damage { page: 4, flaw: :bad_checksum }
 }
 

@@ -1,6 +1,6 @@
 // Hands out a store's pages as chains, each of which holds one run of bytes of any length. Changes
 // stay in memory until `commit`.
-import ./header_page { Bookmark, Header, header_id, parse_header }
+import ./header_page { SavedPlace, Header, header_id, parse_header }
 import ./page { Damage, Image, Kind, Page, PageId, max_body_size, no_page, offset_of }
 import ./storage { Refusal, Saved, Storage, reads_agree }
 
@@ -94,7 +94,7 @@ pub fn Pager.new(take files: Storage) -> Pager {
 
 pub fn Pager.set_root(edit self, id: PageId) { @header.root = id }
 
-pub fn Pager.set_bookmark(edit self, bookmark: Bookmark?) { @header.bookmark = bookmark }
+pub fn Pager.set_place(edit self, saved_place: SavedPlace?) { @header.place = saved_place }
 
 fn Pager.read_page(self, id: PageId, kind: Kind) -> Page {
   if id >= @header.page_count { fail Damage { page: id, flaw: :missing } }

@@ -90,14 +90,14 @@ test "a header that leaves no room for itself is damage" {
   expect open_sample() fails Damage { page: 1, flaw: :malformed }
 }
 
-test "a bookmark is saved, and leaves nothing once it's removed" (bookmark: Bookmark) {
+test "a place is saved, and leaves nothing once it's removed" (saved_place: SavedPlace) {
   var pager = new_sample()
   before = copy Fs.files
-  pager.set_bookmark(bookmark)
+  pager.set_place(saved_place)
   pager.commit()
   pager = open_sample()
-  expect pager.header.bookmark == bookmark
-  pager.set_bookmark(none)
+  expect pager.header.place == saved_place
+  pager.set_place(none)
   pager.commit()
   expect Fs.files == before
 }

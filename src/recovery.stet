@@ -7,7 +7,7 @@ import ./mark { Mark }
 
 pub type Step = write_record | write_mark | write_pages | remove_mark
 
-// What the page file has in the places of a record's pages. One that the change leaves the same
+// What the page file has where a record's pages go. One that the change leaves the same
 // counts as neither old nor new.
 pub data Progress {
   has_old: Bool = false,

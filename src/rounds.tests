@@ -3,7 +3,7 @@ import io
 import random
 import system { FakeDisk }
 import ./audit
-import ./header_page { Bookmark }
+import ./header_page { SavedPlace }
 import ./page { Damage, offset_of, page_size }
 import ./pager { Pager }
 import ./storage
@@ -91,15 +91,15 @@ test "a note that's stored in the gap that an erased place left comes up in this
   expect List.filled_by(4, _ => next_key() else "no more") == ["d", "n", "z", "no more"]
 }
 
-fn bookmark() -> Bookmark {
-  Pager(storage.open("s")).header.bookmark else panic("there's a place")
+fn saved_place() -> SavedPlace {
+  Pager(storage.open("s")).header.place else panic("there's a place")
 }
 
 test "damage to the place's leaf stops only next, and the notes that are there" {
   keys = long_keys()
   create_with(keys)
   go_to(keys[0])
-  leaf = bookmark().leaf
+  leaf = saved_place().leaf
   Fs.files[pages_path][offset_of(leaf) + 10] ^= 1
   expect next_key() fails Damage { flaw: :bad_checksum, .. }
   erase([keys[23]])
@@ -109,12 +109,12 @@ test "damage to the place's leaf stops only next, and the notes that are there" 
   expect next_key() == keys[1]
 }
 
-test "a bookmark that isn't at a note is damage, which stops only next" {
+test "a place that isn't at a note is damage, which stops only next" {
   create_with(["a", "b"])
   var pages = Pager(storage.open("s"))
-  pages.set_bookmark(Bookmark { leaf: 2, index: 2 })
+  pages.set_place(SavedPlace { leaf: 2, index: 2 })
   pages.commit()
-  expect next_key() fails Damage { page: 1, flaw: :stale_bookmark }
+  expect next_key() fails Damage { page: 1, flaw: :stale_place }
   erase(["a"])
 }
 

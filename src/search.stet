@@ -3,8 +3,8 @@
 import io
 import extra/multi_search
 
-pub type Place = file(name: Text, first_offset: Size) | live_note(key: List<u8>)
-pub data Sighting { phrase: List<u8>, place: Place }
+pub type Location = file(name: Text, first_offset: Size) | live_note(key: List<u8>)
+pub data Sighting { phrase: List<u8>, location: Location }
 
 pub type TooMuchToFind {}
 
@@ -42,7 +42,7 @@ pub fn Search.scan_file(edit self, name: Str, folder: io.Folder) {
 
   for index, end in first_ends {
     phrase = @phrases[index]
-    @sightings.push(Sighting { phrase, place: :file(name, end - phrase.size) })
+    @sightings.push(Sighting { phrase, location: :file(name, end - phrase.size) })
   }
 }
 
@@ -55,6 +55,6 @@ pub fn Search.scan_note(edit self, key: [u8], text: [u8]) {
   }
 
   for index in found {
-    @sightings.push(Sighting { phrase: @phrases[index], place: :live_note(key) })
+    @sightings.push(Sighting { phrase: @phrases[index], location: :live_note(key) })
   }
 }

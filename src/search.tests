@@ -8,8 +8,8 @@ test "a phrase is found wherever the file's chunks divide it" {
   var search = Search(["secret", "absent", "ret"])
   search.scan_file("f", io.Folder.open_to_read("."))
   expect search.sightings.sorted_by(sighting => sighting.phrase.size) == [
-    Sighting { phrase: "ret", place: :file("f", offset + 3) },
-    Sighting { phrase: "secret", place: :file("f", offset) },
+    Sighting { phrase: "ret", location: :file("f", offset + 3) },
+    Sighting { phrase: "secret", location: :file("f", offset) },
   ]
 }
 

@@ -1,5 +1,5 @@
 // The whole tree as proofs see it, including the nodes that haven't been read. None of this runs.
-import ./header_page { Bookmark }
+import ./header_page { SavedPlace }
 import ./node { Entry, Key, Link, Node, Step, Stored }
 import ./page { PageId }
 import ./signpost
@@ -8,11 +8,11 @@ part proofs/shape, proofs/cuts, proofs/edits, proofs/paths, proofs/signposts
 
 // A node, and the range of keys that belong under it. No signpost is empty, so an empty `high`
 // means that the range has no end. A leaf's height is 0.
-pub data Place { node: Node = :leaf([]), low: Key = [], high: Key = [], height: Int = 0 }
+pub data RangedNode { node: Node = :leaf([]), low: Key = [], high: Key = [], height: Int = 0 }
 
 pub spec data Shape {
   root: PageId,
-  places: SpecMap<PageId, Place>,
+  nodes: SpecMap<PageId, RangedNode>,
   notes: SpecMap<Key, Stored>,
   // A key that's being erased, and that a signpost may still come from.
   erased: Key? = none,
@@ -20,12 +20,12 @@ pub spec data Shape {
 
 pub spec fn is_below(key: [u8], high: [u8]) -> Bool { high.size == 0 or key < high }
 
-pub spec fn Place.covers(self, key: [u8]) -> Bool { @low <= key and is_below(key, @high) }
+pub spec fn RangedNode.covers(self, key: [u8]) -> Bool { @low <= key and is_below(key, @high) }
 
-pub spec fn Place.straddles(self, key: [u8]) -> Bool { @low < key and is_below(key, @high) }
+pub spec fn RangedNode.straddles(self, key: [u8]) -> Bool { @low < key and is_below(key, @high) }
 
 // Where a child's range begins, and the one before it ends.
-pub spec fn Place.edge(self, index: Int) -> Key {
+pub spec fn RangedNode.edge(self, index: Int) -> Key {
   if index <= 0 {
     @low
   } else if index <= @node.links().size {
@@ -35,13 +35,13 @@ pub spec fn Place.edge(self, index: Int) -> Key {
   }
 }
 
-pub spec fn Place.has_child(self, index: Int) -> Bool {
+pub spec fn RangedNode.has_child(self, index: Int) -> Bool {
   @height > 0 and 0 <= index <= @node.links().size
 }
 
-pub spec fn Shape.has(self, id: PageId) -> Bool { @places.has(id) }
+pub spec fn Shape.has(self, id: PageId) -> Bool { @nodes.has(id) }
 
-pub spec fn Shape.at(self, id: PageId) -> Place { @places.get(id) else Place {} }
+pub spec fn Shape.at(self, id: PageId) -> RangedNode { @nodes.get(id) else RangedNode {} }
 
 pub spec fn Shape.has_node(self, id: PageId, contents: Node) -> Bool {
   @has(id) and @at(id).node == contents
@@ -53,7 +53,7 @@ pub spec fn Shape.has_leaf(self, id: PageId) -> Bool { @has(id) and @at(id).heig
 
 // ## What makes a tree sound
 
-pub spec fn Place.is_in_order(self) -> Bool {
+pub spec fn RangedNode.is_in_order(self) -> Bool {
   links = @node.links()
   @height >= 0
     and (@node is :leaf(_)) == (@height == 0)
@@ -82,7 +82,7 @@ spec fn Shape.is_rooted(self) -> Bool {
   }
 }
 
-pub spec fn Shape.child_fits(self, parent: Place, index: Int) -> Bool {
+pub spec fn Shape.child_fits(self, parent: RangedNode, index: Int) -> Bool {
   id = parent.node.child(index)
   @has(id)
     and @at(id).height == parent.height - 1
@@ -117,7 +117,7 @@ spec fn Shape.is_nested(self) -> Bool {
   }
 }
 
-pub spec fn Place.holds(self, notes: SpecMap<Key, Stored>) -> Bool {
+pub spec fn RangedNode.holds(self, notes: SpecMap<Key, Stored>) -> Bool {
   (every entry in @node.entries() { notes.get(entry.key) == entry.text }) and every key: Key {
     if notes.has(key) and @covers(key) {
       any entry in @node.entries() { entry.key == key }
@@ -180,7 +180,7 @@ pub spec fn empty(root: PageId) -> Shape {
 
   Shape {
     root,
-    places: SpecMap<PageId, Place>().with_entry(root, Place {}),
+    nodes: SpecMap<PageId, RangedNode>().with_entry(root, RangedNode {}),
     notes: SpecMap<Key, Stored>(),
   }
 }
@@ -196,11 +196,11 @@ pub spec fn node_on(path: [Step], end: PageId, level: Int) -> PageId {
 
 pub spec fn Shape.is_path(self, top: PageId, path: [Step], end: PageId) -> Bool {
   node_on(path, end, 0) == top and @has(end) and every level, step in path {
-    place = @at(step.branch)
+    ranged = @at(step.branch)
     @has(step.branch)
-      and place.has_child(step.index)
-      and place.node.child(step.index) == node_on(path, end, level + 1)
-      and place.height == @at(end).height + path.size - level
+      and ranged.has_child(step.index)
+      and ranged.node.child(step.index) == node_on(path, end, level + 1)
+      and ranged.height == @at(end).height + path.size - level
   }
 }
 
@@ -211,8 +211,8 @@ pub spec fn Shape.leads_to(self, path: [Step], end: PageId) -> Bool { @is_path(@
 // A place is the key that was shown last, or none at the start of a round.
 pub spec fn is_ahead(key: [u8], place: Key?) -> Bool { place is not some(last) or last < key }
 
-pub spec fn Shape.key_at(self, bookmark: Bookmark?) -> Key? {
-  kept = try bookmark
+pub spec fn Shape.key_at(self, saved_place: SavedPlace?) -> Key? {
+  kept = try saved_place
   entries = @at(kept.leaf).node.entries()
   if kept.index < entries.size { entries[kept.index].key } else { none }
 }
@@ -224,12 +224,14 @@ pub spec fn Shape.comes_next(self, found: Key?, place: Key?) -> Bool {
   }
 }
 
-// Whether a bookmark, if any, is at a live note, and has just the same notes ahead of it as a
-// place.
-pub spec fn Shape.keeps_place(self, bookmark: Bookmark?, place: Key?) -> Bool {
-  (bookmark is none or (@key_at(bookmark) is some(key) and @notes.has(key))) and every other: Key {
-    if @notes.has(other) { is_ahead(other, @key_at(bookmark)) == is_ahead(other, place) }
-  }
+// Whether a saved place, if any, is at a live note, and has the same notes ahead of it as `place`.
+pub spec fn Shape.keeps_place(self, saved_place: SavedPlace?, place: Key?) -> Bool {
+  (saved_place is none or (@key_at(saved_place) is some(key) and @notes.has(key)))
+    and every other: Key {
+      if @notes.has(other) {
+        is_ahead(other, @key_at(saved_place)) == is_ahead(other, place)
+      }
+    }
 }
 
 // ## What a change leaves alone

@@ -102,7 +102,7 @@ pub spec fn reads_agree(saved: Saved) -> Bool {
 }
 
 pub fn Storage.read(self, id: PageId) -> Page {
-  // It reads the place that `apply` writes.
+  // It reads at the offset that `apply` writes.
   claim if succeeds {
     any io.File.read_exact(file, at, _) returned bytes {
       file.name == @pages.name and at == id * 4096 and any image: Image {

@@ -57,8 +57,8 @@ fn create_at_random(edit rng: random.Rng) -> Notes {
   model
 }
 
-data Place { key: Key, leaf: List<PageId>, text: List<PageId> }
-data Layout { nodes: List<PageId> = [], places: List<Place> = [] }
+data NotePages { key: Key, leaf: List<PageId>, text: List<PageId> }
+data Layout { nodes: List<PageId> = [], notes: List<NotePages> = [] }
 
 // Records which pages each note of a healthy store needs.
 fn Layout.add(edit self, pages: Pager, id: PageId) {
@@ -67,12 +67,12 @@ fn Layout.add(edit self, pages: Pager, id: PageId) {
   match node.decode(pages.read(id, :node)) else panic("the store is healthy") {
     :branch(branch) => for index in 0..=branch.links.size { @add(pages, branch.child(index)) }
     :leaf(entries) => for entry in entries {
-      var place = Place { key: entry.key, leaf: ids, text: [] }
+      var note = NotePages { key: entry.key, leaf: ids, text: [] }
       if entry.text is :chain(first) {
-        place.text = pages.each_page(first, :text, (_, _) => {})
+        note.text = pages.each_page(first, :text, (_, _) => {})
       }
 
-      @places.push(place)
+      @notes.push(note)
     }
   }
 }
@@ -103,10 +103,10 @@ test "a note is found just if its leaf and its text's pages are undamaged" (seed
   }
 
   var notes = Map<Key, Finding>()
-  for place in layout.places {
-    if place.leaf.any(id => damaged.has(id)) { continue }
-    is_lost = place.text.any(id => damaged.has(id))
-    notes[place.key] = if is_lost { :lost } else { :certain(model[place.key]) }
+  for note in layout.notes {
+    if note.leaf.any(id => damaged.has(id)) { continue }
+    is_lost = note.text.any(id => damaged.has(id))
+    notes[note.key] = if is_lost { :lost } else { :certain(model[note.key]) }
   }
 
   is_whole = not damaged.has(1) and not layout.nodes.any(id => damaged.has(id))

@@ -5,7 +5,7 @@
 //
 // The claims are in the terms of shape.stet. `stet doc src/tree.stet --code` leaves them out.
 import io
-import ./header_page { Bookmark, header_id }
+import ./header_page { SavedPlace, header_id }
 import ./node { Branch, Entry, Key, Link, Node, Step, Stored }
 import ./page { Damage, PageId }
 import ./pager { Pager }
@@ -19,23 +19,23 @@ const max_text_in_leaf = 1000
 // Each branch has two children or more, so a deeper tree would need more pages than there can be.
 pub const max_levels = 32
 
-// The note that `next` showed last. The header only points at it, so its key is taken from its leaf
-// as that's loaded, before a change can move it. A change that leaves that leaf alone needn't read
-// it.
-type LastShown = nothing | unread(Bookmark) | key(Key)
+// The place in a round is the note that `next` showed last. The header only points at it, so its
+// key is taken from its leaf as that's loaded, before a change can move it. A change that leaves
+// that leaf alone needn't read it.
+type KnownPlace = nothing | unread(SavedPlace) | key(Key)
 
 // Only `change` hands one out, so a put or an erasure can't be left unsaved by mistake.
 pub type Tree {
   pages: Pager,
   loaded: Map<PageId, Node> = Map(),
   changed: Set<PageId> = Set(),
-  last_shown: LastShown,
+  known_place: KnownPlace,
   // A put or an erasure has begun and not ended. It stays set if that fails.
   is_unfinished: Bool = false,
   // The whole tree as it was opened, and as it is now.
   pub readonly saved: ProofOnly<Shape>,
   pub readonly shape: ProofOnly<Shape>,
-  // The key that `next` showed last, whether or not it's been read. Only `next` changes it.
+  // The place's key, whether or not it's been read. Only `next` changes it.
   pub readonly place: ProofOnly<Key?>,
   // The first page of each node's chain that has been allocated and not freed.
   chains: ProofOnly<SpecSet<PageId>>,
@@ -66,18 +66,17 @@ spec fn Tree.matches_shape(self) -> Bool {
 }
 
 spec fn Tree.knows_place(self) -> Bool {
-  match @last_shown {
+  match @known_place {
     :nothing => @place is none
     :key(key) => @place == key
-    :unread(bookmark) => @place == @saved.key_at(bookmark)
-      and (@place is none or (@shape.has(bookmark.leaf) and not @loaded.has(bookmark.leaf)))
+    :unread(saved_place) => @place == @saved.key_at(saved_place)
+      and (@place is none or (@shape.has(saved_place.leaf) and not @loaded.has(saved_place.leaf)))
   }
 }
 
-// Whether the header keeps the place, unless the store's bookmark wasn't at a note to begin with.
-spec fn Tree.has_bookmarked_place(self) -> Bool {
-  (@last_shown is :unread(_) and @place is none)
-    or @shape.keeps_place(@pages.header.bookmark, @place)
+// Whether the header keeps the place, unless the saved one wasn't at a note to begin with.
+spec fn Tree.has_saved_place(self) -> Bool {
+  (@known_place is :unread(_) and @place is none) or @shape.keeps_place(@pages.header.place, @place)
 }
 
 // This holds between the steps of a put or an erasure.
@@ -107,20 +106,20 @@ fn open_tree(take files: Storage, saved: ProofOnly<Shape> = shape.unknown()) -> 
   claim if succeeds {
     identical(result.saved, saved)
       and identical(result.shape, saved)
-      and result.place == saved.key_at(result.pages.header.bookmark)
+      and result.place == saved.key_at(result.pages.header.place)
       and result.is_intact == (saved.is_sound() and saved.root == result.pages.header.root)
   }
 
   pages = Pager(files)
   is_intact: ProofOnly<Bool> = proof_only(saved.is_sound() and saved.root == pages.header.root)
-  bookmark = pages.header.bookmark
+  saved_place = pages.header.place
   Tree {
     pages,
-    last_shown: if bookmark is some(kept) { :unread(kept) } else { :nothing },
+    known_place: if saved_place is some(kept) { :unread(kept) } else { :nothing },
     saved,
     shape: saved,
-    place: proof_only(saved.key_at(bookmark)),
-    chains: proof_only(SpecSet.of(saved.places.keys())),
+    place: proof_only(saved.key_at(saved_place)),
+    chains: proof_only(SpecSet.of(saved.nodes.keys())),
     is_intact,
   }
 }
@@ -141,7 +140,7 @@ pub fn change_in<E>(
 ) {
   var tree = open_tree(storage.open_to_change(folder), saved)
   work(edit tree)
-  tree.update_bookmark()
+  tree.save_place()
   tree.commit()
 }
 
@@ -155,8 +154,8 @@ spec fn has_written(id: PageId, contents: Node) -> Bool {
 }
 
 fn Tree.commit(take self) {
-  proved require if @is_intact { @has_bookmarked_place() }
-  claim before Pager.commit(pages) { pages.header.bookmark == old @pages.header.bookmark }
+  proved require if @is_intact { @has_saved_place() }
+  claim before Pager.commit(pages) { pages.header.place == old @pages.header.place }
   claim before Pager.commit(_) { not @is_unfinished }
   claim if succeeds { Pager.commit returned _ and Storage.commit never failed }
 
@@ -233,10 +232,10 @@ fn Tree.load(edit self, id: PageId) {
   if @loaded.has(id) { return }
   contents = read_node(@pages, id)
   @is_intact = proof_only(@is_intact and @saved.has_node(id, contents))
-  if @last_shown is :unread(bookmark)
-      and bookmark.leaf == id
-      and contents.key_at(bookmark.index) is some(key) {
-    @last_shown = :key(key)
+  if @known_place is :unread(saved_place)
+      and saved_place.leaf == id
+      and contents.key_at(saved_place.index) is some(key) {
+    @known_place = :key(key)
   }
 
   @loaded[id] = contents
@@ -284,7 +283,7 @@ fn Tree.descend(edit self, top: PageId, choose: fn(Branch) -> Int) -> (List<Step
     }
 
     @load(id)
-    proof if @is_intact { shape.place_in_order(@shape, id) }
+    proof if @is_intact { shape.node_in_order(@shape, id) }
     :branch(branch) = @node(id) else return (path, id)
     index = choose(branch)
     child = branch.child(index)
@@ -350,31 +349,33 @@ pub fn Tree.next(edit self) -> (Key, List<u8>)? {
   claim if fails { @place == old @place }
 
   @check_finished()
-  last = @read_last_shown()
+  last = @read_place()
   key = @first_after(last) else {
-    @last_shown = :nothing
+    @known_place = :nothing
     @place = proof_only(none)
     return none
   }
 
   text = @get(key) else fail Damage { page: @pages.header.root, flaw: :out_of_order }
-  @last_shown = :key(key)
+  @known_place = :key(key)
   @place = proof_only(key)
   (key, text)
 }
 
-fn Tree.read_last_shown(edit self) -> Key? {
+fn Tree.read_place(edit self) -> Key? {
   proved require if @is_intact { @matches_shape() }
   claim if succeeds and @is_intact { result == @place }
-  claim before Pager.read(_, first, _) { (old @last_shown) is :unread(kept) and first == kept.leaf }
+  claim before Pager.read(_, first, _) {
+    (old @known_place) is :unread(kept) and first == kept.leaf
+  }
 
-  match @last_shown {
+  match @known_place {
     :nothing => none
     :key(key) => key
-    :unread(bookmark) => {
-      leaf = read_node(@pages, bookmark.leaf)
-      @is_intact = proof_only(@is_intact and @saved.has_node(bookmark.leaf, leaf))
-      leaf.key_at(bookmark.index) else fail Damage { page: header_id, flaw: :stale_bookmark }
+    :unread(saved_place) => {
+      leaf = read_node(@pages, saved_place.leaf)
+      @is_intact = proof_only(@is_intact and @saved.has_node(saved_place.leaf, leaf))
+      leaf.key_at(saved_place.index) else fail Damage { page: header_id, flaw: :stale_place }
     }
   }
 }
@@ -401,7 +402,7 @@ fn Tree.first_after(edit self, last: Key?) -> Key? {
     if step.index < @branch(step.branch).links.size {
       (_, right) = @leaves_beside(step.branch, step.index)
       proof if @is_intact {
-        shape.place_in_order(@shape, step.branch)
+        shape.node_in_order(@shape, step.branch)
         shape.leaf_holds(@shape, right)
       }
 
@@ -413,29 +414,29 @@ fn Tree.first_after(edit self, last: Key?) -> Key? {
   none
 }
 
-// Points the header at the note that was shown last, wherever it now is. If it's been erased, the
-// nearest one before it takes its place, since that has the same note after it.
-fn Tree.update_bookmark(edit self) {
-  claim if succeeds and @is_intact { @has_bookmarked_place() }
+// Points the header at the place's note, wherever it now is. If that's been erased, the place moves
+// to the nearest one before it, since that has the same note after it.
+fn Tree.save_place(edit self) {
+  claim if succeeds and @is_intact { @has_saved_place() }
 
   @check_finished()
 
   // A place that was never read is still at a note in its leaf.
-  proof if @is_intact and @last_shown is :unread(kept) and @place is not none {
-    shape.place_in_order(@shape, kept.leaf)
+  proof if @is_intact and @known_place is :unread(kept) and @place is not none {
+    shape.node_in_order(@shape, kept.leaf)
     shape.leaf_holds(@shape, kept.leaf)
   }
 
-  bookmark: Bookmark? = match @last_shown {
+  saved_place: SavedPlace? = match @known_place {
     :nothing => none
     :unread(unmoved) => unmoved
     :key(key) => @last_up_to(key)
   }
 
-  @pages.set_bookmark(bookmark)
+  @pages.set_place(saved_place)
 }
 
-fn Tree.last_up_to(edit self, key: Key) -> Bookmark? {
+fn Tree.last_up_to(edit self, key: Key) -> SavedPlace? {
   proved require if @is_intact { @is_search_tree() }
   claim if @is_intact { @matches_shape() }
   claim if succeeds and @is_intact { @shape.keeps_place(result, key) }
@@ -447,7 +448,7 @@ fn Tree.last_up_to(edit self, key: Key) -> Bookmark? {
   }
 
   count = node.count_up_to(@leaf(id), key)
-  if count > 0 { return Bookmark { leaf: id, index: u32(count - 1) } }
+  if count > 0 { return SavedPlace { leaf: id, index: u32(count - 1) } }
 
   for level, step in reverse path {
     invariant if @is_intact {
@@ -458,12 +459,12 @@ fn Tree.last_up_to(edit self, key: Key) -> Bookmark? {
     if step.index > 0 {
       (left, _) = @leaves_beside(step.branch, step.index - 1)
       proof if @is_intact {
-        shape.place_in_order(@shape, step.branch)
+        shape.node_in_order(@shape, step.branch)
         shape.leaf_holds(@shape, left)
       }
 
       if @leaf(left).is_empty() { fail Damage { page: left, flaw: :malformed } }
-      return Bookmark { leaf: left, index: u32(@leaf(left).size - 1) }
+      return SavedPlace { leaf: left, index: u32(@leaf(left).size - 1) }
     }
   }
 
@@ -544,8 +545,8 @@ fn Tree.replace_signpost_at(edit self, erased: [u8]) {
   }
 
   (path, id) = @descend_to(erased)
-  place = node.place_of(@leaf(id), erased)
-  is_at_end = place == @leaf(id).size
+  position = node.position_of(@leaf(id), erased)
+  is_at_end = position == @leaf(id).size
   spec leaf = @shape.at(id)
   spec stale = leaf.edge_beside(erased)
   proof if @is_intact {
@@ -553,19 +554,19 @@ fn Tree.replace_signpost_at(edit self, erased: [u8]) {
     shape.leaf_holds(@shape, id)
     shape.root_covers_all(@shape)
     prove @shape.is_filled_at(id)
-    prove if place == 0 { stale == leaf.low }
+    prove if position == 0 { stale == leaf.low }
     prove if is_at_end { stale == leaf.high }
-    prove place == 0 or is_at_end or stale.is_empty()
+    prove position == 0 or is_at_end or stale.is_empty()
   }
 
   for level, step in reverse path {
     invariant if @is_intact {
       reached = @shape.at(shape.node_on(path, id, level))
-      (place != 0 or reached.low == stale) and (not is_at_end or reached.high == stale)
+      (position != 0 or reached.low == stale) and (not is_at_end or reached.high == stale)
     }
 
     proof if @is_intact { shape.step_fits(@shape, @shape.root, path, id, level) }
-    if place == 0 and step.index > 0 {
+    if position == 0 and step.index > 0 {
       return @replace_signpost(path[..level], step.branch, step.index - 1)
     }
 
@@ -800,7 +801,7 @@ fn Tree.rebalance_root(edit self, id: PageId) {
     @pages.set_root(root)
     proof if @is_intact {
       shape.root_covers_all(@shape)
-      shape.place_in_order(@shape, id)
+      shape.node_in_order(@shape, id)
       shape.growing_keeps_search_tree(@shape, root, node_in(@loaded, root))
     }
 
@@ -817,7 +818,7 @@ fn Tree.rebalance_root(edit self, id: PageId) {
 
   proof if old @is_intact {
     shape.root_covers_all(old @shape)
-    shape.place_in_order(old @shape, id)
+    shape.node_in_order(old @shape, id)
   }
 }
 

@@ -5,7 +5,7 @@ part of shape
 // Two nodes side by side. `left` is the parent's child at `index`.
 pub spec data Cut { parent: PageId, index: Int, left: PageId, sign: Key, right: PageId }
 
-pub spec fn Place.is_made_of(self, left: Place, sign: Key, right: Place) -> Bool {
+pub spec fn RangedNode.is_made_of(self, left: RangedNode, sign: Key, right: RangedNode) -> Bool {
   @node.is_made_of(left.node, left.high, right.node)
     and left.height == @height
     and right.height == @height
@@ -16,7 +16,7 @@ pub spec fn Place.is_made_of(self, left: Place, sign: Key, right: Place) -> Bool
 }
 
 // Whether a parent is the same as `other`, but for one more link.
-pub spec fn Place.has_link_for(self, other: Place, cut: Cut) -> Bool {
+pub spec fn RangedNode.has_link_for(self, other: RangedNode, cut: Cut) -> Bool {
   links = @node.links()
   0 <= cut.index < links.size
     and links[cut.index].signpost == cut.sign
@@ -51,7 +51,7 @@ pub spec fn Cut.relates(self, joined: Shape, split: Shape) -> Bool {
     }
 }
 
-proof fn parent_edges(longer: Place, shorter: Place, cut: Cut, index: Int) {
+proof fn parent_edges(longer: RangedNode, shorter: RangedNode, cut: Cut, index: Int) {
   require longer.has_link_for(shorter, cut)
 
   spec moved = if index <= cut.index { index } else { index + 1 }
@@ -59,7 +59,7 @@ proof fn parent_edges(longer: Place, shorter: Place, cut: Cut, index: Int) {
     and shorter.node.child(index) == longer.node.child(moved)
 }
 
-proof fn part_edges(whole: Place, left: Place, sign: Key, right: Place, index: Int) {
+proof fn part_edges(whole: RangedNode, left: RangedNode, sign: Key, right: RangedNode, index: Int) {
   require whole.is_made_of(left, sign, right), whole.height > 0, whole.node is :branch(_)
 
   spec count = left.node.links().size + 1
@@ -78,11 +78,11 @@ pub spec fn Shape.after_split(self, cut: Cut, parent: Node, left: Node, right: N
 
   whole = @at(cut.left)
   @with_node(cut.parent, parent)
-    .with_place(cut.left, Place { ..whole, node: left, high: cut.sign })
-    .with_place(cut.right, Place { ..whole, node: right, low: cut.sign })
+    .with_ranged_node(cut.left, RangedNode { ..whole, node: left, high: cut.sign })
+    .with_ranged_node(cut.right, RangedNode { ..whole, node: right, low: cut.sign })
 }
 
-proof fn parts_in_order(whole: Place, left: Place, sign: Key, right: Place) {
+proof fn parts_in_order(whole: RangedNode, left: RangedNode, sign: Key, right: RangedNode) {
   require whole.is_in_order(),
     whole.is_made_of(left, sign, right),
     node.are_parts(left.node, sign, right.node)
@@ -91,7 +91,7 @@ proof fn parts_in_order(whole: Place, left: Place, sign: Key, right: Place) {
   claim right.is_in_order()
 }
 
-proof fn longer_in_order(longer: Place, shorter: Place, cut: Cut) {
+proof fn longer_in_order(longer: RangedNode, shorter: RangedNode, cut: Cut) {
   require longer.has_link_for(shorter, cut), shorter.is_in_order()
   require shorter.edge(cut.index) < cut.sign, is_below(cut.sign, shorter.edge(cut.index + 1))
   claim longer.is_in_order()
@@ -109,8 +109,8 @@ proof fn split_is_in_order(joined: Shape, split: Shape, cut: Cut) {
   claim split.is_in_order()
   claim split.is_rooted()
 
-  place_in_order(joined, cut.left)
-  place_in_order(joined, cut.parent)
+  node_in_order(joined, cut.left)
+  node_in_order(joined, cut.parent)
   child_within(joined, cut.parent, cut.index)
   parts_in_order(joined.at(cut.left), split.at(cut.left), cut.sign, split.at(cut.right))
   longer_in_order(split.at(cut.parent), joined.at(cut.parent), cut)
@@ -135,7 +135,7 @@ proof fn split_child_fits(joined: Shape, split: Shape, cut: Cut, id: PageId, ind
   } else {
     if id == cut.left or id == cut.right {
       was = if id == cut.left { index } else { index + split.at(cut.left).node.links().size + 1 }
-      place_in_order(joined, cut.left)
+      node_in_order(joined, cut.left)
       part_edges(joined.at(cut.left), split.at(cut.left), cut.sign, split.at(cut.right), was)
       part_edges(joined.at(cut.left), split.at(cut.left), cut.sign, split.at(cut.right), was + 1)
       child_within(joined, cut.left, was)
@@ -175,10 +175,10 @@ proof fn split_nests(joined: Shape, split: Shape, cut: Cut, lower: PageId, upper
 }
 
 proof fn parts_hold(
-  whole: Place,
-  left: Place,
+  whole: RangedNode,
+  left: RangedNode,
   sign: Key,
-  right: Place,
+  right: RangedNode,
   notes: SpecMap<Key, Stored>,
 ) {
   require whole.is_made_of(left, sign, right),
@@ -233,7 +233,11 @@ pub proof fn split_keeps_search_tree(joined: Shape, split: Shape, cut: Cut) {
 
 pub spec fn Shape.after_join(self, cut: Cut, parent: Node, whole: Node) -> Shape {
   @with_node(cut.parent, parent)
-    .with_place(cut.left, Place { ..@at(cut.left), node: whole, high: @at(cut.right).high })
+    .with_ranged_node(cut.left, RangedNode {
+      ..@at(cut.left),
+      node: whole,
+      high: @at(cut.right).high,
+    })
     .without(cut.right)
 }
 
@@ -248,7 +252,7 @@ spec fn Cut.joins(self, joined: Shape, split: Shape) -> Bool {
   split.is_search_tree() and @relates(joined, split)
 }
 
-proof fn shorter_in_order(longer: Place, shorter: Place, cut: Cut) {
+proof fn shorter_in_order(longer: RangedNode, shorter: RangedNode, cut: Cut) {
   require longer.has_link_for(shorter, cut), longer.is_in_order()
   claim shorter.is_in_order()
 }
@@ -268,7 +272,7 @@ proof fn join_is_in_order(joined: Shape, split: Shape, cut: Cut) {
   claim joined.is_rooted()
   claim joined.holds_notes()
 
-  place_in_order(split, cut.left)
+  node_in_order(split, cut.left)
   parts_hold(joined.at(cut.left), split.at(cut.left), cut.sign, split.at(cut.right), joined.notes)
   shorter_in_order(split.at(cut.parent), joined.at(cut.parent), cut)
 }
@@ -291,7 +295,7 @@ proof fn joined_child_fits(joined: Shape, split: Shape, cut: Cut, id: PageId, in
   }
 
   if id == cut.left {
-    place_in_order(split, cut.left)
+    node_in_order(split, cut.left)
     part_edges(joined.at(id), split.at(id), cut.sign, split.at(cut.right), index)
     part_edges(joined.at(id), split.at(id), cut.sign, split.at(cut.right), index + 1)
 
@@ -311,7 +315,7 @@ proof fn join_nests(joined: Shape, split: Shape, cut: Cut, lower: PageId, upper:
 
   // The joined node straddles the old signpost. So did its parent, so no higher range ends there.
   if lower == cut.left {
-    place_in_order(split, upper)
+    node_in_order(split, upper)
     nesting(split, cut.right, upper)
     nesting(split, cut.parent, upper)
   }

@@ -1,17 +1,15 @@
 // Adding or removing a note, or a level, keeps a search tree.
 part of shape
 
-pub spec fn Shape.with_place(self, id: PageId, place: Place) -> Shape {
-  Shape { ..self, places: @places.with_entry(id, place) }
+pub spec fn Shape.with_ranged_node(self, id: PageId, ranged: RangedNode) -> Shape {
+  Shape { ..self, nodes: @nodes.with_entry(id, ranged) }
 }
 
 pub spec fn Shape.with_node(self, id: PageId, contents: Node) -> Shape {
-  @with_place(id, Place { ..@at(id), node: contents })
+  @with_ranged_node(id, RangedNode { ..@at(id), node: contents })
 }
 
-pub spec fn Shape.without(self, id: PageId) -> Shape {
-  Shape { ..self, places: @places.without(id) }
-}
+pub spec fn Shape.without(self, id: PageId) -> Shape { Shape { ..self, nodes: @nodes.without(id) } }
 
 // ## Notes
 
@@ -32,7 +30,7 @@ pub spec fn Shape.without_note(self, id: PageId, leaf: Node, key: Key) -> Shape 
 pub spec fn Shape.differs_at(self, before: Shape, id: PageId, key: Key) -> Bool {
   (was, now) = (before.at(id).node.entries(), @at(id).node.entries())
   @root == before.root
-    and identical(@places, before.with_node(id, @at(id).node).places)
+    and identical(@nodes, before.with_node(id, @at(id).node).nodes)
     and @at(id).node is :leaf(_)
     and node.is_in_order(now)
     and (every entry in was { entry.key == key or now.has(entry) })
@@ -73,7 +71,10 @@ pub proof fn edit_keeps_search_tree(before: Shape, after: Shape, id: PageId, key
 pub spec fn Shape.with_root_above(self, id: PageId, contents: Node) -> Shape {
   require @at(@root).height < Int.max_value()
 
-  Shape { ..@with_place(id, Place { node: contents, height: @at(@root).height + 1 }), root: id }
+  Shape {
+    ..@with_ranged_node(id, RangedNode { node: contents, height: @at(@root).height + 1 }),
+    root: id,
+  }
 }
 
 pub proof fn growing_keeps_search_tree(before: Shape, id: PageId, contents: Node) {

@@ -2,7 +2,7 @@
 part of shape
 
 // Whether a key is between the signposts beside this child.
-pub spec fn Place.routes(self, key: [u8], index: Int) -> Bool {
+pub spec fn RangedNode.routes(self, key: [u8], index: Int) -> Bool {
   (index == 0 or @edge(index) <= key) and (index == @node.links().size or key < @edge(index + 1))
 }
 

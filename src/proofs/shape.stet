@@ -1,7 +1,7 @@
 // What follows from a tree's shape.
 part of shape
 
-pub proof fn place_in_order(tree: Shape, id: PageId) {
+pub proof fn node_in_order(tree: Shape, id: PageId) {
   require tree.is_search_tree(), tree.has(id)
   claim tree.at(id).is_in_order()
 }
@@ -22,10 +22,10 @@ proof fn nesting(tree: Shape, lower: PageId, upper: PageId) {
 pub proof fn child_within(tree: Shape, parent: PageId, index: Int) {
   require tree.is_search_tree(), tree.has(parent), tree.at(parent).has_child(index)
 
-  spec place = tree.at(parent)
-  claim tree.child_fits(place, index)
-  claim place.covers(place.edge(index)) and is_below(place.edge(index), place.edge(index + 1))
-  claim place.edge(index + 1) == place.high or place.straddles(place.edge(index + 1))
+  spec ranged = tree.at(parent)
+  claim tree.child_fits(ranged, index)
+  claim ranged.covers(ranged.edge(index)) and is_below(ranged.edge(index), ranged.edge(index + 1))
+  claim ranged.edge(index + 1) == ranged.high or ranged.straddles(ranged.edge(index + 1))
 }
 
 // At each height, only one node covers a key.

@@ -18,32 +18,32 @@ spec fn Shape.outer_leaf(self, id: PageId, is_last: Bool) -> PageId {
   claim @has_leaf(result)
   claim if is_last { @at(result).high == @at(id).high } else { @at(result).low == @at(id).low }
 
-  place = @at(id)
-  proof place_in_order(self, id)
-  if place.height <= 0 { return id }
-  index = if is_last { place.node.links().size } else { 0 }
+  ranged = @at(id)
+  proof node_in_order(self, id)
+  if ranged.height <= 0 { return id }
+  index = if is_last { ranged.node.links().size } else { 0 }
   proof child_within(self, id, index)
-  @outer_leaf(place.node.child(index), is_last)
+  @outer_leaf(ranged.node.child(index), is_last)
 }
 
-pub spec fn Place.first_key(self) -> Key { @node.entries().first()?.key else [] }
+pub spec fn RangedNode.first_key(self) -> Key { @node.entries().first()?.key else [] }
 
-pub spec fn Place.last_key(self) -> Key { @node.entries().last()?.key else [] }
+pub spec fn RangedNode.last_key(self) -> Key { @node.entries().last()?.key else [] }
 
 // A leaf below the root has a first key and a last, and the other notes in its range are between.
 proof fn leaf_ends(tree: Shape, id: PageId) {
   require tree.is_search_tree(), tree.is_filled_but(none), tree.has_leaf(id)
 
-  spec place = tree.at(id)
+  spec ranged = tree.at(id)
 
-  require place.low.size > 0 or place.high.size > 0
+  require ranged.low.size > 0 or ranged.high.size > 0
 
-  claim place.node.entries().size > 0
-  claim tree.notes.has(place.first_key()) and place.covers(place.first_key())
-  claim tree.notes.has(place.last_key()) and place.covers(place.last_key())
+  claim ranged.node.entries().size > 0
+  claim tree.notes.has(ranged.first_key()) and ranged.covers(ranged.first_key())
+  claim tree.notes.has(ranged.last_key()) and ranged.covers(ranged.last_key())
   claim every key: Key {
-    if tree.notes.has(key) and place.covers(key) {
-      place.first_key() <= key and key <= place.last_key()
+    if tree.notes.has(key) and ranged.covers(key) {
+      ranged.first_key() <= key and key <= ranged.last_key()
     }
   }
 }
@@ -124,7 +124,7 @@ pub spec fn Shape.is_fresh_but(self, stale: Key) -> Bool {
 }
 
 // The end of a leaf's range that an erased key was next to. It's empty if there's no such signpost.
-pub spec fn Place.edge_beside(self, erased: [u8]) -> Key {
+pub spec fn RangedNode.edge_beside(self, erased: [u8]) -> Key {
   if @node.entries().is_empty() or erased < @first_key() {
     @low
   } else if @last_key() < erased {
@@ -171,8 +171,8 @@ pub spec fn replaced(edge: Key, stale: Key, sign: Key) -> Key {
   if edge == stale { sign } else { edge }
 }
 
-pub spec fn Place.with_edge_moved(self, stale: Key, sign: Key) -> Place {
-  Place { ..self, low: replaced(@low, stale, sign), high: replaced(@high, stale, sign) }
+pub spec fn RangedNode.with_edge_moved(self, stale: Key, sign: Key) -> RangedNode {
+  RangedNode { ..self, low: replaced(@low, stale, sign), high: replaced(@high, stale, sign) }
 }
 
 // Every range that began or ended at one signpost now does so at another.
@@ -186,21 +186,21 @@ pub spec fn Shape.with_edge_moved(self, stale: Key, sign: Key) -> Shape {
       and if @has(id) { result.at(id) == @at(id).with_edge_moved(stale, sign) }
   }
 
-  var places = SpecMap<PageId, Place>()
-  ids = @places.keys()
+  var nodes = SpecMap<PageId, RangedNode>()
+  ids = @nodes.keys()
   for done, id in ids {
     invariant every other: PageId {
       if ids[..done].has(other) {
-        places.get(other) == @at(other).with_edge_moved(stale, sign)
+        nodes.get(other) == @at(other).with_edge_moved(stale, sign)
       } else {
-        not places.has(other)
+        not nodes.has(other)
       }
     }
 
-    places = places.with_entry(id, @at(id).with_edge_moved(stale, sign))
+    nodes = nodes.with_entry(id, @at(id).with_edge_moved(stale, sign))
   }
 
-  Shape { root: @root, places, notes: @notes }
+  Shape { root: @root, nodes, notes: @notes }
 }
 
 // A branch's signpost is replaced by one that's made from the two leaves beside it.
@@ -267,7 +267,7 @@ proof fn passes_nothing(tree: Shape, change: Replacement, id: PageId) {
   leaf_ends(tree, change.left_leaf)
   leaf_ends(tree, change.right_leaf)
   nearer_key(tree.at(change.right_leaf).first_key(), [], change.sign)
-  place_in_order(tree, id)
+  node_in_order(tree, id)
   nesting(tree, change.left_leaf, id)
   nesting(tree, change.right_leaf, id)
 }
@@ -293,7 +293,7 @@ proof fn passes_no_signpost(tree: Shape, change: Replacement, id: PageId) {
   } by {
     children_beside(tree, change.branch, change.index)
     children_beside(tree, id, index)
-    place_in_order(tree, id)
+    node_in_order(tree, id)
     passes_nothing(tree, change, link.child)
     nesting(tree, change.branch, link.child)
     nesting(tree, id, tree.at(change.branch).node.child(change.index + 1))
@@ -301,12 +301,12 @@ proof fn passes_no_signpost(tree: Shape, change: Replacement, id: PageId) {
   }
 }
 
-proof fn moved_place(before: Shape, after: Shape, change: Replacement, id: PageId) {
+proof fn moved_node(before: Shape, after: Shape, change: Replacement, id: PageId) {
   require change.relates(before, after), after.has(id)
   claim after.at(id).is_in_order()
   claim if after.has_leaf(id) { after.at(id).holds(after.notes) }
 
-  place_in_order(before, id)
+  node_in_order(before, id)
   passes_nothing(before, change, id)
   passes_no_key(before, change)
   if before.has_leaf(id) { leaf_holds(before, id) } else { passes_no_signpost(before, change, id) }
@@ -352,13 +352,13 @@ pub proof fn replacement_keeps_search_tree(before: Shape, after: Shape, change: 
   prove every id: PageId {
     if after.has(id) { after.at(id).is_in_order() }
   } by {
-    moved_place(before, after, change, id)
+    moved_node(before, after, change, id)
   }
 
   prove every id: PageId {
     if after.has_leaf(id) { after.at(id).holds(after.notes) }
   } by {
-    moved_place(before, after, change, id)
+    moved_node(before, after, change, id)
   }
 
   prove every id: PageId {

@@ -121,8 +121,8 @@ fn Writer.apply(self, record: [u8], images: [Image], first_step: Step) {
     if file.name == @pages.name and not is_mark(at, bytes) {
       (first_step == :write_pages
           or has_set_mark(@pages.name, :of_record(journal.checksum_of(record))))
-        and not any io.File.write_at(_, place, written) returned _ {
-          is_mark(place, written) and mark.decode(written) == :absent
+        and not any io.File.write_at(_, offset, written) returned _ {
+          is_mark(offset, written) and mark.decode(written) == :absent
         }
     }
   }
@@ -137,7 +137,7 @@ fn Writer.apply(self, record: [u8], images: [Image], first_step: Step) {
   claim if succeeds { has_set_mark(@pages.name, :absent) }
   claim if succeeds { is_synced(@pages.name) and io.File.write_at never failed }
 
-  // Each page is written whole, in its own place, and nothing else but the record and the mark.
+  // Each page is written whole, at its own offset, and nothing else but the record and the mark.
   claim if succeeds and first_step != :remove_mark { has_written(@pages.name, images) }
   claim before io.File.write_at(file, at, bytes) {
     if file.name == @pages.name {

@@ -62,7 +62,7 @@ fn first_undamaged_page(pages: io.File, start: PageId) -> PageId? {
 
   for id in start..whole_page_count(pages) {
     invariant every seen in start..id {
-      any read_page(tried, place) failed Damage(_) { tried.name == pages.name and place == seen }
+      any read_page(tried, number) failed Damage(_) { tried.name == pages.name and number == seen }
     }
 
     if is_undamaged(pages, id) { return id }
@@ -71,7 +71,7 @@ fn first_undamaged_page(pages: io.File, start: PageId) -> PageId? {
   none
 }
 
-// A page's checksum depends on its place, so one is enough to show that this is a page file.
+// A page's checksum depends on its number, so one is enough to show that this is a page file.
 fn has_undamaged_page(pages: io.File) -> Bool {
   is_label_intact(pages) or first_undamaged_page(pages, 1) is not none
 }

@@ -40,7 +40,7 @@ spec fn Verdict.is_true_of(self, record: [u8], found_mark: Mark) -> Bool {
 spec fn has_only_room_from(name: Str, first: PageId) -> Bool {
   any io.File.size(file) returned size {
     file.name == name and every id in Int(first)..min(size / 4096, 0xffff_ffff) {
-      any read_page(tried, place) failed Damage(_) { tried.name == name and place == id }
+      any read_page(tried, number) failed Damage(_) { tried.name == name and number == id }
     }
   }
 }
@@ -70,15 +70,15 @@ spec fn has_set_mark(name: Str, expected: Mark) -> Bool {
         or not is_mark(at, bytes)
         or (mark.decode(bytes) == expected
           and any io.File.sync(synced) returned _ { synced.name == name })
-        or any io.File.write_at(later, place, written) returned _ {
-          later.name == name and is_mark(place, written)
+        or any io.File.write_at(later, offset, written) returned _ {
+          later.name == name and is_mark(offset, written)
         }
     }
 }
 
 spec fn is_label(at: Int, bytes: [u8]) -> Bool { at == 0 and bytes == label_bytes }
 
-// Whether each of these images has been written to its place in a file.
+// Whether each of these images has been written at its offset in a file.
 spec fn has_written(name: Str, images: [Image]) -> Bool {
   every image in images {
     any io.File.write_at(file, at, bytes) returned _ {
