@@ -38,14 +38,14 @@ type Walk {
 }
 
 // It also looks for each of `phrases`, in the raw files and in the live notes.
-pub fn run(folder: Path, phrases: [List<u8>] = []) -> Report {
+pub fn run(store_path: Path, phrases: [List<u8>] = []) -> Report {
   phrase_search = Search(phrases)
-  examine(storage.open_even_if_stranded(folder), phrase_search)
+  examine(storage.open_even_if_stranded(store_path), phrase_search)
 }
 
 // Unlike `run`, this doesn't finish a change or clear a journal.
-pub fn is_healthy_and_empty(folder: Path) -> Bool {
-  files = storage.open_if_at_rest(folder) catch storage.Refusal(:not_a_store) { none }
+pub fn is_healthy_and_empty(store_path: Path) -> Bool {
+  files = storage.open_if_at_rest(store_path) catch storage.Refusal(:not_a_store) { none }
   report = examine(files else return false, Search([]))
   report.is_clean() and report.notes == 0
 }

@@ -114,12 +114,12 @@ spec fn is_committed() -> Bool {
   tree.Tree.commit returned _ and storage.Storage.commit never failed
 }
 
-fn seed(folder: Path, count: u32) {
+fn seed(store_path: Path, count: u32) {
   claim before Console.print(_) { is_committed() }
 
   var stored = 0
   tree.change(
-    folder,
+    store_path,
     (edit notes) => for number in 0..count {
       sample = samples.note(number + 1)
       if notes.get(sample.key) is none {
@@ -132,7 +132,7 @@ fn seed(folder: Path, count: u32) {
   Console.print("stored {stored.with_noun("note", "notes")}")
 }
 
-fn put(folder: Path, key: Key, saved: ProofOnly<Shape> = shape.unknown()) {
+fn put(store_path: Path, key: Key, saved: ProofOnly<Shape> = shape.unknown()) {
   claim before Console.print(_) { is_committed() }
 
   // What's committed has the input under this key, and every other note as it was.
@@ -148,19 +148,19 @@ fn put(folder: Path, key: Key, saved: ProofOnly<Shape> = shape.unknown()) {
 
   // This comes before the lock, so that a slow typist doesn't hold up other commands.
   text = io.read_stdin()
-  tree.change(folder, (edit notes) => notes.put(key, text), saved)
+  tree.change(store_path, (edit notes) => notes.put(key, text), saved)
   Console.print("stored 1 note")
 }
 
-fn get(folder: Path, key: Key) -> List<u8> {
-  var notes = tree.open(folder)
+fn get(store_path: Path, key: Key) -> List<u8> {
+  var notes = tree.open(store_path)
   notes.get(key) else fail NoSuchNote { key: key.bytes }
 }
 
 // The keys are gathered first, so that the lock is free by the time that a pipe's reader needs it.
-fn list(folder: Path) -> List<u8> {
+fn list(store_path: Path) -> List<u8> {
   var lines = List<u8>()
-  tree.open(folder).each_key(key => {
+  tree.open(store_path).each_key(key => {
     lines.extend(key)
     lines.push('\n')
   })
@@ -169,7 +169,7 @@ fn list(folder: Path) -> List<u8> {
 }
 
 // Returns false at the end of a round. It prints once the lock is free, as `list` does.
-fn next(folder: Path, saved: ProofOnly<Shape> = shape.unknown()) -> Bool {
+fn next(store_path: Path, saved: ProofOnly<Shape> = shape.unknown()) -> Bool {
   claim before Stdout.write(_) { is_committed() }
   claim if succeeds { is_committed() }
 
@@ -180,7 +180,7 @@ fn next(folder: Path, saved: ProofOnly<Shape> = shape.unknown()) -> Bool {
   }
 
   var found: (List<u8>, List<u8>)? = none
-  tree.change(folder, (edit notes) => { found = notes.next() }, saved)
+  tree.change(store_path, (edit notes) => { found = notes.next() }, saved)
   (key, text) = found else return false
   Stdout.write(concat([key, "\n"]))
   Stdout.write(text)
@@ -223,7 +223,7 @@ spec fn has_erased(before: Shape, after: Shape, keys: [List<u8>]) -> Bool {
 }
 
 // A mistyped key stops the whole erasure, so that nobody takes a note for gone when it isn't.
-fn erase(folder: Path, keys: [List<u8>], saved: ProofOnly<Shape> = shape.unknown()) {
+fn erase(store_path: Path, keys: [List<u8>], saved: ProofOnly<Shape> = shape.unknown()) {
   claim before Console.print(_) { is_committed() }
   claim before tree.Tree.commit(_) { not tree.Tree.erase returned false }
 
@@ -234,7 +234,7 @@ fn erase(folder: Path, keys: [List<u8>], saved: ProofOnly<Shape> = shape.unknown
 
   if keys.is_empty() { fail cli.invalid("settled", "erase needs a key") }
   tree.change(
-    folder,
+    store_path,
     (edit notes) => for done, key in keys {
       // Each erasure takes away its own note, and no other.
       invariant if notes.is_intact { has_erased(saved, notes.shape, keys[..done]) }
@@ -247,7 +247,7 @@ fn erase(folder: Path, keys: [List<u8>], saved: ProofOnly<Shape> = shape.unknown
   Console.print("erased {keys.size.with_noun("note", "notes")}")
 }
 
-fn wipe(folder: Path, consent: Consent) {
+fn wipe(store_path: Path, consent: Consent) {
   claim before storage.wipe(_) { consent.yes }
   claim before Console.print(_) { storage.wipe returned _ }
 
@@ -255,7 +255,7 @@ fn wipe(folder: Path, consent: Consent) {
     fail cli.invalid("settled", "wipe erases every note, so it needs --yes")
   }
 
-  storage.wipe(folder)
+  storage.wipe(store_path)
   Console.print("wiped")
 }
 

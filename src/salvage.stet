@@ -21,7 +21,7 @@ pub fn Report.is_complete(self) -> Bool {
   @troubles.is_empty() and not @may_miss_notes and not @is_stranded
 }
 
-pub fn run(store: Path, target: Path) -> Report {
+pub fn run(store_path: Path, target_path: Path) -> Report {
   claim Tree.commit.calls.size <= 1
   claim if succeeds { Tree.commit returned _ and Storage.commit never failed }
   claim if succeeds and not result.may_miss_notes {
@@ -33,9 +33,9 @@ pub fn run(store: Path, target: Path) -> Report {
   }
 
   // The store stays locked until the copy is confirmed, so that a wipe can't come in between.
-  files = open_source(store, target)
+  files = open_source(store_path, target_path)
   var report = Report {}
-  tree.change_in(open_target(target, files), (edit notes) => {
+  tree.change_in(open_target(target_path, files), (edit notes) => {
     // Another command may have had its turn since the target was checked.
     notes.each_key(_ => { fail Refusal.target_in_use })
     report = copy_notes(survey.run(files), edit notes)
@@ -83,26 +83,28 @@ fn copy_notes(found: Survey, edit notes: Tree) -> Report {
 }
 
 // The target is checked first, since opening the store may change it.
-fn open_source(store: Path, target: Path) -> Storage {
-  if io.is_within(target, store) or io.is_same_file(target, store) { fail Refusal.target_in_store }
+fn open_source(store_path: Path, target_path: Path) -> Storage {
+  if io.is_within(target_path, store_path) or io.is_same_file(target_path, store_path) {
+    fail Refusal.target_in_store
+  }
 
   loop {
-    if not is_vacant(target) and not audit.is_healthy_and_empty(target) {
+    if not is_vacant(target_path) and not audit.is_healthy_and_empty(target_path) {
       fail Refusal.target_in_use
     }
 
-    files = storage.open_to_salvage(store)
+    files = storage.open_to_salvage(store_path)
 
     // Whoever has the target may be waiting for this store, so then let go of it and start again.
     // The wait is random, or two salvages could keep giving way to each other.
     wait = Duration.from_ms(Random.below(1000))
-    if not storage.stays_locked(target, wait) { return files }
+    if not storage.stays_locked(target_path, wait) { return files }
   }
 }
 
 // Returns a folder that has a store, unless it has changed since it was checked.
-fn open_target(target: Path, source: Storage) -> io.Folder {
-  folder = io.Folder.open_or_create(target)
+fn open_target(target_path: Path, source: Storage) -> io.Folder {
+  folder = io.Folder.open_or_create(target_path)
 
   // If the old store has been moved here, its lock would never come free.
   if is_same_folder(folder, source.folder) { fail Refusal.target_in_store }
@@ -115,10 +117,10 @@ fn is_same_folder(first: io.Folder, second: io.Folder) -> Bool {
 }
 
 // Making a store replaces an unfinished page file, and any other file would fail its audit.
-fn is_vacant(folder: Path) -> Bool {
-  names = io.list_names(folder) catch io.Error { reason: :missing, .. } {
+fn is_vacant(target_path: Path) -> Bool {
+  names = io.list_names(target_path) catch io.Error { reason: :missing, .. } {
     // This could be a link to a missing folder, even one inside the store.
-    return file_details.metadata(folder, follow: false) is none
+    return file_details.metadata(target_path, follow: false) is none
   }
 
   names.all(name => file_trees.is_unfinished(name) and name.contains(pages_name))

@@ -10,9 +10,9 @@ const journal_path = "s/notes.journal"
 fn page_of(word: Str) -> Page { Page { kind: :text, body: word.repeat(1000).bytes } }
 
 // Makes a store whose pages after the label are these.
-fn create_with(path: Path, pages: [Page]) {
-  create(io.Folder.open_or_create(path))
-  io.save("{path}/notes.pages", page_file_of(pages))
+fn create_with(store_path: Path, pages: [Page]) {
+  create(io.Folder.open_or_create(store_path))
+  io.save("{store_path}/notes.pages", page_file_of(pages))
 }
 
 fn create_sample() { create_with("s", [page_of("old"), page_of("same")]) }

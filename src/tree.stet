@@ -82,13 +82,13 @@ spec fn Tree.has_saved_place(self) -> Bool {
 // This holds between the steps of a put or an erasure.
 spec fn Tree.is_search_tree(self) -> Bool { @matches_shape() and @shape.is_search_tree() }
 
-pub fn create(folder: Path) { storage.create(io.Folder.open_or_create(folder)) }
+pub fn create(store_path: Path) { storage.create(io.Folder.open_or_create(store_path)) }
 
 // A store that's open to be read. It holds the store's lock until it's dropped.
 pub type Reader { tree: Tree }
 
 // To store or erase a note, use `change`.
-pub fn open(folder: Path) -> Reader { Reader { tree: open_tree(storage.open(folder)) } }
+pub fn open(store_path: Path) -> Reader { Reader { tree: open_tree(storage.open(store_path)) } }
 
 pub fn Reader.get(edit self, key: [u8]) -> List<u8>? {
   claim if succeeds {
@@ -126,11 +126,11 @@ fn open_tree(take files: Storage, saved: ProofOnly<Shape> = shape.unknown()) -> 
 
 // Makes all of `work`'s changes or none. They're on the disk when this returns.
 pub fn change<E>(
-  folder: Path,
+  store_path: Path,
   work: fn(edit Tree) fails E,
   saved: ProofOnly<Shape> = shape.unknown(),
 ) {
-  change_in(storage.open_folder(folder), work, saved)
+  change_in(storage.open_folder(store_path), work, saved)
 }
 
 pub fn change_in<E>(

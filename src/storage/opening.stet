@@ -10,11 +10,11 @@
 // Recovery clears the journal, so it comes after the checks that these files are a store's.
 part of storage
 
-pub fn open(path: Path) -> Storage {
+pub fn open(store_path: Path) -> Storage {
   claim if succeeds { not result.is_stranded and Writer.recover returned _ }
   claim keeps_to_one_folder()
 
-  refuse_if_stranded(open_even_if_stranded(path))
+  refuse_if_stranded(open_even_if_stranded(store_path))
 }
 
 pub fn open_to_change(take folder: io.Folder) -> Storage {
@@ -36,13 +36,13 @@ pub fn open_to_change(take folder: io.Folder) -> Storage {
 }
 
 // This is for an audit. A stranded store's pages may not fit together.
-pub fn open_even_if_stranded(path: Path) -> Storage {
+pub fn open_even_if_stranded(store_path: Path) -> Storage {
   claim if succeeds { result.is_stranded or Writer.recover returned _ }
   claim if succeeds { result.journal is none or Writer.recover returned _ }
   claim before Inspection.recover(found) { was_inspected_in_turn(found) }
   claim keeps_to_one_folder()
 
-  folder = open_folder(path)
+  folder = open_folder(store_path)
   pages = take_turn(folder)
   found = inspect(folder, pages)
   if not found.is_recognized() { fail Refusal.not_a_store }
@@ -50,13 +50,13 @@ pub fn open_even_if_stranded(path: Path) -> Storage {
 }
 
 // The store may be stranded, and may have lost its whole first page.
-pub fn open_to_salvage(path: Path) -> Storage {
+pub fn open_to_salvage(store_path: Path) -> Storage {
   claim if succeeds { result.journal is none or Writer.recover returned _ }
   claim if succeeds { Inspection.recover returned _ }
   claim before Inspection.recover(found) { was_inspected_in_turn(found) }
   claim keeps_to_one_folder()
 
-  folder = open_folder(path)
+  folder = open_folder(store_path)
   pages = take_turn(folder)
   if not has_undamaged_page(pages) { fail Refusal.not_a_store }
   inspect(folder, pages).recover()
@@ -64,14 +64,14 @@ pub fn open_to_salvage(path: Path) -> Storage {
 
 // Opens a store to be read, and leaves its journal as it is, unless there's a wipe to finish.
 // Returns none if it has a mark or a whole record, since its pages may be about to change.
-pub fn open_if_at_rest(path: Path) -> Storage? {
+pub fn open_if_at_rest(store_path: Path) -> Storage? {
   claim before Writer.wipe(opened, _) { has_locked(opened.pages.name) }
   claim if succeeds { finish_any_wipe returned _ }
   claim keeps_to_one_folder()
   claim never uses io.File.write_at except [finish_any_wipe]
   claim never uses io.File.resize except [finish_any_wipe]
 
-  folder = open_folder(path)
+  folder = open_folder(store_path)
   pages = take_turn(folder)
   if has_mark(pages) or journal.decode(read_journal(folder)) is not none { return none }
   Storage { folder, pages, journal: none, is_stranded: false }
@@ -96,11 +96,11 @@ fn refuse_if_stranded(take storage: Storage) -> Storage {
 }
 
 // Whether there's a store here, and other commands keep it locked for this long.
-pub fn stays_locked(path: Path, wait: Duration) -> Bool {
+pub fn stays_locked(store_path: Path, wait: Duration) -> Bool {
   claim never uses io.File.write_at
   claim never uses io.File.resize
 
-  _ = lock_pages(open_folder(path), wait) catch failure {
+  _ = lock_pages(open_folder(store_path), wait) catch failure {
     match failure {
       Refusal(:not_a_store) => return false
       io.Error { reason: :busy, .. } => return true

@@ -5,8 +5,10 @@ const blank_page_checksum = xxh.xxh64(List.filled(page_size, u8(0)))
 
 // A path may lead to another store each time that it's followed. So it's followed once, here, and
 // both files are opened through the result, which stays the same folder wherever that's moved.
-pub fn open_folder(path: Path) -> io.Folder {
-  io.Folder.open_to_edit(path) catch io.Error { reason: :missing, .. } { fail Refusal.not_a_store }
+pub fn open_folder(store_path: Path) -> io.Folder {
+  io.Folder.open_to_edit(store_path) catch io.Error { reason: :missing, .. } {
+    fail Refusal.not_a_store
+  }
 }
 
 fn lock_pages(folder: io.Folder, wait: Duration = forever, should_create: Bool = false) -> io.File {

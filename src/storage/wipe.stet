@@ -22,7 +22,7 @@ const wipe_tag = "wipe"
 const wipe_record_size = wipe_tag.size + 16
 
 // Waits for its turn, and erases everything, even in a damaged or stranded store.
-pub fn wipe(path: Path) {
+pub fn wipe(store_path: Path) {
   claim if succeeds { Writer.wipe returned _ }
   claim keeps_to_one_folder()
 
@@ -37,7 +37,7 @@ pub fn wipe(path: Path) {
       or has_page_in_journal returned true
   }
 
-  folder = open_folder(path)
+  folder = open_folder(store_path)
   pages = lock_or_make_pages(folder)
   if not is_being_wiped(folder, pages) and not has_undamaged_page(pages) {
     // Even if the journal was scanned to make the page file, that was before there was a lock, and
