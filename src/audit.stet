@@ -184,5 +184,5 @@ fn Walk.check_other_pages(edit self) {
     if not @is_seen[id] { @flag(id, :unreachable) }
   }
 
-  if not @pages.files.is_blank_from(end) { @flag(end, :bytes_past_end) }
+  if not @pages.files.has_only_zeros_from(end) { @flag(end, :bytes_past_end) }
 }

@@ -110,7 +110,7 @@ fn expect_put_to_spare(kept: [Image]) {
   expect not try_put() and Fs.files == before
 }
 
-test "blank or garbled room doesn't stop a change, and doesn't hide a page beyond it" {
+test "zeroed or garbled room doesn't stop a change, and doesn't hide a page beyond it" {
   tree.create("s")
   plant(offset_of(3), List.filled(each(1, page_size, 5 * page_size + 1), u8(each(0, 0xa5))))
   if each(true, false) {

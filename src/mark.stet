@@ -29,7 +29,7 @@ pub fn encode(checksum: u64) -> List<u8> {
   bytes
 }
 
-pub fn blank() -> List<u8> {
+pub fn zeros() -> List<u8> {
   claim result.size == 16 and decode(result) == :absent
 
   List.filled(size, u8(0))
@@ -46,18 +46,18 @@ pub fn decode(bytes: [u8]) -> Mark {
 pub fn find(first_page: [u8]) -> Mark {
   require first_page.size == page_size
 
-  if is_zeroed(first_page) { :unreadable } else { decode(first_page[start..start + size]) }
+  // A rescue copy has zeros in place of a page that it couldn't read, whatever mark that had.
+  if has_only_zeros(first_page) { :unreadable } else { decode(first_page[start..start + size]) }
 }
 
-// A rescue copy has zeros in place of a page that it couldn't read, whatever mark that had.
-fn is_zeroed(first_page: [u8]) -> Bool { first_page.all(byte => byte == 0) }
+fn has_only_zeros(bytes: [u8]) -> Bool { bytes.all(byte => byte == 0) }
 
-// Whether there's something where the mark goes, and the rest of its sector is blank. If that isn't
-// blank, the mark's bytes may be rubbish too.
+// Whether there's something where the mark goes, and the rest of its sector is zeros. If it
+// isn't, the mark's bytes may be rubbish too.
 pub fn stands_alone(first_page: [u8]) -> Bool {
-  first_page[start..start + size] != blank()
-    and first_page[start - 256..start].all(byte => byte == 0)
-    and first_page[start + size..start + 256].all(byte => byte == 0)
+  not has_only_zeros(first_page[start..start + size])
+    and has_only_zeros(first_page[start - 256..start])
+    and has_only_zeros(first_page[start + size..start + 256])
 }
 
 test "a damaged mark isn't taken for another, or for none" (checksum: u64) {

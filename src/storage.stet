@@ -117,4 +117,4 @@ pub fn Storage.read(self, id: PageId) -> Page {
 pub fn Storage.has_intact_label(self) -> Bool { is_label_intact(@pages) }
 
 // Whether the page file has only zeros from this page to its end.
-pub fn Storage.is_blank_from(self, id: PageId) -> Bool { has_only_zeros_from(@pages, id) }
+pub fn Storage.has_only_zeros_from(self, id: PageId) -> Bool { has_only_zeros_from(@pages, id) }

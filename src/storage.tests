@@ -220,7 +220,7 @@ test "a record is finished if only some of its pages were written, whatever beca
   Fs.files[pages_path][mark.start] = rest_of_mark
   Fs.files[journal_path] = journal.encode(
     [page_of("new").image(1), page_of("more").image(3)],
-    [xxh.xxh64(page_of("old").image(1).bytes), blank_page_checksum],
+    [xxh.xxh64(page_of("old").image(1).bytes), zero_page_checksum],
   )
 
   expect is_changed()

@@ -36,7 +36,7 @@ pub fn Storage.commit(self, images: [Image], old_count: PageId, new_count: PageI
     if file.name == @pages.name {
       is_one_of(images, at, bytes)
         or is_mark(at, bytes)
-        or (at >= old_count * 4096 and is_blank(bytes))
+        or (at >= old_count * 4096 and has_only_zeros(bytes))
     }
   }
 
@@ -53,7 +53,7 @@ pub fn Storage.commit(self, images: [Image], old_count: PageId, new_count: PageI
   replaced = images.map(image => if image.id < old_count {
     checksum_at(@pages, image.id)
   } else {
-    blank_page_checksum
+    zero_page_checksum
   })
 
   record = journal.encode(images, replaced)
@@ -66,7 +66,7 @@ pub fn Storage.commit(self, images: [Image], old_count: PageId, new_count: PageI
   writer.clear_journal() catch cause { fail Unconfirmed { cause } }
 }
 
-// Past the end, an interrupted change leaves only blank or garbled room. A page may hold notes.
+// Past the end, an interrupted change leaves only zeroed or garbled room. A page may hold notes.
 fn check_nothing_past(pages: io.File, end: PageId) {
   if first_undamaged_page(pages, end) is some(id) { fail Damage { page: id, flaw: :page_past_end } }
 }
@@ -74,13 +74,13 @@ fn check_nothing_past(pages: io.File, end: PageId) {
 // A full disk then stops a change before it counts. And if a later sync fails, writing the same
 // bytes again repairs it, which isn't so for blocks that a file has only just gained.
 fn Writer.reserve(self, old_size: Size, new_size: Size, record_size: Size) {
-  claim before io.File.write_at(_, _, bytes) { is_blank(bytes) }
+  claim before io.File.write_at(_, _, bytes) { has_only_zeros(bytes) }
   claim if succeeds {
-    has_zeroed(@pages.name, old_size, new_size) and is_synced(@pages.name)
+    has_written_zeros(@pages.name, old_size, new_size) and is_synced(@pages.name)
   }
 
   claim if succeeds {
-    has_zeroed(@journal.name, 0, record_size) and is_synced(@journal.name)
+    has_written_zeros(@journal.name, 0, record_size) and is_synced(@journal.name)
   }
 
   // A change that stopped in this step may have left zeros, which can't be trusted to be on disk.
@@ -158,7 +158,7 @@ fn Writer.apply(self, record: [u8], images: [Image], first_step: Step) {
     @pages.sync()
   }
 
-  @write_mark(mark.blank())
+  @write_mark(mark.zeros())
 }
 
 fn Writer.write_mark(self, bytes: [u8]) {

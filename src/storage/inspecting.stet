@@ -30,7 +30,7 @@ fn inspect(take folder: io.Folder, take pages: io.File) -> Inspection {
         and at == 0
         and bytes.size == 4096
         and result.found_mark
-          == if is_blank(bytes) { Mark.unreadable } else { mark.decode(bytes[3328..3344]) }
+          == if has_only_zeros(bytes) { Mark.unreadable } else { mark.decode(bytes[3328..3344]) }
     }
   }
 

@@ -1,7 +1,7 @@
 // Finds, locks and reads a store's files. Nothing here changes a byte of them.
 part of storage
 
-const blank_page_checksum = xxh.xxh64(List.filled(page_size, u8(0)))
+const zero_page_checksum = xxh.xxh64(List.filled(page_size, u8(0)))
 
 // A path may lead to another store each time that it's followed. So it's followed once, here, and
 // both files are opened through the result, which stays the same folder wherever that's moved.
@@ -51,7 +51,7 @@ fn whole_page_count(pages: io.File) -> PageId {
 
 // A page past the end counts as the zeros that will reserve it.
 fn checksum_at(pages: io.File, id: PageId) -> u64 {
-  xxh.xxh64(pages.read_exact(offset_of(id), page_size) else return blank_page_checksum)
+  xxh.xxh64(pages.read_exact(offset_of(id), page_size) else return zero_page_checksum)
 }
 
 fn is_undamaged(pages: io.File, id: PageId) -> Bool {
@@ -99,7 +99,7 @@ fn end_in(header: [u8]) -> PageId? {
 }
 
 fn has_only_zeros_from(pages: io.File, id: PageId) -> Bool {
-  var is_blank = true
-  pages.read_with(at: offset_of(id), chunk => if chunk.any(byte => byte != 0) { is_blank = false })
-  is_blank
+  var has_other = false
+  pages.read_with(at: offset_of(id), chunk => if chunk.any(byte => byte != 0) { has_other = true })
+  not has_other
 }

@@ -87,12 +87,12 @@ spec fn has_written(name: Str, images: [Image]) -> Bool {
   }
 }
 
-spec fn is_blank(bytes: [u8]) -> Bool {
+spec fn has_only_zeros(bytes: [u8]) -> Bool {
   every byte in bytes { byte == 0 }
 }
 
 // Whether a zero has been written at each position in this range of a file.
-spec fn has_zeroed(name: Str, start: Int, end: Int) -> Bool {
+spec fn has_written_zeros(name: Str, start: Int, end: Int) -> Bool {
   every position in start..end {
     any io.File.write_at(file, at, bytes) returned _ {
       file.name == name and at <= position < at + bytes.size and bytes[position - at] == 0

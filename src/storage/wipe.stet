@@ -73,7 +73,7 @@ fn has_page_in_journal(folder: io.Folder) -> Bool {
 // sync that failed, so it's given back and taken again.
 fn reserve_first_page(pages: io.File) {
   claim before io.File.write_at(_, _, bytes) {
-    has_only_zeros_from returned true and is_blank(bytes)
+    has_only_zeros_from returned true and has_only_zeros(bytes)
   }
 
   claim never uses io.File.resize except [zero_and_cut]

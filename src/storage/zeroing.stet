@@ -6,11 +6,13 @@ const max_zeros_per_write = 1 << 20
 fn Writer.clear_journal(self) {
   claim before io.File.resize(_, _) {
     is_synced(@journal.name) and any io.File.size(file) returned size {
-      file.name == @journal.name and has_zeroed(@journal.name, 0, size)
+      file.name == @journal.name and has_written_zeros(@journal.name, 0, size)
     }
   }
 
-  claim before io.File.write_at(file, _, bytes) { file.name == @journal.name and is_blank(bytes) }
+  claim before io.File.write_at(file, _, bytes) {
+    file.name == @journal.name and has_only_zeros(bytes)
+  }
 
   claim if succeeds {
     any io.File.resize(file, size) returned _ { file.name == @journal.name and size == 0 }
@@ -23,7 +25,7 @@ fn Writer.clear_journal(self) {
 fn zero_and_cut(file: io.File, new_size: Size) {
   claim before io.File.resize(cut, size) {
     cut.name == file.name and is_synced(file.name) and any io.File.size(measured) returned end {
-      measured.name == file.name and has_zeroed(file.name, size, end)
+      measured.name == file.name and has_written_zeros(file.name, size, end)
     }
   }
 
@@ -38,11 +40,11 @@ fn write_zeros(file: io.File, start: Size, end: Size) {
 
   // It writes only zeros, and only in this range of this file.
   claim before io.File.write_at(written, at, bytes) {
-    written.name == file.name and start <= at and at + bytes.size <= end and is_blank(bytes)
+    written.name == file.name and start <= at and at + bytes.size <= end and has_only_zeros(bytes)
   }
 
   // It leaves out no byte of the range.
-  claim if succeeds { has_zeroed(file.name, start, end) }
+  claim if succeeds { has_written_zeros(file.name, start, end) }
 
   zeros = List.filled(min(end - start, max_zeros_per_write), u8(0))
   for at in start..end by max_zeros_per_write { file.write_at(at, zeros.first_items(end - at)) }
