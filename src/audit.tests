@@ -1,12 +1,11 @@
 // Each test plants what an ordinary tree would have left behind.
 import system { FakeDisk }
 import ./header_page { SavedPlace }
+import ./helpers { pages_path, plant_node, plant_page }
 import ./node { Branch, Link, Node }
 import ./page { Page, offset_of, page_size }
 
 with Fs, Disk, FileInfo, FileControl = FakeDisk.new()
-
-const pages_path = "s/notes.pages"
 
 // The sample's pages, after the label and the header.
 const left_leaf: PageId = 2
@@ -27,23 +26,18 @@ fn create_sample() {
   })
 }
 
-fn plant(id: PageId, contents: Page) {
-  Fs.files[pages_path][offset_of(id)..offset_of(id + 1)].copy_from(contents.image(id).bytes)
-}
-
-fn plant_node(id: PageId, contents: Node) {
-  plant(id, Page { kind: :node, body: contents.encode() })
-}
-
 fn plant_root(sign: Str, right: PageId) {
-  plant_node(root, :branch(Branch {
+  plant_node(edit Fs.files, root, :branch(Branch {
     first: left_leaf,
     links: [Link { signpost: sign.bytes, child: right }],
   }))
 }
 
 fn plant_left_leaf(keys: [Str]) {
-  plant_node(left_leaf, :leaf(keys.map(key => Entry { key: key.bytes, text: :in_leaf([]) })))
+  plant_node(edit Fs.files, left_leaf, :leaf(keys.map(key => Entry {
+    key: key.bytes,
+    text: :in_leaf([]),
+  })))
 }
 
 fn flaws() -> List<(PageId, Flaw)> { run("s").damage.map(damage => (damage.page, damage.flaw)) }
@@ -76,13 +70,15 @@ test "a place that isn't at a live note is found" {
 
 test "text in a free page is found" {
   create_sample()
-  plant(free_page, Page { kind: :free, body: "secret".bytes })
+  plant_page(edit Fs.files, free_page, Page { kind: :free, body: "secret".bytes })
   expect flaws() == [(free_page, :bytes_in_free_page)]
 }
 
 test "the text of a note that's no longer in its leaf is found" {
   create_sample()
-  plant_node(right_leaf, :leaf([Entry { key: "dating/tulip".bytes, text: :in_leaf([]) }]))
+  plant_node(edit Fs.files, right_leaf, :leaf([
+    Entry { key: "dating/tulip".bytes, text: :in_leaf([]) },
+  ]))
   expect flaws() == [(long_text, :unreachable)]
 }
 
@@ -121,7 +117,7 @@ test "a tree of the wrong shape is found" {
 test "text after a node's last entry is found" {
   create_sample()
   body = storage.open("s").read(left_leaf).body
-  plant(left_leaf, Page { kind: :node, body: body + "secret".bytes })
+  plant_page(edit Fs.files, left_leaf, Page { kind: :node, body: body + "secret".bytes })
   expect flaws() == [(left_leaf, :malformed)]
 }
 
@@ -130,7 +126,7 @@ test "a spare byte in a node's sizes is found, though the node reads the same" {
   body = storage.open("s").read(left_leaf).body
   padded: List<u8> = [0, 0x81, 0] + body[2..]
   expect node.decode(padded) == node.decode(body)
-  plant(left_leaf, Page { kind: :node, body: padded })
+  plant_page(edit Fs.files, left_leaf, Page { kind: :node, body: padded })
   expect flaws() == [(left_leaf, :malformed)]
 }
 
@@ -138,7 +134,7 @@ test "text after the label or the header is found, even under a good checksum" {
   create_sample()
   id = u32(each(0, 1))
   found = storage.open("s").read(id)
-  plant(id, Page { ..found, body: found.body + "secret".bytes })
+  plant_page(edit Fs.files, id, Page { ..found, body: found.body + "secret".bytes })
   expect flaws() == [(id, :malformed)]
 }
 
@@ -154,7 +150,9 @@ test "leaves at different depths are found" {
 
 test "two notes that share a text's pages are found" {
   create_sample()
-  plant_node(left_leaf, :leaf([Entry { key: "dating/rose".bytes, text: :chain(long_text) }]))
+  plant_node(edit Fs.files, left_leaf, :leaf([
+    Entry { key: "dating/rose".bytes, text: :chain(long_text) },
+  ]))
   expect flaws() == [(long_text, :used_twice)]
 }
 

@@ -2,7 +2,7 @@
 import io
 import random
 import system { FakeDisk }
-import xxh
+import ./helpers { format_1_record, journal_path, pages_path, plant, plant_page, record_of }
 import ./journal
 import ./mark
 import ./page { Image, Page, PageId, offset_of, page_size }
@@ -12,9 +12,6 @@ import ./tree
 
 with Fs, Disk, FileInfo, FileControl = FakeDisk.new()
 
-const pages_path = "s/notes.pages"
-const journal_path = "s/notes.journal"
-
 // The page file before each of a store's changes and after the last, and each change's record.
 data History { files: List<List<u8>>, records: List<List<u8>> = [] }
 
@@ -22,18 +19,16 @@ fn History.create(edit rng: random.Rng) -> History {
   tree.create("s")
   var history = History { files: [io.read(pages_path)] }
   for round in 0..4 {
-    start = Disk.write_at.calls.size
-    tree.change("s", (edit notes) => {
+    record = record_of(() => tree.change("s", (edit notes) => {
       notes.put("round", "{round}")
       for _ in 0..rng.below(12) {
         key = "key{rng.below(12)}"
         text = "{round}".repeat([900, 900, 5000][rng.below(3)])
         if rng.below(3) == 0 { _ = notes.erase(key) } else { notes.put(key, text) }
       }
-    })
+    }))
 
-    written = Disk.write_at.calls[start..].map(call => copy call.args.data)
-    history.records.extend(written.filter(bytes => journal.decode(bytes) is not none))
+    history.records.push(record)
     history.files.push(io.read(pages_path))
   }
 
@@ -42,11 +37,6 @@ fn History.create(edit rng: random.Rng) -> History {
 
 fn page_in(file: [u8], id: PageId) -> List<u8>? {
   copy try file.slice(offset_of(id), offset_of(id + 1))
-}
-
-fn plant(at: Size, bytes: [u8]) {
-  Fs.files[pages_path].grow_to(at + bytes.size, 0)
-  Fs.files[pages_path][at..at + bytes.size].copy_from(bytes)
 }
 
 fn undamaged_pages_past_end() -> List<Image> {
@@ -59,11 +49,6 @@ fn undamaged_pages_past_end() -> List<Image> {
   }
 
   found
-}
-
-fn in_format_1(record: [u8]) -> List<u8> {
-  entries = record[..record.size / 4108 * 4100]
-  concat([entries, xxh.xxh64(entries).le_bytes()])
 }
 
 fn try_put() -> Bool {
@@ -82,15 +67,20 @@ test "whatever the ages of its pages and its journal, no page past a store's end
     io.save(pages_path, history.files[age])
     for id in 2..u32(history.files[4].size / page_size) {
       if rng.below(3) == 0 { age = rng.between(age, 4) }
-      if page_in(history.files[age], id) is some(bytes) { plant(offset_of(id), bytes) }
+      if page_in(history.files[age], id) is some(bytes) {
+        plant(edit Fs.files, offset_of(id), bytes)
+      }
     }
 
     change = rng.below(4)
     whole = history.records[change]
-    record = [[], whole, whole, whole[..5000], in_format_1(whole)][rng.below(5)]
+    in_format_1 = format_1_record(journal.decode(whole) else panic("it's whole"))
+    record = [[], whole, whole, whole[..5000], in_format_1][rng.below(5)]
     io.save(journal_path, record)
     is_marked = record == whole and rng.below(2) == 0
-    if is_marked { plant(mark.start, mark.encode(journal.checksum_of(record))) }
+    if is_marked {
+      plant(edit Fs.files, mark.start, mark.encode(journal.checksum_of(record)))
+    }
 
     // Only the store's own interrupted change may replace one, if it's as that change found it.
     kept = undamaged_pages_past_end()
@@ -112,12 +102,13 @@ fn expect_put_to_spare(kept: [Image]) {
 
 test "zeroed or garbled room doesn't stop a change, and doesn't hide a page beyond it" {
   tree.create("s")
-  plant(offset_of(3), List.filled(each(1, page_size, 5 * page_size + 1), u8(each(0, 0xa5))))
+  room = List.filled(each(1, page_size, 5 * page_size + 1), u8(each(0, 0xa5)))
+  plant(edit Fs.files, offset_of(3), room)
   if each(true, false) {
     expect try_put()
   } else {
     id = u32(each(3, 4, 9))
-    plant(offset_of(id), Page { kind: each(page.Kind.all) }.image(id).bytes)
+    plant_page(edit Fs.files, id, Page { kind: each(page.Kind.all) })
     before = copy Fs.files
     expect not try_put() and Fs.files == before
 
@@ -132,7 +123,7 @@ test "with an old header and a page past its end, a whole survey has every note"
   history = History.create(edit rng)
   notes = survey.run(storage.open("s")).notes
   for file in history.files {
-    plant(page_size, file[page_size..2 * page_size])
+    plant(edit Fs.files, page_size, file[page_size..2 * page_size])
     found = survey.run(storage.open("s"))
     expect found.notes == notes or not found.is_whole or undamaged_pages_past_end().is_empty()
   }

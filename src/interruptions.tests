@@ -2,16 +2,13 @@
 import io
 import system { FakeDisk }
 import ./audit
-import ./journal
+import ./helpers { journal_path, pages_path, put_note, record_of }
 import ./page { page_size }
 import ./storage
 import ./survey
 import ./tree
 
 with Fs, Disk, FileInfo, FileControl = FakeDisk.new()
-
-const pages_path = "s/notes.pages"
-const journal_path = "s/notes.journal"
 
 type Change = erasure | replacement | growth
 
@@ -57,7 +54,7 @@ fn Change.interrupt(self, step: Int, fault: Fault) {
   if fault != :failed_call { Disk.restart(each(0..4)) }
 }
 
-fn is_refused() -> Bool {
+fn is_stranded() -> Bool {
   _ = tree.open("s") catch storage.Stranded(_) { return true }
   false
 }
@@ -65,13 +62,13 @@ fn is_refused() -> Bool {
 // `record` is what the interrupted change left in the journal.
 fn expect_all_or_none_or_refusal(trial: Trial, record: [u8]) {
   files = copy Fs.files
-  if is_refused() {
+  if is_stranded() {
     expect files.get(journal_path) != record
     expect not audit.run("s").is_clean()
     expect Fs.files == files
 
     io.save(journal_path, record)
-    expect not is_refused() and io.read(pages_path) == trial.after
+    expect not is_stranded() and io.read(pages_path) == trial.after
   }
 
   (pages, report) = (io.read(pages_path), audit.run("s"))
@@ -133,23 +130,13 @@ test "first pages of zeros are as lost as ones of rubbish, whatever change they 
   expect salvage_after_losing(count, 0) == with_rubbish
 }
 
-fn put(key: Str, text: Str) { tree.change("s", (edit notes) => notes.put(key, text)) }
-
-// Makes a change, and returns its record.
-fn record_of<E>(work: fn() fails E) -> List<u8> {
-  start = Disk.write_at.calls.size
-  work()
-  written = Disk.write_at.calls[start..].map(call => copy call.args.data)
-  written.first_where(bytes => journal.decode(bytes) is not none) else panic("it wrote no record")
-}
-
 test "the record of an earlier change doesn't bring back part of an erasure" {
   create_sample()
-  earlier = record_of(() => put("key16", "secret"))
+  earlier = record_of(() => put_note("key16", "secret"))
   Change.erasure.make()
   erased = io.read(pages_path)
   io.save(journal_path, earlier)
-  expect not is_refused() and io.read(pages_path) == erased
+  expect not is_stranded() and io.read(pages_path) == erased
   expect io.read(journal_path).is_empty()
 }
 
@@ -160,11 +147,11 @@ fn OtherChange.record(self) -> List<u8> {
     :earlier => record_of(create_sample)
     :in_another_store => {
       tree.create("s")
-      record_of(() => put("key16", "other"))
+      record_of(() => put_note("key16", "other"))
     }
     :in_a_copy => {
       create_sample()
-      record_of(() => put("key10", "own".repeat(300)))
+      record_of(() => put_note("key10", "own".repeat(300)))
     }
   }
 }
@@ -179,9 +166,9 @@ test "the whole record of some other change never leaves part of an interrupted 
   record = io.read(journal_path)
   io.save(journal_path, other_record)
 
-  if other == :in_a_copy and not is_refused() {
+  if other == :in_a_copy and not is_stranded() {
     // This record fits the store, so it may be made too, and is undone here.
-    put("key10", "old".repeat(300))
+    put_note("key10", "old".repeat(300))
   }
 
   expect_all_or_none_or_refusal(trial, record)

@@ -3,6 +3,7 @@ import sim
 import server/scenarios {
   CommandResult, check_all_or_nothing, check_concurrent, main_host, run_command,
 }
+import ./helpers { Files, damage_page, has_on_disk, journal_path, pages_path, plant, plant_node }
 import ./mark
 import ./node
 
@@ -45,7 +46,7 @@ test "each refusal has its message and exit code" with scenarios {
       expect run_command("put s '{key}'").exit_code == 2
     }
 
-    main_host().edit_disk(disk => { disk.files["s/notes.pages"][page.offset_of(2) + 10] ^= 1 })
+    main_host().edit_disk(disk => damage_page(edit disk.files, 2))
     expect run_command("list s")
       == refusal(3, "the store is damaged: page 2 doesn't match its checksum")
   })
@@ -63,15 +64,11 @@ test "whatever fails, a note has its old text or its new one" with scenarios {
   )
 }
 
-fn has_on_disk(text: Str) -> Bool {
-  main_host().edit_disk(disk => disk.files.any((_, bytes) => bytes.contains(text)))
-}
-
 test "an erased note is gone from the files, and the others stay" with scenarios {
   with_store(() => {
-    expect has_on_disk("harbor") and has_on_disk("teapot")
+    expect has_on_disk(store_files(), "harbor") and has_on_disk(store_files(), "teapot")
     expect run_command("erase s bank/harbor") == CommandResult { stdout: "erased 1 note\n" }
-    expect not has_on_disk("harbor") and not has_on_disk("teapot")
+    expect not has_on_disk(store_files(), "harbor") and not has_on_disk(store_files(), "teapot")
     expect run_command("list s").stdout == "mail/fern\n"
   })
 }
@@ -147,7 +144,7 @@ test "whatever fails, a note that's gone is gone from the disk too" with scenari
     main_host().power_loss()
     main_host().start()
     if erasure.stdout != "" or run_command("get s dating/rose").exit_code == 1 {
-      expect not has_on_disk("rose") and not has_on_disk("secret")
+      expect not has_on_disk(store_files(), "rose") and not has_on_disk(store_files(), "secret")
     } else {
       expect run_command("get s dating/rose").stdout == "secret".repeat(1000)
     }
@@ -169,7 +166,7 @@ test "an erasure that the disk cuts short says so, and the next command finishes
       stderr: "settled: finished a change that had been interrupted\n",
     }
 
-    expect not has_on_disk("teapot")
+    expect not has_on_disk(store_files(), "teapot")
   })
 }
 
@@ -270,9 +267,7 @@ test "a key that code stored can be erased, though it isn't UTF-8" with scenario
   with_store(() => {
     key = concat(["caf", [0xe9]])
     leaf = node.Node.leaf([node.Entry { key, text: :in_leaf([]) }])
-    image = page.Page { kind: :node, body: leaf.encode() }.image(2)
-    main_host()
-      .edit_disk(disk => disk.files["s/notes.pages"][page.offset_of(2)..].copy_from(image.bytes))
+    main_host().edit_disk(disk => plant_node(edit disk.files, 2, leaf))
     expect run_command("erase s {system.decode_file_name(key)}")
       == CommandResult { stdout: "erased 1 note\n" }
   })
@@ -284,15 +279,15 @@ const cleared_message =
 test "a command that clears an incomplete journal says so, once" with scenarios {
   with_store(() => {
     // Zeros are what an erasure leaves if it's killed just before it writes its record.
-    main_host().write_file("s/notes.journal", each("secret", "\u{0}".repeat(8208)))
+    main_host().write_file(journal_path, each("secret", "\u{0}".repeat(8208)))
     command = each("audit s secret", "list s")
     expect run_command(command).stderr == cleared_message
-    expect not has_on_disk("secret")
+    expect not has_on_disk(store_files(), "secret")
     expect run_command(command).stderr == ""
   })
 }
 
-fn store_files() -> Map<Text, List<u8>> { main_host().edit_disk(disk => copy disk.files) }
+fn store_files() -> Files { main_host().edit_disk(disk => copy disk.files) }
 
 // Runs a test's commands on a store of 500 notes. An erasure of the 69 under forum/ has stopped
 // with two of its six pages written.
@@ -302,7 +297,7 @@ fn with_half_changed_store(scene: fn()) {
     _ = run_command("seed s 500")
     (before, keys) = (store_files(), forum_keys())
     var step = 0
-    while changed_page_count(before["s/notes.pages"], store_files()["s/notes.pages"]) < 2 {
+    while changed_page_count(before[pages_path], store_files()[pages_path]) < 2 {
       for path, bytes in before { main_host().write_file(path, bytes) }
       main_host().edit_disk(disk => { disk.failing_changes = [step] })
       expect run_command("erase s --stdin", input: keys).exit_code != 0
@@ -331,12 +326,12 @@ const stranded_message = "a change was interrupted, and its journal is missing o
 
 test "a half-changed store is refused until its journal is put back" with scenarios {
   with_half_changed_store(() => {
-    record = store_files()["s/notes.journal"]
+    record = store_files()[journal_path]
     harm = each(0..3)
     main_host().edit_disk(disk => match harm {
-      0 => { _ = disk.files.swap_remove("s/notes.journal") }
-      1 => disk.files["s/notes.journal"].clear()
-      else => { disk.files["s/notes.journal"][5000] ^= 1 }
+      0 => { _ = disk.files.swap_remove(journal_path) }
+      1 => disk.files[journal_path].clear()
+      else => { disk.files[journal_path][5000] ^= 1 }
     })
 
     stranded = store_files()
@@ -353,7 +348,7 @@ test "a half-changed store is refused until its journal is put back" with scenar
       expect store_files() == stranded
     }
 
-    main_host().write_file("s/notes.journal", record)
+    main_host().write_file(journal_path, record)
     expect run_command("audit s forum/") == CommandResult {
       stdout: "431 notes, 19 signposts, 27 pages (3 free)\nclean\n",
       stderr: "settled: finished a change that had been interrupted\n",
@@ -364,7 +359,7 @@ test "a half-changed store is refused until its journal is put back" with scenar
 test "the audit of a stranded store says so, reports what it can and changes nothing"
     with scenarios {
   with_half_changed_store(() => {
-    main_host().write_file("s/notes.journal", "rubbish")
+    main_host().write_file(journal_path, "rubbish")
     stranded = store_files()
     found = run_command("audit s rubbish forum/")
     lines = found.stdout.lines()
@@ -382,13 +377,13 @@ test "a store that isn't stranded works with no journal, or with rubbish in it" 
   scenarios.run(main, autostart: false, () => {
     expect run_command("init s") == CommandResult {}
     expect run_command("seed s 500") == CommandResult { stdout: "stored 500 notes\n" }
-    main_host().edit_disk(disk => { _ = disk.files.swap_remove("s/notes.journal") })
+    main_host().edit_disk(disk => { _ = disk.files.swap_remove(journal_path) })
     keys = forum_keys()
-    main_host().write_file("s/notes.journal", "rubbish")
+    main_host().write_file(journal_path, "rubbish")
     expect run_command("erase s --stdin", input: keys)
       == CommandResult { stdout: "erased 69 notes\n", stderr: cleared_message }
 
-    main_host().write_file("s/notes.journal", "more rubbish")
+    main_host().write_file(journal_path, "more rubbish")
     expect run_command("get s mail/amberbox/maud165@mail.example") == CommandResult {
       stdout: "Reference EST-165-7916. The password is in the sewing box. "
         + "Cancel the monthly payment.\n",
@@ -406,7 +401,7 @@ test "another store's journal is cleared, and changes no note" with scenarios {
   with_half_changed_store(() => {
     _ = run_command("init other")
     _ = run_command("put other will")
-    main_host().write_file("other/notes.journal", store_files()["s/notes.journal"])
+    main_host().write_file("other/notes.journal", store_files()[journal_path])
     expect run_command("list other") == CommandResult {
       stdout: "will\n",
       stderr: "settled: cleared a journal whose change doesn't fit this store\n",
@@ -427,7 +422,7 @@ test "a wipe needs --yes, and a store" with scenarios {
     expect store_files() == before
 
     expect run_command("wipe s --yes") == CommandResult { stdout: "wiped\n" }
-    expect not has_on_disk("harbor") and not has_on_disk("teapot")
+    expect not has_on_disk(store_files(), "harbor") and not has_on_disk(store_files(), "teapot")
   })
 }
 
@@ -445,7 +440,7 @@ test "a wipe that the disk cuts short says so, and the next command finishes it"
     expect wipe.exit_code == 4 and wipe.stdout == ""
     expect run_command("list s")
       == CommandResult { stderr: "settled: finished a wipe that had been interrupted\n" }
-    expect not has_on_disk("teapot")
+    expect not has_on_disk(store_files(), "teapot")
   })
 }
 
@@ -457,8 +452,8 @@ test "a store with only one leaf left is salvaged, and then wiped" with scenario
       node.Entry { key: "pension/oakfield".bytes, text: :chain(3) },
     ])
 
-    image = page.Page { kind: :node, body: leaf.encode() }.image(2)
-    main_host().write_file("s/notes.pages", concat(["x".repeat(8192), image.bytes]))
+    main_host().write_file(pages_path, "x".repeat(8192))
+    main_host().edit_disk(disk => plant_node(edit disk.files, 2, leaf))
     expect run_command("salvage s --into new") == CommandResult {
       exit_code: 1,
       stdout: "salvaged 2 notes\nlost: pension/oakfield\nother notes may be missing\n",
@@ -489,8 +484,8 @@ test "a stranded store is salvaged with its doubts, and is left as it was" with 
   with_store(() => {
     for key in ["will", "diary", "deeds"] { store_note(key, "long".repeat(300)) }
     main_host().edit_disk(disk => {
-      disk.files["s/notes.pages"][mark.start] = 1
-      disk.files["s/notes.pages"][page.offset_of(4) + 10] ^= 1
+      disk.files[pages_path][mark.start] = 1
+      damage_page(edit disk.files, 4)
     })
 
     before = store_files()
@@ -532,7 +527,7 @@ test "a salvage that's refused changes nothing, not even a journal" with scenari
     main_host().edit_disk(disk => { disk.failing_changes = [6] })
     expect run_command("put pending will").exit_code == 4
     for path in [
-      "s/notes.journal",
+      journal_path,
       "used/notes.journal",
       "cluttered/letter",
       "letters/notes.pages",
@@ -692,7 +687,7 @@ test "a copy has my place, and a salvaged or wiped store begins a new round" wit
     _ = run_command("init new")
     _ = run_command("put new car")
     expect next_key("new") == "car" and next_key("s") == "bank/harbor"
-    main_host().write_file("copy/notes.pages", store_files()["s/notes.pages"])
+    main_host().write_file("copy/notes.pages", store_files()[pages_path])
     expect next_key("copy") == "mail/fern"
 
     _ = run_command("erase new car")
@@ -708,7 +703,7 @@ test "a copy has my place, and a salvaged or wiped store begins a new round" wit
 test "a note that can't be read doesn't move my place" with scenarios {
   with_store(() => {
     store_note("aunt", "long".repeat(300))
-    main_host().edit_disk(disk => { disk.files["s/notes.pages"][page.offset_of(3) + 10] ^= 1 })
+    main_host().edit_disk(disk => damage_page(edit disk.files, 3))
     before = store_files()
     expect run_command("next s")
       == refusal(3, "the store is damaged: page 3 doesn't match its checksum")
@@ -770,7 +765,7 @@ fn Move.swap_folders(self, top: Str) {
 // each folder then holds.
 fn Move.try_out(
   self,
-  files: Map<Text, List<u8>>,
+  files: Files,
   top: Str,
   play: fn(Str) -> CommandResult,
 ) -> (Int, Text, List<Text>) {
@@ -835,9 +830,9 @@ test "whenever folders are moved, a command keeps to one store or is refused" wi
 
 // Puts back the label and the header that the store had before `change`.
 fn outdate_header(change: fn()) {
-  start = copy store_files()["s/notes.pages"][..page.offset_of(2)]
+  start = copy store_files()[pages_path][..page.offset_of(2)]
   change()
-  main_host().edit_disk(disk => disk.files["s/notes.pages"][..start.size].copy_from(start))
+  main_host().edit_disk(disk => plant(edit disk.files, 0, start))
 }
 
 test "a store whose header is out of date isn't changed, but can be salvaged and wiped"
@@ -847,8 +842,8 @@ test "a store whose header is out of date isn't changed, but can be salvaged and
     outdate_header(() => store_note("will", will))
     journal: Text? = each(none, "", "rubbish")
     main_host().edit_disk(disk => match journal {
-      none => { _ = disk.files.swap_remove("s/notes.journal") }
-      some(text) => disk.write_file("s/notes.journal", text)
+      none => { _ = disk.files.swap_remove(journal_path) }
+      some(text) => disk.write_file(journal_path, text)
     })
 
     before = store_files()
@@ -870,7 +865,7 @@ test "a store whose header is out of date isn't changed, but can be salvaged and
     expect salvaged.exit_code == 0 and salvaged.stdout == "salvaged 3 notes\n"
     expect run_command("get new will") == CommandResult { stdout: will }
     expect run_command("wipe s --yes") == CommandResult { stdout: "wiped\n" }
-    expect not store_files()["s/notes.pages"].contains("twins")
+    expect not store_files()[pages_path].contains("twins")
   })
 }
 
@@ -886,8 +881,8 @@ test "with zeros for a first page, a salvage finds the store stranded and leaves
     with scenarios {
   with_half_changed_store(() => {
     main_host().edit_disk(disk => {
-      _ = disk.files["s/notes.journal"].pop()
-      disk.files["s/notes.pages"][..page.page_size].fill(0)
+      _ = disk.files[journal_path].pop()
+      disk.files[pages_path][..page.page_size].fill(0)
     })
 
     before = store_files()
@@ -910,9 +905,9 @@ test "a wipe reaches a note that's only in the journal" with scenarios {
     expect run_command("put s will", input: "The twins have it.").exit_code == 4
     (is_missing, cut) = (each(false, true), each(0, 14))
     main_host().edit_disk(disk => {
-      disk.files["s/notes.pages"].clear()
-      if is_missing { _ = disk.files.swap_remove("s/notes.pages") }
-      edit record = disk.files["s/notes.journal"]
+      disk.files[pages_path].clear()
+      if is_missing { _ = disk.files.swap_remove(pages_path) }
+      edit record = disk.files[journal_path]
       record.truncate(record.size - cut)
     })
 
@@ -921,9 +916,9 @@ test "a wipe reaches a note that's only in the journal" with scenarios {
       expect run_command(command) == refusal(2, "there's no store in that folder")
     }
 
-    expect store_files() == before and has_on_disk("twins")
+    expect store_files() == before and has_on_disk(store_files(), "twins")
     expect run_command("wipe s --yes") == CommandResult { stdout: "wiped\n" }
-    expect not has_on_disk("twins")
+    expect not has_on_disk(store_files(), "twins")
     expect run_command("audit s teapot twins")
       == CommandResult { stdout: "0 notes, 0 signposts, 3 pages (0 free)\nclean\n" }
   })
@@ -944,7 +939,7 @@ test "a wipe that has to make the page file takes turns with other commands" wit
   with_store(() => {
     main_host().edit_disk(disk => { disk.failing_changes = [5] })
     expect run_command("put s will").exit_code == 4
-    main_host().edit_disk(disk => { _ = disk.files.swap_remove("s/notes.pages") })
+    main_host().edit_disk(disk => { _ = disk.files.swap_remove(pages_path) })
     other = each("wipe s --yes", "put s will", "list s", "init s")
     check_concurrent("wipe s --yes", other, reads: ["list s", "audit s teapot"])
   })

@@ -1,4 +1,5 @@
 import system { FakeDisk }
+import ./helpers { has_on_disk, pages_path, plant_page }
 import ./tree
 
 with Fs, Disk, FileInfo, FileControl = FakeDisk.new()
@@ -9,8 +10,6 @@ fn new_sample() -> Pager {
   tree.create("s")
   open_sample()
 }
-
-fn has_on_disk(text: Str) -> Bool { Fs.files.any((_, bytes) => bytes.contains(text)) }
 
 test "a chain of any length reads back" {
   size = each(0, 1, max_body_size, max_body_size + 1, 3 * max_body_size)
@@ -27,12 +26,12 @@ test "freed pages are blanked, and used again" {
   var pager = new_sample()
   first = pager.add(:text, "secret".repeat(2000))
   pager.commit()
-  expect has_on_disk("secret")
+  expect has_on_disk(Fs.files, "secret")
 
   pager = open_sample()
   pager.free(first, :text)
   pager.commit()
-  expect not has_on_disk("secret")
+  expect not has_on_disk(Fs.files, "secret")
 
   pager = open_sample()
   page_count = pager.header.page_count
@@ -48,7 +47,7 @@ test "a chain that shrinks keeps none of its old bytes" {
   pager.rewrite(first, :text, "short")
   pager.commit()
   expect open_sample().read(first, :text) == "short".bytes
-  expect not has_on_disk("secret")
+  expect not has_on_disk(Fs.files, "secret")
 }
 
 test "a chain that loops is damage" {
@@ -69,7 +68,7 @@ test "a free list that loops never gives one page out twice" {
 
 test "a page file that's been cut short is damage" {
   tree.create("s")
-  Fs.files["s/notes.pages"].truncate(offset_of(3) - 1)
+  Fs.files[pages_path].truncate(offset_of(3) - 1)
   expect open_sample() fails Damage { page: 2, flaw: :missing }
 }
 
@@ -86,7 +85,7 @@ test "a new root is saved, even if no other page changes" {
 test "a header that leaves no room for itself is damage" {
   tree.create("s")
   header = Header { root: 2, page_count: each(0, 1), first_free: no_page }
-  Fs.files["s/notes.pages"][offset_of(1)..offset_of(2)].copy_from(header.page().image(1).bytes)
+  plant_page(edit Fs.files, 1, header.page())
   expect open_sample() fails Damage { page: 1, flaw: :malformed }
 }
 

@@ -4,14 +4,13 @@ import random
 import system { FakeDisk }
 import ./audit
 import ./header_page { SavedPlace }
-import ./page { Damage, offset_of, page_size }
+import ./helpers { damage_page, pages_path }
+import ./page { Damage, page_size }
 import ./pager { Pager }
 import ./storage
 import ./tree
 
 with Fs, Disk, FileInfo, FileControl = FakeDisk.new()
-
-const pages_path = "s/notes.pages"
 
 fn next_note() -> (Text, Text)? {
   var found: (List<u8>, List<u8>)? = none
@@ -100,12 +99,12 @@ test "damage to the place's leaf stops only next, and the notes that are there" 
   create_with(keys)
   go_to(keys[0])
   leaf = saved_place().leaf
-  Fs.files[pages_path][offset_of(leaf) + 10] ^= 1
+  damage_page(edit Fs.files, leaf)
   expect next_key() fails Damage { flaw: :bad_checksum, .. }
   erase([keys[23]])
   put([keys[22]])
 
-  Fs.files[pages_path][offset_of(leaf) + 10] ^= 1
+  damage_page(edit Fs.files, leaf)
   expect next_key() == keys[1]
 }
 

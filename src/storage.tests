@@ -1,26 +1,24 @@
 import file_details
 import random
 import system { FakeDisk }
+import ./helpers { format_1_record, journal_path, pages_path, plant }
 
 with Fs, Disk, FileInfo, FileControl = FakeDisk.new()
-
-const pages_path = "s/notes.pages"
-const journal_path = "s/notes.journal"
 
 fn page_of(word: Str) -> Page { Page { kind: :text, body: word.repeat(1000).bytes } }
 
 // Makes a store whose pages after the label are these.
-fn create_with(store_path: Path, pages: [Page]) {
+fn create_with_pages(store_path: Path, pages: [Page]) {
   create(io.Folder.open_or_create(store_path))
   io.save("{store_path}/notes.pages", page_file_of(pages))
 }
 
-fn create_sample() { create_with("s", [page_of("old"), page_of("same")]) }
+fn create_sample() { create_with_pages("s", [page_of("old"), page_of("same")]) }
 
-// Replaces one page and adds another.
-fn change_sample() {
-  open("s").commit([page_of("new").image(1), page_of("more").image(3)], 3, 4)
-}
+// The sample's change replaces one page and adds another.
+fn changed_pages() -> List<Image> { [page_of("new").image(1), page_of("more").image(3)] }
+
+fn change_sample() { open("s").commit(changed_pages(), 3, 4) }
 
 // Opens the sample, which has to have all of the change or none of it.
 fn is_changed() -> Bool {
@@ -179,22 +177,10 @@ test "any run of failed calls and power cuts leaves all of a change or none" (se
   expect is_changed() == was_changed
 }
 
-// The sample's change, as the program wrote it before there were marks.
-fn format_1_record() -> List<u8> {
-  entries = concat([
-    [1, 0, 0, 0],
-    page_of("new").image(1).bytes,
-    [3, 0, 0, 0],
-    page_of("more").image(3).bytes,
-  ])
-
-  concat([entries, xxh.xxh64(entries).le_bytes()])
-}
-
 fn interrupt_in_format_1(first_page: Page) {
-  create_with("s", [first_page, page_of("same")])
+  create_with_pages("s", [first_page, page_of("same")])
   io.save(pages_path, io.read(pages_path) + List.filled(page_size, u8(0)))
-  io.save(journal_path, format_1_record())
+  io.save(journal_path, format_1_record(changed_pages()))
 }
 
 test "a change that was interrupted in format 1 is finished, even after another power cut" {
@@ -215,13 +201,11 @@ test "finishing a change in format 1 marks the store too" {
 }
 
 test "a record is finished if only some of its pages were written, whatever became of the mark" {
-  create_with("s", [page_of("new"), page_of("same")])
+  create_with_pages("s", [page_of("new"), page_of("same")])
   rest_of_mark = u8(each(0, 1))
   Fs.files[pages_path][mark.start] = rest_of_mark
-  Fs.files[journal_path] = journal.encode(
-    [page_of("new").image(1), page_of("more").image(3)],
-    [xxh.xxh64(page_of("old").image(1).bytes), zero_page_checksum],
-  )
+  Fs.files[journal_path] =
+    journal.encode(changed_pages(), [xxh.xxh64(page_of("old").image(1).bytes), zero_page_checksum])
 
   expect is_changed()
 }
@@ -272,7 +256,7 @@ test "files that aren't a store's are left alone" {
   expect open("s") fails Refusal.not_a_store
   Fs.files[pages_path] = "a letter".repeat(each(1, 1000)).bytes
   record = journal.encode([page_of("new").image(1)], [7])
-  Fs.files[journal_path] = each(copy "dear diary".bytes, format_1_record(), record)
+  Fs.files[journal_path] = each(copy "dear diary".bytes, format_1_record(changed_pages()), record)
   before = copy Fs.files
   expect open("s") fails Refusal.not_a_store
   expect create_sample() fails Refusal.folder_not_empty
@@ -299,8 +283,8 @@ test "a journal that's a link to the page file isn't cleared" {
 // A tool that saves space may link any two files that have the same bytes.
 test "a store never changes a file that has another name, or is reached by a link" {
   create_sample()
-  create_with("s/other", [page_of("else")])
-  Fs.files[journal_path] = format_1_record()
+  create_with_pages("s/other", [page_of("else")])
+  Fs.files[journal_path] = format_1_record(changed_pages())
   Fs.files["s/other/notes.journal"] = []
   Fs.files["s/diary"] = "dear diary".bytes
 
@@ -323,7 +307,7 @@ test "a store never changes a file that has another name, or is reached by a lin
 test "a stranded store can be read by the audit, but not changed" {
   create_sample()
   planted = each(mark.encode(7), List.filled(mark.size, u8(1)))
-  Fs.files[pages_path][mark.start..mark.start + mark.size].copy_from(planted)
+  plant(edit Fs.files, mark.start, planted)
   before = copy Fs.files
   expect open("s") fails Stranded {}
   expect open_even_if_stranded("s").read(1) == page_of("old")

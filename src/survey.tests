@@ -1,6 +1,7 @@
 import io
 import random
 import system { FakeDisk }
+import ./helpers { damage_page, journal_path, pages_path, plant, plant_node, plant_page, put_note }
 import ./mark
 import ./node { Branch, Link }
 import ./page { offset_of, page_size }
@@ -9,22 +10,9 @@ import ./tree
 
 with Fs, Disk, FileInfo, FileControl = FakeDisk.new()
 
-const pages_path = "s/notes.pages"
-
 fn survey() -> Survey { run(storage.open_to_salvage("s")) }
 
-fn plant(at: Size, bytes: [u8]) {
-  Fs.files[pages_path].grow_to(at + bytes.size, 0)
-  Fs.files[pages_path][at..at + bytes.size].copy_from(bytes)
-}
-
-fn plant_node(id: PageId, contents: Node) {
-  plant(offset_of(id), Page { kind: :node, body: contents.encode() }.image(id).bytes)
-}
-
-fn damage(id: PageId) { Fs.files[pages_path][offset_of(id) + 10] ^= 1 }
-
-fn strand() { plant(mark.start, mark.encode(7)) }
+fn strand() { plant(edit Fs.files, mark.start, mark.encode(7)) }
 
 fn leaf_of(key: Str, text: Str) -> Node {
   :leaf([Entry { key: key.bytes, text: :in_leaf(text.bytes) }])
@@ -95,7 +83,7 @@ test "a note is found just if its leaf and its text's pages are undamaged" (seed
   }
 
   for id in end..count { damaged.add(id) }
-  for id in damaged { damage(id) }
+  for id in damaged { damage_page(edit Fs.files, id) }
   Fs.files[pages_path].truncate(offset_of(end) + 100)
   if damaged.size == count {
     expect survey() fails storage.Refusal.not_a_store
@@ -124,7 +112,7 @@ test "whichever pages of a change were written, a certain note has its old text 
   change_at_random(edit rng, edit later)
   old_file.grow_to(io.read(pages_path).size, 0)
   for at in page_size..old_file.size by page_size {
-    if rng.below(2) == 0 { plant(at, old_file[at..at + page_size]) }
+    if rng.below(2) == 0 { plant(edit Fs.files, at, old_file[at..at + page_size]) }
   }
 
   strand()
@@ -137,16 +125,14 @@ test "whichever pages of a change were written, a certain note has its old text 
   }
 }
 
-fn put(key: [u8], text: [u8]) { tree.change("s", (edit notes) => notes.put(key, text)) }
-
 test "in a stranded store, a long text is doubtful, and so are different texts for one key" {
   tree.create("s")
-  put("short", "s".repeat(1000))
-  put("long", "l".repeat(1001))
-  put("twice", "b")
-  plant_node(4, leaf_of("short", "s".repeat(1000)))
+  put_note("short", "s".repeat(1000))
+  put_note("long", "l".repeat(1001))
+  put_note("twice", "b")
+  plant_node(edit Fs.files, 4, leaf_of("short", "s".repeat(1000)))
   (other, first) = each(("a", "a"), ("c", "b"), ("", ""))
-  plant_node(5, leaf_of("twice", other))
+  plant_node(edit Fs.files, 5, leaf_of("twice", other))
   strand()
   notes = survey().notes
   expect notes.size == 3 and notes["short".bytes] == :certain("s".repeat(1000).bytes)
@@ -157,10 +143,10 @@ test "in a stranded store, a long text is doubtful, and so are different texts f
 test "a short text that's half replaced, in a leaf of two pages, is doubtful" {
   tree.create("s")
   key = "k".repeat(3600)
-  put(key, "o".repeat(900))
+  put_note(key, "o".repeat(900))
   old_file = io.read(pages_path)
-  put(key, "n".repeat(900))
-  plant(offset_of(3), old_file[offset_of(3)..])
+  put_note(key, "n".repeat(900))
+  plant(edit Fs.files, offset_of(3), old_file[offset_of(3)..])
   strand()
   expect survey().notes[key.bytes] is :doubtful(text) and text.contains("no")
 }
@@ -168,51 +154,59 @@ test "a short text that's half replaced, in a leaf of two pages, is doubtful" {
 test "the end of a long leaf isn't taken for a leaf, if the page before it is undamaged" {
   tree.create("s")
   key = "k".repeat(max_body_size - 5)
-  put(key, leaf_of("forged", "text").encode())
+  put_note(key, leaf_of("forged", "text").encode())
   expect read_node(storage.open("s"), 3) == leaf_of("forged", "text")
-  if each(true, false) { strand() } else { damage(1) }
+  if each(true, false) { strand() } else { damage_page(edit Fs.files, 1) }
   expect survey().notes.keys() == [key.bytes]
 
   // This is the limit that README.md gives.
-  damage(2)
+  damage_page(edit Fs.files, 2)
   expect survey().notes.keys() == ["forged".bytes]
 }
 
 test "zeros at the end of a long leaf aren't taken for notes" {
   tree.create("s")
-  put("k".repeat(max_body_size - 5), List.filled(each(99..102), u8(0)))
-  damage(2)
+  put_note("k".repeat(max_body_size - 5), List.filled(each(99..102), u8(0)))
+  damage_page(edit Fs.files, 2)
   expect survey().notes.is_empty()
 }
 
 test "an old leaf doesn't count where a page is known to be text, free or past the end" {
   tree.create("s")
-  put("kept", "k".repeat(5000))
-  put("gone", "g".repeat(5000))
+  put_note("kept", "k".repeat(5000))
+  put_note("gone", "g".repeat(5000))
   tree.change("s", (edit notes) => { expect notes.erase("gone") })
   var pages = Pager(storage.open("s"))
   pages.set_root(if each(true, false) { 2 } else { 99 })
   pages.commit()
-  plant_node(u32(each(3..=7)), leaf_of("gone", "secret"))
+  plant_node(edit Fs.files, u32(each(3..=7)), leaf_of("gone", "secret"))
   expect survey().notes.keys() == ["kept".bytes]
 }
 
 test "a branch or a text that loops can't be read" {
   tree.create("s")
-  plant_node(2, :branch(Branch { first: 2, links: [Link { signpost: "a".bytes, child: 3 }] }))
-  plant_node(3, :leaf([Entry { key: "a".bytes, text: :chain(4) }]))
-  plant(offset_of(4), Page { kind: :text, next: 4 }.image(4).bytes)
+  plant_node(edit Fs.files, 2, :branch(Branch {
+    first: 2,
+    links: [Link { signpost: "a".bytes, child: 3 }],
+  }))
+
+  plant_node(edit Fs.files, 3, :leaf([Entry { key: "a".bytes, text: :chain(4) }]))
+  plant_page(edit Fs.files, 4, Page { kind: :text, next: 4 })
   expect not survey().is_whole and survey().notes.values() == [Finding.lost]
 }
 
 test "a store whose label is lost is stranded if anything still shows a change" {
   tree.create("s")
-  plant(0, "x".repeat(page_size))
+  plant(edit Fs.files, 0, "x".repeat(page_size))
   expect not storage.open_to_salvage("s").is_stranded
   match each(0..3) {
     0 => strand()
-    1 => plant(mark.start - 256, List.filled_by(512, at => u8(if at == 260 { 1 } else { 0 })))
-    else => io.save("s/notes.journal", "part of a record")
+    1 => plant(
+      edit Fs.files,
+      mark.start - 256,
+      List.filled_by(512, at => u8(if at == 260 { 1 } else { 0 })),
+    )
+    else => io.save(journal_path, "part of a record")
   }
 
   before = copy Fs.files

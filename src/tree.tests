@@ -2,11 +2,10 @@ import io
 import random
 import system { FakeDisk }
 import ./audit
+import ./helpers { damage_page, has_on_disk, journal_path, page_file, pages_path }
 import ./journal
 
 with Fs, Disk, FileInfo, FileControl = FakeDisk.new()
-
-fn has_on_disk(text: [u8]) -> Bool { Fs.files.any((_, bytes) => bytes.contains(text)) }
 
 type Notes = Map<Text, Text>
 
@@ -55,9 +54,9 @@ test "replacing a note leaves none of its old text" {
   old_text = "old".repeat(each(1, 333, 334, 5000))
   new_text = "new".repeat(each(0, 1, 334, 5000))
   change("s", (edit tree) => tree.put("bank", old_text))
-  expect has_on_disk("old")
+  expect has_on_disk(Fs.files, "old")
   change("s", (edit tree) => tree.put("bank", new_text))
-  expect not has_on_disk("old")
+  expect not has_on_disk(Fs.files, "old")
   expect stored_notes() == Map.of_pairs([("bank", new_text)])
 }
 
@@ -77,7 +76,7 @@ test "a change that fails writes nothing" {
 test "a change that failed partway is never committed, even if its caller carries on" {
   notes = create_with(12, padding: 900)
   damaged = u32(each(2..9))
-  Fs.files["s/notes.pages"][page.offset_of(damaged) + 10] ^= 1
+  damage_page(edit Fs.files, damaged)
   writes = Disk.write_at.calls.size
   should_erase = each(true, false)
   expect change(
@@ -152,11 +151,11 @@ test "a deep tree is emptied one note at a time, and each leaves nothing" {
     text = notes.swap_remove(key) else panic("it's one of the keys")
     traces = [key.last_bytes(7), text.first_bytes(9)]
     erase_notes([key])
-    expect not traces.any(trace => has_on_disk(trace))
+    expect not traces.any(trace => has_on_disk(Fs.files, trace))
     expect stored_notes() == notes
   }
 
-  expect level_count() == 1 and not has_on_disk("-----")
+  expect level_count() == 1 and not has_on_disk(Fs.files, "-----")
 }
 
 test "erasing a key that isn't there writes nothing" {
@@ -186,8 +185,6 @@ test "the files are the same, byte for byte, whatever the erased note said" {
   expect files_after_erasing(number, "secret") == files_after_erasing(number, "hidden")
 }
 
-fn page_file() -> List<u8> { Fs.files["s/notes.pages"] }
-
 // Returns the keys to erase. They empty some leaves, and one has a text of several pages.
 fn create_deep_sample() -> List<Text> {
   io.remove_tree("s")
@@ -213,11 +210,11 @@ test "after a power cut at any step, a deep tree is as it was or as it would hav
   expect is_confirmed == (step == steps)
 
   Disk.restart(each(0..3))
-  is_recorded = journal.decode(Fs.files["s/notes.journal"]) is not none
+  is_recorded = journal.decode(Fs.files[journal_path]) is not none
   has_begun = is_confirmed or is_recorded or page_file() != before
   expect audit.run("s").is_clean()
   expect page_file() == if has_begun { after } else { before }
-  expect Fs.files["s/notes.journal"].is_empty()
+  expect Fs.files[journal_path].is_empty()
 }
 
 // Keys of very different sizes that share prefixes, so that a new signpost may be much longer or
@@ -263,7 +260,7 @@ test "any mix of changes matches a plain map, passes the audit and leaves nothin
       },
     )
 
-    expect not gone.any(text => has_on_disk(marker_of(text)))
+    expect not gone.any(text => has_on_disk(Fs.files, marker_of(text)))
     expect stored_notes() == model
   }
 }

@@ -3,15 +3,13 @@ import file_details
 import io
 import system { FakeDisk }
 import ./audit
+import ./helpers { damage_page, journal_path, page_file, pages_path }
 import ./mark
-import ./page { offset_of, page_size }
+import ./page { page_size }
 import ./storage { Refusal }
 import ./tree
 
 with Fs, Disk, FileInfo, FileControl = FakeDisk.new()
-
-const pages_path = "s/notes.pages"
-const journal_path = "s/notes.journal"
 
 type Sample = healthy | unlabeled | cut_short | recorded | half_changed | stranded | journal_only
 
@@ -39,10 +37,8 @@ fn Sample.create(self) {
   }
 }
 
-fn page_file() -> List<u8> { io.read(pages_path) }
-
 // A page file of zeros counts as empty, since a wipe that never began may have reserved it.
-fn store_files() -> (List<u8>, List<u8>) {
+fn both_files() -> (List<u8>, List<u8>) {
   pages = page_file()
   (if pages.all(byte => byte == 0) { [] } else { pages }, io.read(journal_path))
 }
@@ -69,9 +65,9 @@ data Trial { unwiped: (List<u8>, List<u8>), steps: Int }
 // Leaves a new sample, which hasn't been wiped.
 fn Sample.try_out(self) -> Trial {
   @create()
-  files = store_files()
+  files = both_files()
   try_open()
-  unwiped = store_files()
+  unwiped = both_files()
   restore(files)
   start = Disk.changes_tried
   storage.wipe("s")
@@ -87,7 +83,7 @@ fn restore(files: (List<u8>, List<u8>)) {
 
 fn Trial.expect_all_or_none(self) {
   try_open()
-  expect is_wiped() or store_files() == @unwiped
+  expect is_wiped() or both_files() == @unwiped
 }
 
 test "a wipe leaves a new store, which lasts, and other files as they were" {
@@ -192,7 +188,7 @@ test "a wipe is refused on a full disk, and needs only a few free bytes" {
   tree.create("new")
   Fs.free_bytes = 0
   expect storage.wipe("s") fails io.Error { reason: :full, .. }
-  expect store_files() == trial.unwiped
+  expect both_files() == trial.unwiped
   Fs.free_bytes = 20
   expect try_wipe() and is_wiped()
 }
@@ -203,7 +199,7 @@ test "a page file is wiped if any one page is undamaged, and otherwise left alon
   count = u32(page_file().size / page_size)
   spared = each(0..=Int(count))
   for id in 0..count {
-    if id != spared { Fs.files[pages_path][offset_of(id) + 100] ^= 1 }
+    if id != spared { damage_page(edit Fs.files, id, at: 100) }
   }
 
   before = copy Fs.files
@@ -265,7 +261,7 @@ fn fill_disk_after(syncs: Int) {
 }
 
 fn count_syncs<E>(work: fn() fails E) -> Int {
-  (files, start) = (store_files(), Disk.sync_yielding.calls.size)
+  (files, start) = (both_files(), Disk.sync_yielding.calls.size)
   work()
   count = Disk.sync_yielding.calls.size - start
   restore(files)
@@ -280,7 +276,7 @@ test "a wipe that meets a full disk at its last sync isn't confirmed, and isn't 
 }
 
 // Whether a wipe fails in a way that the command reports with exit 2.
-fn is_refused() -> Bool {
+fn is_wipe_refused() -> Bool {
   storage.wipe("s") catch failure { return failure is not storage.Unconfirmed(_) }
   false
 }
@@ -293,16 +289,16 @@ test "whichever call fails, a wipe that's refused leaves every note" {
     Fs.failing_calls = [each(0..100)]
   }
 
-  if not is_refused() { return }
+  if not is_wipe_refused() { return }
   try_open()
-  expect store_files() == trial.unwiped
+  expect both_files() == trial.unwiped
 }
 
 test "once a wipe has begun, a full disk leaves it unconfirmed, whichever command goes on with it" {
   trial = Sample.healthy.try_out()
   Fs.failing_changes = [each(0..trial.steps)]
   expect not try_wipe()
-  files = store_files()
+  files = both_files()
   try_open()
   if not is_wiped() or not files.1.starts_with("wipe") { return }
 
