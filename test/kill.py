@@ -6,11 +6,7 @@ import subprocess
 import time
 from pathlib import Path
 
-PROGRAM = os.environ["PROGRAM"]
-
-
-def run(*arguments):
-    return subprocess.run([PROGRAM, *arguments], check=True, stdout=subprocess.PIPE).stdout
+from helpers import PROGRAM, output_of
 
 
 def journal_has_begun():
@@ -24,9 +20,9 @@ def journal_is_whole():
         return any(os.pread(journal.fileno(), 4, max(size - 4, 0)))
 
 
-run("init", "original")
-run("seed", "original", "30000")
-keys = run("list", "original").splitlines()
+output_of("init", "original")
+output_of("seed", "original", "30000")
+keys = output_of("list", "original").splitlines()
 settled, kept = keys[::2], keys[1::2]
 Path("settled").write_bytes(b"\n".join(settled))
 
@@ -42,12 +38,12 @@ for is_time in [journal_has_begun, journal_is_whole]:
         code = erasure.wait()
         assert code in (0, -9)
 
-        left = run("list", "estate").splitlines()
+        left = output_of("list", "estate").splitlines()
         print(is_time.__name__, delay, "exit code", code, "notes left", len(left))
         must_finish = code == 0 or is_time is journal_is_whole
         assert left == kept or (left == keys and not must_finish)
         assert not journal_has_begun()
-        run("audit", "estate", *(settled[::50] if left == kept else []))
+        output_of("audit", "estate", *(settled[::50] if left == kept else []))
         for key in kept[::1500]:
-            assert run("get", "estate", key) == run("get", "original", key)
+            assert output_of("get", "estate", key) == output_of("get", "original", key)
         shutil.rmtree("estate")

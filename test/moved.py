@@ -2,23 +2,12 @@
 """While a real command waits its turn, gives its folder's name to a store that's half changed."""
 import fcntl
 import os
-import resource
 import shutil
 import subprocess
 import time
 from pathlib import Path
 
-PROGRAM = os.environ["PROGRAM"]
-
-
-def run(*arguments, **options):
-    done = subprocess.run([PROGRAM, *arguments], input=b"", stdout=subprocess.PIPE, **options)
-    return done.returncode, done.stdout
-
-
-def forbid_writes_to_second_half():
-    limit = os.path.getsize("interrupted/notes.pages") // 2
-    resource.setrlimit(resource.RLIMIT_FSIZE, (limit, limit))
+from helpers import PROGRAM, erase_halfway, output_of
 
 
 def has_opened_pages(process):
@@ -29,16 +18,16 @@ def has_opened_pages(process):
         return False
 
 
-run("init", "interrupted")
-run("seed", "interrupted", "3000")
-keys = run("list", "interrupted")[1].splitlines()
+output_of("init", "interrupted")
+output_of("seed", "interrupted", "3000")
+keys = output_of("list", "interrupted").splitlines()
 settled = keys[::300]
-assert run("erase", "interrupted", *settled, preexec_fn=forbid_writes_to_second_half)[0] == 4
+erase_halfway("interrupted", settled)
 
 for command in ["list", "next", "put will", "audit maud", "salvage --into new", "wipe --yes"]:
     name, *rest = command.split()
-    run("init", "estate")
-    run("put", "estate", "diary")
+    output_of("init", "estate")
+    output_of("put", "estate", "diary")
     shutil.copytree("interrupted", "other")
     with open("estate/notes.pages") as pages:
         fcntl.flock(pages, fcntl.LOCK_EX)
@@ -50,7 +39,8 @@ for command in ["list", "next", "put will", "audit maud", "salvage --into new", 
         os.rename("other", "estate")
 
     code = waiting.wait()
-    assert run("list", "estate")[1].splitlines() == [key for key in keys if key not in settled]
-    assert code == 0 and run("audit", "moved")[0] == 0
-    for folder in ["estate", "moved"]:
-        shutil.rmtree(folder)
+    assert output_of("list", "estate").splitlines() == [key for key in keys if key not in settled]
+    assert code == 0
+    output_of("audit", "moved")
+    for store in ["estate", "moved"]:
+        shutil.rmtree(store)

@@ -6,14 +6,10 @@ import subprocess
 import time
 from pathlib import Path
 
-PROGRAM = os.environ["PROGRAM"]
+from helpers import PROGRAM, output_of, run
+
 PAGE = 4096
 pages, journal = Path("estate/notes.pages"), Path("estate/notes.journal")
-
-
-def run(*arguments):
-    done = subprocess.run([PROGRAM, *arguments], stdout=subprocess.PIPE)
-    return done.returncode, done.stdout
 
 
 def read_at(offset, size):
@@ -30,30 +26,32 @@ def is_wiped():
     return pages.read_bytes() == Path("empty/notes.pages").read_bytes() and not journal.read_bytes()
 
 
-run("init", "empty")
-run("init", "original")
-run("seed", "original", "100000")
-keys = run("list", "original")[1]
+output_of("init", "empty")
+output_of("init", "original")
+output_of("seed", "original", "100000")
+keys = output_of("list", "original")
 shutil.copytree("original", "estate")
 root = int.from_bytes(read_at(PAGE + 7, 4), "little")
 
 warning = b"other notes may be missing\n"
 for page, code, more in [(0, 0, b""), (1, 1, warning), (root, 1, warning)]:
     flip_bit(page * PAGE + 10)
-    assert run("list", "estate")[0] == (2 if page == 0 else 3)
-    assert run("salvage", "estate", "--into", "new") == (code, b"salvaged 100,000 notes\n" + more)
-    assert run("list", "new") == (0, keys) and run("audit", "new")[0] == 0
+    assert run("list", "estate").code == (2 if page == 0 else 3)
+    salvage = run("salvage", "estate", "--into", "new")
+    assert (salvage.code, salvage.stdout) == (code, b"salvaged 100,000 notes\n" + more)
+    assert output_of("list", "new") == keys and run("audit", "new").code == 0
     for key in keys.splitlines()[::2000]:
-        assert run("get", "new", key) == run("get", "original", key)
+        assert output_of("get", "new", key) == output_of("get", "original", key)
     shutil.rmtree("new")
-    assert run("wipe", "estate", "--yes") == (0, b"wiped\n") and is_wiped()
+    assert output_of("wipe", "estate", "--yes") == b"wiped\n" and is_wiped()
     shutil.copy("original/notes.pages", pages)
 
 os.symlink("estate", "shortcut")
 os.symlink("estate/inner", "dangling")
 journal.write_text("rubbish")
 for target in ["shortcut", "shortcut/inner", "dangling", os.path.abspath("estate/inner")]:
-    assert run("salvage", "estate", "--into", target) == (2, b"")
+    salvage = run("salvage", "estate", "--into", target)
+    assert (salvage.code, salvage.stdout) == (2, b"")
     assert journal.read_text() == "rubbish" and len(os.listdir("estate")) == 2
 
 for delay in [0, 0.001, 0.003, 0.01, 0.03]:
@@ -66,4 +64,4 @@ for delay in [0, 0.001, 0.003, 0.01, 0.03]:
     wipe.kill()
     assert wipe.wait() in (0, -9)
     journal.unlink()
-    assert run("salvage", "estate", "--into", "new") == (0, b"salvaged 0 notes\n") and is_wiped()
+    assert output_of("salvage", "estate", "--into", "new") == b"salvaged 0 notes\n" and is_wiped()
