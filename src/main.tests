@@ -6,6 +6,7 @@ import server/scenarios {
 import ./helpers { Files, damage_page, has_on_disk, journal_path, pages_path, plant, plant_node }
 import ./mark
 import ./node
+import ./steps { ChangeCall, WipeCall }
 
 // Runs a test's commands on a machine whose store, s, has two notes.
 fn with_store(scene: fn()) {
@@ -23,6 +24,17 @@ fn store_note(key: Str, text: Str) {
 
 fn refusal(exit_code: Int, message: Str) -> CommandResult {
   CommandResult { exit_code, stderr: "settled: {message}\n" }
+}
+
+fn stop_next_change(store: Str, at: ChangeCall) { fail_call(store, Int(at)) }
+
+fn stop_next_wipe(store: Str, at: WipeCall) { fail_call(store, Int(at)) }
+
+fn fail_call(store: Str, position: Int) {
+  main_host().edit_disk(disk => {
+    has_journal = disk.files.has("{store}/notes.journal")
+    disk.failing_changes = [if has_journal { position } else { position + 1 }]
+  })
 }
 
 test "notes are stored, replaced, printed and listed" with scenarios {
@@ -157,7 +169,7 @@ test "whatever fails, a note that's gone is gone from the disk too" with scenari
 test "an erasure that the disk cuts short says so, and the next command finishes it"
     with scenarios {
   with_store(() => {
-    main_host().edit_disk(disk => { disk.failing_changes = [5] })
+    stop_next_change("s", at: :write_mark)
     erasure = run_command("erase s bank/harbor")
     expect erasure.exit_code == 4 and erasure.stdout == ""
     expect erasure.stderr.contains("isn't confirmed")
@@ -435,7 +447,7 @@ test "whatever fails, a store is wiped or it isn't" with scenarios {
 
 test "a wipe that the disk cuts short says so, and the next command finishes it" with scenarios {
   with_store(() => {
-    main_host().edit_disk(disk => { disk.failing_changes = [14] })
+    stop_next_wipe("s", at: :sync_cut)
     wipe = run_command("wipe s --yes")
     expect wipe.exit_code == 4 and wipe.stdout == ""
     expect run_command("list s")
@@ -524,7 +536,7 @@ test "a salvage that's refused changes nothing, not even a journal" with scenari
     }
 
     _ = run_command("put used will")
-    main_host().edit_disk(disk => { disk.failing_changes = [6] })
+    stop_next_change("pending", at: :write_mark)
     expect run_command("put pending will").exit_code == 4
     for path in [
       journal_path,
@@ -614,7 +626,7 @@ test "a salvage finishes an interrupted wipe of either store" with scenarios {
   with_store(() => {
     _ = run_command("init new")
     (wiped, count) = each(("s", 0), ("new", 2))
-    main_host().edit_disk(disk => { disk.failing_changes = [14] })
+    stop_next_wipe(wiped, at: each(:cut_old_pages, :sync_cut))
     expect run_command("wipe {wiped} --yes").exit_code == 4
     expect run_command("salvage s --into new") == CommandResult {
       stdout: "salvaged {count} notes\n",
@@ -784,7 +796,7 @@ test "whenever folders are moved, a command keeps to one store or is refused" wi
   with_store(() => {
     _ = run_command("init other")
     _ = run_command("put other bank/harbor")
-    main_host().edit_disk(disk => { disk.failing_changes = [8] })
+    stop_next_change("other", at: :write_second_page)
     expect run_command("put other will").exit_code == 4
     files = store_files()
     expect mark.find(files["other/notes.pages"][..page.page_size]) is :of_record(_)
@@ -901,7 +913,7 @@ test "with zeros for a first page, a salvage finds the store stranded and leaves
 
 test "a wipe reaches a note that's only in the journal" with scenarios {
   with_store(() => {
-    main_host().edit_disk(disk => { disk.failing_changes = [5] })
+    stop_next_change("s", at: :write_mark)
     expect run_command("put s will", input: "The twins have it.").exit_code == 4
     (is_missing, cut) = (each(false, true), each(0, 14))
     main_host().edit_disk(disk => {
@@ -937,7 +949,7 @@ test "a wipe leaves a diary that has the journal's name" with scenarios {
 
 test "a wipe that has to make the page file takes turns with other commands" with scenarios {
   with_store(() => {
-    main_host().edit_disk(disk => { disk.failing_changes = [5] })
+    stop_next_change("s", at: :write_mark)
     expect run_command("put s will").exit_code == 4
     main_host().edit_disk(disk => { _ = disk.files.swap_remove(pages_path) })
     other = each("wipe s --yes", "put s will", "list s", "init s")

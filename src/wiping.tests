@@ -6,6 +6,7 @@ import ./audit
 import ./helpers { damage_page, journal_path, page_file, pages_path }
 import ./mark
 import ./page { page_size }
+import ./steps { ChangeCall }
 import ./storage { Refusal }
 import ./tree
 
@@ -26,7 +27,8 @@ fn Sample.create(self) {
     :unlabeled => io.save(pages_path, List.filled(page_size, u8(7)) + page_file()[page_size..])
     :cut_short => io.save(pages_path, page_file()[..page_size + 100])
     :recorded | :half_changed | :stranded | :journal_only => {
-      Fs.failing_changes = [if self == :recorded { 5 } else { 10 }]
+      stop: ChangeCall = if self == :recorded { :write_mark } else { :write_fourth_page }
+      Fs.failing_changes = [Int(stop)]
       expect put_notes("hidden") fails storage.Unconfirmed { .. }
       expect io.read(journal_path).contains("hidden")
       expect page_file().contains("hidden") == (self != :recorded)
