@@ -1,4 +1,5 @@
-// These tests run the real main on a simulated machine.
+// These tests run the real main on a simulated machine. So do those in commands/, which has a file
+// for each larger subject, and imports the helpers here.
 import sim
 import server/scenarios {
   CommandResult, check_all_or_nothing, check_concurrent, main_host, run_command,
@@ -8,9 +9,13 @@ import ./mark
 import ./node
 import ./steps { ChangeCall, WipeCall }
 
+// ## Shared helpers
+
+pub fn with_machine(scene: fn()) { scenarios.run(main, autostart: false, scene) }
+
 // Runs a test's commands on a machine whose store, s, has two notes.
-fn with_store(scene: fn()) {
-  scenarios.run(main, autostart: false, () => {
+pub fn with_store(scene: fn()) {
+  with_machine(() => {
     expect run_command("init s") == CommandResult {}
     store_note("mail/fern", "Write to the cousins first.")
     store_note("bank/harbor", "The PIN is in the teapot.")
@@ -18,17 +23,23 @@ fn with_store(scene: fn()) {
   })
 }
 
-fn store_note(key: Str, text: Str) {
+pub fn store_note(key: Str, text: Str) {
   expect run_command("put s {key}", input: text) == CommandResult { stdout: "stored 1 note\n" }
 }
 
-fn refusal(exit_code: Int, message: Str) -> CommandResult {
+pub fn refusal(exit_code: Int, message: Str) -> CommandResult {
   CommandResult { exit_code, stderr: "settled: {message}\n" }
 }
 
-fn stop_next_change(store: Str, at: ChangeCall) { fail_call(store, Int(at)) }
+pub const reads: List<Text> = ["list s", "get s bank/harbor", "get s mail/fern"]
 
-fn stop_next_wipe(store: Str, at: WipeCall) { fail_call(store, Int(at)) }
+pub const stranded_message = "a change was interrupted, and its journal is missing or damaged"
+
+pub fn store_files() -> Files { main_host().edit_disk(disk => copy disk.files) }
+
+pub fn stop_next_change(store: Str, at: ChangeCall) { fail_call(store, Int(at)) }
+
+pub fn stop_next_wipe(store: Str, at: WipeCall) { fail_call(store, Int(at)) }
 
 fn fail_call(store: Str, position: Int) {
   main_host().edit_disk(disk => {
@@ -36,6 +47,48 @@ fn fail_call(store: Str, position: Int) {
     disk.failing_changes = [if has_journal { position } else { position + 1 }]
   })
 }
+
+// Runs a test's commands on a store of 500 notes. An erasure of the 69 under forum/ has stopped
+// with two of its six pages written.
+pub fn with_half_changed_store(scene: fn()) {
+  with_machine(() => {
+    _ = run_command("init s")
+    _ = run_command("seed s 500")
+    (before, keys) = (store_files(), forum_keys())
+    var step = 0
+    while changed_page_count(before[pages_path], store_files()[pages_path]) < 2 {
+      for path, bytes in before { main_host().write_file(path, bytes) }
+      main_host().edit_disk(disk => { disk.failing_changes = [step] })
+      expect run_command("erase s --stdin", input: keys).exit_code != 0
+      step += 1
+    }
+
+    scene()
+  })
+}
+
+pub fn forum_keys() -> Text {
+  run_command("list s").stdout.lines().filter(key => key.starts_with("forum/")).join("\n")
+}
+
+// This leaves out the label.
+fn changed_page_count(before: [u8], after: [u8]) -> Int {
+  var count = 0
+  for at in page.page_size..before.size by page.page_size {
+    if before[at..at + page.page_size] != after[at..at + page.page_size] { count += 1 }
+  }
+
+  count
+}
+
+// Puts back the label and the header that the store had before `change`.
+pub fn outdate_header(change: fn()) {
+  start = copy store_files()[pages_path][..page.offset_of(2)]
+  change()
+  main_host().edit_disk(disk => plant(edit disk.files, 0, start))
+}
+
+// ## Making, storing and reading, and the commands together
 
 test "notes are stored, replaced, printed and listed" with scenarios {
   with_store(() => {
@@ -65,10 +118,8 @@ test "each refusal has its message and exit code" with scenarios {
 }
 
 test "whatever fails, a store is made or it isn't" with scenarios {
-  scenarios.run(main, autostart: false, () => check_all_or_nothing("init s", reads: ["list s"]))
+  with_machine(() => check_all_or_nothing("init s", reads: ["list s"]))
 }
-
-const reads: List<Text> = ["list s", "get s bank/harbor", "get s mail/fern"]
 
 test "whatever fails, a note has its old text or its new one" with scenarios {
   with_store(
@@ -106,7 +157,7 @@ test "one wrong key stops the whole erasure" with scenarios {
 }
 
 test "a session with made-up notes, wrong keys and a stray file" with scenarios {
-  scenarios.run(main, autostart: false, () => {
+  with_machine(() => {
     mine = "cloud/amberpoint/maud2@mail.example"
     (cloud, mail) = ("cloud/harbornest/maud3@mail.example", "mail/harbornest/maud1@mail.example")
     expect run_command("init s") == CommandResult {}
@@ -299,43 +350,6 @@ test "a command that clears an incomplete journal says so, once" with scenarios 
   })
 }
 
-fn store_files() -> Files { main_host().edit_disk(disk => copy disk.files) }
-
-// Runs a test's commands on a store of 500 notes. An erasure of the 69 under forum/ has stopped
-// with two of its six pages written.
-fn with_half_changed_store(scene: fn()) {
-  scenarios.run(main, autostart: false, () => {
-    _ = run_command("init s")
-    _ = run_command("seed s 500")
-    (before, keys) = (store_files(), forum_keys())
-    var step = 0
-    while changed_page_count(before[pages_path], store_files()[pages_path]) < 2 {
-      for path, bytes in before { main_host().write_file(path, bytes) }
-      main_host().edit_disk(disk => { disk.failing_changes = [step] })
-      expect run_command("erase s --stdin", input: keys).exit_code != 0
-      step += 1
-    }
-
-    scene()
-  })
-}
-
-fn forum_keys() -> Text {
-  run_command("list s").stdout.lines().filter(key => key.starts_with("forum/")).join("\n")
-}
-
-// This leaves out the label.
-fn changed_page_count(before: [u8], after: [u8]) -> Int {
-  var count = 0
-  for at in page.page_size..before.size by page.page_size {
-    if before[at..at + page.page_size] != after[at..at + page.page_size] { count += 1 }
-  }
-
-  count
-}
-
-const stranded_message = "a change was interrupted, and its journal is missing or damaged"
-
 test "a half-changed store is refused until its journal is put back" with scenarios {
   with_half_changed_store(() => {
     record = store_files()[journal_path]
@@ -386,7 +400,7 @@ test "the audit of a stranded store says so, reports what it can and changes not
 }
 
 test "a store that isn't stranded works with no journal, or with rubbish in it" with scenarios {
-  scenarios.run(main, autostart: false, () => {
+  with_machine(() => {
     expect run_command("init s") == CommandResult {}
     expect run_command("seed s 500") == CommandResult { stdout: "stored 500 notes\n" }
     main_host().edit_disk(disk => { _ = disk.files.swap_remove(journal_path) })
@@ -423,224 +437,12 @@ test "another store's journal is cleared, and changes no note" with scenarios {
   })
 }
 
-test "a wipe needs --yes, and a store" with scenarios {
-  with_store(() => {
-    letter = "A letter to the bank, from a word processor.\n".repeat(300)
-    main_host().write_file("letters/notes.pages", letter)
-    before = store_files()
-    unsure = run_command("wipe s")
-    expect unsure.exit_code == 2 and unsure.stdout == "" and unsure.stderr.contains("--yes")
-    expect run_command("wipe letters --yes") == refusal(2, "there's no store in that folder")
-    expect store_files() == before
-
-    expect run_command("wipe s --yes") == CommandResult { stdout: "wiped\n" }
-    expect not has_on_disk(store_files(), "harbor") and not has_on_disk(store_files(), "teapot")
-  })
-}
-
-test "whatever fails, a store is wiped or it isn't" with scenarios {
-  with_store(() => {
-    store_note("dating/rose", "secret".repeat(1000))
-    check_all_or_nothing("wipe s --yes", reads: reads + ["audit s"])
-  })
-}
-
-test "a wipe that the disk cuts short says so, and the next command finishes it" with scenarios {
-  with_store(() => {
-    stop_next_wipe("s", at: :sync_cut)
-    wipe = run_command("wipe s --yes")
-    expect wipe.exit_code == 4 and wipe.stdout == ""
-    expect run_command("list s")
-      == CommandResult { stderr: "settled: finished a wipe that had been interrupted\n" }
-    expect not has_on_disk(store_files(), "teapot")
-  })
-}
-
-test "a store with only one leaf left is salvaged, and then wiped" with scenarios {
-  scenarios.run(main, autostart: false, () => {
-    leaf = node.Node.leaf([
-      node.Entry { key: "bank/harbor".bytes, text: :in_leaf("The PIN is in the teapot.\n".bytes) },
-      node.Entry { key: "mail/postbox".bytes, text: :in_leaf("Case number 107.\n".bytes) },
-      node.Entry { key: "pension/oakfield".bytes, text: :chain(3) },
-    ])
-
-    main_host().write_file(pages_path, "x".repeat(8192))
-    main_host().edit_disk(disk => plant_node(edit disk.files, 2, leaf))
-    expect run_command("salvage s --into new") == CommandResult {
-      exit_code: 1,
-      stdout: "salvaged 2 notes\nlost: pension/oakfield\nother notes may be missing\n",
-    }
-
-    expect run_command("get new bank/harbor")
-      == CommandResult { stdout: "The PIN is in the teapot.\n" }
-    expect run_command("salvage s --into new") == refusal(2, in_use_message)
-    expect run_command("wipe new").exit_code == 2
-    expect run_command("salvage new --into third") == CommandResult { stdout: "salvaged 2 notes\n" }
-    expect run_command("wipe s --yes") == CommandResult { stdout: "wiped\n" }
-    expect run_command("audit s teapot oakfield")
-      == CommandResult { stdout: "0 notes, 0 signposts, 3 pages (0 free)\nclean\n" }
-  })
-}
-
-test "a salvage without --into is a wrong command" with scenarios {
-  with_store(() => {
-    before = store_files()
-    found = run_command(each("salvage s new", "salvage s", "salvage s new --into other"))
-    expect found.exit_code == 2 and found.stdout == "" and store_files() == before
-  })
-}
-
-const in_use_message = "a salvage needs a new or empty folder, or a healthy store with no notes"
-
-test "a stranded store is salvaged with its doubts, and is left as it was" with scenarios {
-  with_store(() => {
-    for key in ["will", "diary", "deeds"] { store_note(key, "long".repeat(300)) }
-    main_host().edit_disk(disk => {
-      disk.files[pages_path][mark.start] = 1
-      damage_page(edit disk.files, 4)
-    })
-
-    before = store_files()
-    found = run_command("salvage s --into new")
-    expect found.exit_code == 1
-      and found.stdout.lines() == [
-        "salvaged 4 notes",
-        "doubtful: deeds",
-        "lost: diary",
-        "doubtful: will",
-        "other notes may be missing",
-        "a change was interrupted, so make it again",
-      ]
-
-    expect before.all((path, bytes) => store_files()[path] == bytes)
-    expect run_command("get new will").stdout == "long".repeat(300)
-    expect run_command("audit new").exit_code == 0
-  })
-}
-
-test "a salvage first finishes an interrupted erasure" with scenarios {
-  with_half_changed_store(() => {
-    expect run_command("salvage s --into new") == CommandResult {
-      stdout: "salvaged 431 notes\n",
-      stderr: "settled: finished a change that had been interrupted\n",
-    }
-
-    expect run_command("audit new forum/").exit_code == 0
-  })
-}
-
-test "a salvage that's refused changes nothing, not even a journal" with scenarios {
-  with_store(() => {
-    for store in ["used", "pending", "damaged", "stranded", "cluttered"] {
-      _ = run_command("init {store}")
-    }
-
-    _ = run_command("put used will")
-    stop_next_change("pending", at: :write_mark)
-    expect run_command("put pending will").exit_code == 4
-    for path in [
-      journal_path,
-      "used/notes.journal",
-      "cluttered/letter",
-      "letters/notes.pages",
-      "folder/letter",
-      "partial/.partial-tree-of-site",
-      "file",
-    ] {
-      main_host().write_file(path, "rubbish")
-    }
-
-    main_host().edit_disk(disk => {
-      disk.files["damaged/notes.pages"][100] = 1
-      disk.files["stranded/notes.pages"][mark.start] = 1
-    })
-
-    before = store_files()
-    for target in "used pending damaged stranded cluttered letters folder partial .".words() {
-      expect run_command("salvage s --into {target}") == refusal(2, in_use_message)
-    }
-
-    for target in ["s", "./s/", "s/inner", "s/a/b", "used/../s/inner"] {
-      expect run_command("salvage s --into {target}")
-        == refusal(2, "a salvage needs a folder outside the old store")
-    }
-
-    expect run_command("salvage s --into file").exit_code == 2
-    expect run_command("salvage letters --into new")
-      == refusal(2, "there's no store in that folder")
-    expect store_files() == before and not main_host().edit_disk(disk => disk.is_folder("new"))
-  })
-}
-
-test "a store whose notes have all been erased can take a salvage" with scenarios {
-  with_store(() => {
-    _ = run_command("init new")
-    _ = run_command("put new will", input: "long".repeat(3000))
-    _ = run_command("erase new will")
-    _ = run_command("erase s mail/fern")
-    expect run_command("salvage s --into new") == CommandResult { stdout: "salvaged 1 note\n" }
-    expect run_command("audit new").exit_code == 0
-  })
-}
-
-test "whatever fails, a salvage copies every note or can be run again" with scenarios {
-  with_store(() => {
-    store_note("will", "long".repeat(2000))
-    first = simulate(() => run_command("salvage s --into new"))
-    main_host().power_loss()
-    main_host().start()
-    for path, bytes in store_files() {
-      if bytes.contains("teapot") {
-        expect path is "s/notes.pages" | "new/notes.pages" | "new/notes.journal"
-      }
-    }
-
-    second = run_command("salvage s --into new")
-    if second != refusal(2, in_use_message) {
-      expect first.stdout == "" and second.stdout == "salvaged 3 notes\n"
-    }
-
-    expect run_command("list new").stdout == "bank/harbor\nmail/fern\nwill\n"
-    expect run_command("get new will").stdout == "long".repeat(2000)
-    expect run_command("audit new").exit_code == 0
-  })
-}
-
-test "a salvage takes turns with commands on either store" with scenarios {
-  with_store(() => {
-    _ = run_command("init new")
-    other = each("wipe s --yes", "erase s bank/harbor", "put new will", "salvage s --into new")
-    check_concurrent("salvage s --into new", other, reads: ["list s", "list new"])
-  })
-}
-
-test "two salvages in opposite directions don't wait for each other forever" with scenarios {
-  scenarios.run(main, autostart: false, () => {
-    _ = run_command("init a")
-    _ = run_command("init b")
-    check_concurrent("salvage a --into b", "salvage b --into a", reads: ["audit a", "audit b"])
-  })
-}
-
-test "a salvage finishes an interrupted wipe of either store" with scenarios {
-  with_store(() => {
-    _ = run_command("init new")
-    (wiped, count) = each(("s", 0), ("new", 2))
-    stop_next_wipe(wiped, at: each(:cut_old_pages, :sync_cut))
-    expect run_command("wipe {wiped} --yes").exit_code == 4
-    expect run_command("salvage s --into new") == CommandResult {
-      stdout: "salvaged {count} notes\n",
-      stderr: "settled: finished a wipe that had been interrupted\n",
-    }
-  })
-}
-
 fn shown(key: Str, text: Str) -> CommandResult { CommandResult { stdout: "{key}\n{text}" } }
 
 fn no_more() -> CommandResult { CommandResult { exit_code: 1, stderr: "no more notes\n" } }
 
 test "a note that's stored behind my place waits for the next round" with scenarios {
-  scenarios.run(main, autostart: false, () => {
+  with_machine(() => {
     expect run_command("init s") == CommandResult {}
     expect run_command("seed s 3") == CommandResult { stdout: "stored 3 notes\n" }
     expect run_command("next s") == shown(
@@ -840,13 +642,6 @@ test "whenever folders are moved, a command keeps to one store or is refused" wi
   })
 }
 
-// Puts back the label and the header that the store had before `change`.
-fn outdate_header(change: fn()) {
-  start = copy store_files()[pages_path][..page.offset_of(2)]
-  change()
-  main_host().edit_disk(disk => plant(edit disk.files, 0, start))
-}
-
 test "a store whose header is out of date isn't changed, but can be salvaged and wiped"
     with scenarios {
   with_store(() => {
@@ -878,81 +673,5 @@ test "a store whose header is out of date isn't changed, but can be salvaged and
     expect run_command("get new will") == CommandResult { stdout: will }
     expect run_command("wipe s --yes") == CommandResult { stdout: "wiped\n" }
     expect not store_files()[pages_path].contains("twins")
-  })
-}
-
-test "a salvage finds the notes that are outside an old header's tree" with scenarios {
-  with_store(() => {
-    outdate_header(() => { _ = run_command("seed s 100") })
-    expect run_command("salvage s --into new")
-      == CommandResult { exit_code: 1, stdout: "salvaged 102 notes\nother notes may be missing\n" }
-  })
-}
-
-test "with zeros for a first page, a salvage finds the store stranded and leaves it"
-    with scenarios {
-  with_half_changed_store(() => {
-    main_host().edit_disk(disk => {
-      _ = disk.files[journal_path].pop()
-      disk.files[pages_path][..page.page_size].fill(0)
-    })
-
-    before = store_files()
-    found = run_command("salvage s --into new")
-    expect found.exit_code == 1
-      and found.stdout.lines() == [
-        "salvaged 500 notes",
-        "doubtful: dating/amberpoint/maud437@mail.example",
-        "other notes may be missing",
-        "a change was interrupted, so make it again",
-      ]
-
-    expect before.all((path, bytes) => store_files()[path] == bytes)
-  })
-}
-
-test "a wipe reaches a note that's only in the journal" with scenarios {
-  with_store(() => {
-    stop_next_change("s", at: :write_mark)
-    expect run_command("put s will", input: "The twins have it.").exit_code == 4
-    (is_missing, cut) = (each(false, true), each(0, 14))
-    main_host().edit_disk(disk => {
-      disk.files[pages_path].clear()
-      if is_missing { _ = disk.files.swap_remove(pages_path) }
-      edit record = disk.files[journal_path]
-      record.truncate(record.size - cut)
-    })
-
-    before = store_files()
-    for command in ["list s", "put s will", "audit s", "salvage s --into new"] {
-      expect run_command(command) == refusal(2, "there's no store in that folder")
-    }
-
-    expect store_files() == before and has_on_disk(store_files(), "twins")
-    expect run_command("wipe s --yes") == CommandResult { stdout: "wiped\n" }
-    expect not has_on_disk(store_files(), "twins")
-    expect run_command("audit s teapot twins")
-      == CommandResult { stdout: "0 notes, 0 signposts, 3 pages (0 free)\nclean\n" }
-  })
-}
-
-test "a wipe leaves a diary that has the journal's name" with scenarios {
-  scenarios.run(main, autostart: false, () => {
-    diary = "Monday. I rang the bank again, and nobody answered.\n".repeat(170)
-    main_host().write_file("diary/notes.journal", diary)
-    if each(true, false) { main_host().write_file("diary/notes.pages", "") }
-    before = store_files()
-    expect run_command("wipe diary --yes") == refusal(2, "there's no store in that folder")
-    expect store_files() == before
-  })
-}
-
-test "a wipe that has to make the page file takes turns with other commands" with scenarios {
-  with_store(() => {
-    stop_next_change("s", at: :write_mark)
-    expect run_command("put s will").exit_code == 4
-    main_host().edit_disk(disk => { _ = disk.files.swap_remove(pages_path) })
-    other = each("wipe s --yes", "put s will", "list s", "init s")
-    check_concurrent("wipe s --yes", other, reads: ["list s", "audit s teapot"])
   })
 }
