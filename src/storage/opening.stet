@@ -21,6 +21,7 @@ pub fn open_to_change(take folder: io.Folder) -> Storage {
   claim if succeeds { not result.is_stranded and Writer.recover returned _ }
   claim before Inspection.recover(found) { was_inspected_in_turn(found) }
   claim never uses io.Folder.open_to_edit
+  claim never uses files except [files.read, take_turn, inspect, Inspection.recover]
 
   pages = take_turn(folder)
   found = inspect(folder, pages)
@@ -41,6 +42,7 @@ pub fn open_even_if_stranded(store_path: Path) -> Storage {
   claim if succeeds { result.journal is none or Writer.recover returned _ }
   claim before Inspection.recover(found) { was_inspected_in_turn(found) }
   claim keeps_to_one_folder()
+  claim never uses files except [files.read, open_folder, take_turn, inspect, Inspection.recover]
 
   folder = open_folder(store_path)
   pages = take_turn(folder)
@@ -55,6 +57,7 @@ pub fn open_to_salvage(store_path: Path) -> Storage {
   claim if succeeds { Inspection.recover returned _ }
   claim before Inspection.recover(found) { was_inspected_in_turn(found) }
   claim keeps_to_one_folder()
+  claim never uses files except [files.read, open_folder, take_turn, inspect, Inspection.recover]
 
   folder = open_folder(store_path)
   pages = take_turn(folder)
